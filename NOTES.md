@@ -1,0 +1,28 @@
+# Notes
+
+## Open questions
+SPEC.md leaves these open. Each says what the service does until the owner decides.
+
+- **Is an entry a sense, or a spelling with all of its senses?** It's one sense. If the senses of a
+  spelling had to be read together, a reading list might have no valid order.
+- **Is a sense with no definition "defined entirely by understandable senses"?** No. Nor is one
+  whose definition has a word that isn't linked yet.
+- **What is a step?** A known or illustrated sense takes 0 steps. Any other takes one more than the
+  hardest word of its definition.
+- **How many reviewers have to agree that children know a sense?** One, and any reviewer can take
+  the mark off again.
+- **Who says that a sense is illustrated?** A reviewer, since a picture counts for as much as being
+  known. The service records where the picture is, and doesn't hold the picture.
+- **Who may read the dictionary?** Only people with an account.
+
+## Rules that must always hold
+1. A sense is called understandable exactly when it's known, illustrated, or defined entirely by
+   understandable senses. A circle of definitions never explains itself.
+2. The number of steps that's given for a sense is the number that a child really needs.
+3. Senses that share a spelling are never confused. A word means the sense that a contributor linked
+   it to, and the service never guesses one from its spelling.
+4. A reading list puts every entry after all the entries needed to understand it, and leaves none of
+   those out.
+5. Every circle that's reported is real, and no sense that's caught in one is missed.
+6. Drawing the suggested pictures unlocks as many senses as was promised.
+7. Only a reviewer decides what children know and what has a picture.
