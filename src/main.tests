@@ -1,0 +1,108 @@
+// These tests run the real server beside an empty database, on a simulated network and clock.
+import json
+import keys { FakeKeys }
+import tasks
+import server/access_test { Customer }
+import server/db { Schema }
+import server/scenarios { Reply, TestClient, anonymous, as_user }
+import server/test_db
+
+with scenarios
+
+const admin_token: Str = "the admin's token for tests"
+
+// The test database accepts any client, so its password is empty.
+with Keys, KeyChecks =
+  FakeKeys.with_keys([("DATABASE_URL", "".bytes), ("ADMIN_TOKEN", admin_token.bytes)])
+
+fn with_server(scene: fn()) { test_db.run(main, database.Migrations.steps, scene) }
+
+// ## Accounts
+
+fn with_token(name: Str, token: Str) -> TestClient {
+  as_user(name).with_header("authorization", "Bearer {token}")
+}
+
+fn admin() -> TestClient { with_token("admin", admin_token) }
+
+fn add_person(name: Str, role: Role) -> TestClient {
+  body = json.object().text("name", name).text("role", role.name).finish()
+  id = admin().post("/accounts", body).int_at("id")
+  with_token(name, admin().post("/accounts/{id}/token", "").text_at("token"))
+}
+
+test "only an admin hands out tokens, and a new token ends the last one" {
+  with_server(() => {
+    ruth = add_person("ruth", :reviewer)
+    expect post_sense(ruth, "pik").status() == 201
+    expect post_sense(anonymous(), "dok").status() == 401
+    expect ruth.post("/accounts", `{"name":"eve","role":"admin"}`).status() == 403
+    expect ruth.post("/accounts/2/token", "").status() == 403
+    expect admin().post("/accounts/2/token", "").status() == 201
+    expect post_sense(ruth, "dok").status() == 401
+  })
+}
+
+// ## Senses
+
+fn label(spelling: Str, hint: Str = "") -> Text {
+  json.object().text("spelling", spelling).text("hint", hint).finish()
+}
+
+fn post_sense(client: TestClient, spelling: Str, hint: Str = "") -> Reply {
+  client.post("/senses", label(spelling, hint))
+}
+
+fn add_sense(spelling: Str, hint: Str = "") -> Int {
+  post_sense(admin(), spelling, hint).int_at("id")
+}
+
+test "senses that share a spelling need different hints" {
+  with_server(() => {
+    expect add_sense("sip", "i go long solwara") != add_sense("sip", "i gat gras")
+    expect post_sense(admin(), " SIP", "I gat  gras").text_at("code") == "label_taken"
+  })
+}
+
+test "a spelling is one line that isn't blank or too long" {
+  with_server(() => {
+    for bad in ["", " \u{a0}", "\u{200b}", "a\nb", "a\u{0}", "ŋ".repeat(101)] {
+      expect post_sense(admin(), bad).status() == 400
+    }
+
+    // This character triples in size in a key, and the longest keys have to fit in their index.
+    longest = "\u{1d160}".repeat(100)
+    expect post_sense(admin(), longest, longest).text_at("spelling") == longest
+  })
+}
+
+test "when two people add the same sense at once, only one is kept" {
+  with_server(() => {
+    people = [add_person("ann", :contributor), add_person("bo", :contributor)]
+    statuses = tasks.map_index(2, i => post_sense(people[i], "pik").status())
+    expect statuses.sorted() == [201, 409]
+  })
+}
+
+test "a retry gets the first reply, even if that was lost" {
+  with_server(() => {
+    ann = add_person("ann", :contributor).with_header("idempotency-key", "k")
+    _ = simulate(only: [:lost_reply], () => post_sense(ann, "pik"))
+    expect post_sense(ann, "pik").status() == 201
+    expect test_db.rows("select id from sense").size == 1
+  })
+}
+
+// ## Roles
+
+fn set_up_people(name: Str) -> Customer {
+  (reviewer, contributor) = (add_person(name, :reviewer), add_person("{name} jr", :contributor))
+  _ = post_sense(contributor, name)
+  Customer { people: [reviewer, contributor], staff: [admin()], staff_only: ["/accounts/*"] }
+}
+
+// This finds each route by itself, including any that's added later.
+test "each route keeps to its roles" {
+  set_time_limit(5m)
+  access_test.run(with_server, set_up_people, [:shared("/senses/*")])
+}

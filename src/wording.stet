@@ -1,0 +1,30 @@
+// The text that people type into the dictionary, and how it's compared.
+import unicode
+
+pub type Spelling = Text
+  where it.char_count() <= 100 and is_one_line(it) and has_words(it),
+    "must be one line of 1 to 100 characters"
+
+// Tells a sense from others with the same spelling, as a short example of its use would.
+pub type Hint = Text
+  where it.char_count() <= 100 and is_one_line(it), "must be one line of at most 100 characters"
+
+fn is_one_line(text: Str) -> Bool { not text.bytes.any(byte => byte < ' ') }
+
+fn has_words(text: Str) -> Bool { not key(text).is_empty() }
+
+// Two texts have the same key if they differ only in case, in spacing, in characters that don't
+// show, or in how an accented letter was typed. Accents and apostrophes count, since they often
+// mark a tone or a glottal stop.
+pub fn key(text: Str) -> Text {
+  var visible = ""
+  for char in text.chars {
+    if not unicode.is_default_ignorable(char) { visible.push_char(char) }
+  }
+
+  unicode.name_key(unicode.words(visible).join(" "))
+}
+
+expect key(" Haus \u{a0}SIK\u{200b}") == "haus sik"
+expect key("a\u{308}") == key("ä") and key("ä") != key("a")
+expect key("ma'a") != key("maa")
