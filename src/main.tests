@@ -43,6 +43,17 @@ test "only an admin hands out tokens, and a new token ends the last one" {
   })
 }
 
+test "an admin finds an account, and takes its token away" {
+  with_server(() => {
+    ann = add_person("ann", :contributor)
+    expect ann.get("/senses").status() == 200
+    expect admin().get("/accounts").json_at("items.1")
+      == `{"id":2,"name":"ann","role":"contributor"}`
+    expect admin().delete("/accounts/2/token").status() == 204
+    expect ann.get("/senses").status() == 401
+  })
+}
+
 // ## Senses
 
 fn label(spelling: Str, hint: Str = "") -> Text {
@@ -61,6 +72,20 @@ test "senses that share a spelling need different hints" {
   with_server(() => {
     expect add_sense("sip", "i go long solwara") != add_sense("sip", "i gat gras")
     expect post_sense(admin(), " SIP", "I gat  gras").text_at("code") == "label_taken"
+  })
+}
+
+test "a search finds every sense of a spelling, a page at a time" {
+  with_server(() => {
+    (ship, _, sheep) = (add_sense("sip", "solwara"), add_sense("pik"), add_sense("Sip", "gras"))
+    first = admin().get("/senses?spelling=SIP&limit=1")
+    expect first.int_at("items.0.id") == ship
+    rest = admin().get("/senses?spelling=SIP&after={first.text_at("next")}")
+    expect rest.int_at("items.size") == 1 and rest.int_at("items.0.id") == sheep
+
+    expect admin().get("/senses").int_at("items.size") == 3
+    expect admin().get("/senses/{sheep}").text_at("hint") == "gras"
+    expect admin().get("/senses/99").status() == 404
   })
 }
 
@@ -98,6 +123,8 @@ test "a retry gets the first reply, even if that was lost" {
 fn set_up_people(name: Str) -> Customer {
   (reviewer, contributor) = (add_person(name, :reviewer), add_person("{name} jr", :contributor))
   _ = post_sense(contributor, name)
+  _ = post_sense(contributor, name, "another")
+  _ = contributor.get("/senses?after={contributor.get("/senses?limit=1").text_at("next")}")
   Customer { people: [reviewer, contributor], staff: [admin()], staff_only: ["/accounts/*"] }
 }
 

@@ -3,14 +3,19 @@
 import error
 import json { Json }
 import sql { Row }
-import server/db { Tx }
+import server/db { Page, Tx }
 import server/http { Created, SignedIn }
+import server/owned
 import server/row_ids { Id }
 import server/verbs { Verbs }
 import ./access { Senses }
 import ./wording { Hint, Spelling }
 
-pub fn add_routes(edit router: http.Router<Text>) { router.change("POST /senses", add_sense) }
+pub fn add_routes(edit router: http.Router<Text>) {
+  router.change("POST /senses", add_sense)
+  router.read("GET /senses", list_senses)
+  router.query("GET /senses/:id", show_sense)
+}
 
 data Sense is Json, Row { id: Id<Senses>, spelling: Text, hint: Text }
 
@@ -27,4 +32,20 @@ fn add_sense(caller: SignedIn<Text>, edit tx: Tx, new: NewLabel) -> Created<Sens
     on conflict (spelling_key, hint_key) do nothing returning *
     """)
   Created(added else fail label_taken())
+}
+
+data Search is http.Query { spelling: Spelling? = none }
+
+// Searching for a spelling finds all of its senses, so that a contributor can choose among them.
+fn list_senses(caller: SignedIn<Text>, search: Search, paging: owned.Wanted<500>) -> Page<Sense> {
+  var rows = access.senses(caller).read_only()
+  if search.spelling is some(spelling) {
+    rows = rows.where("spelling_key = {wording.key(spelling)}")
+  }
+
+  db.page<Sense>(rows, "id", paging.page())
+}
+
+fn show_sense(caller: SignedIn<Text>, edit tx: Tx, id: Id<Senses>) -> Sense {
+  error.found(tx.find<Sense>(access.senses(caller), id))
 }
