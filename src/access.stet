@@ -62,3 +62,15 @@ pub Senses is row_ids.Table {
 }
 
 pub fn senses(_: SignedIn<Text>) -> sql.Writable<Senses, sql.Everyone> { Senses.rows() }
+
+// The words of every definition.
+pub type Words {}
+
+Words is tables.Shared { name = "word" }
+
+pub Words is row_ids.Table {
+  Key = Int
+  fn column() -> row_ids.Column { Words.whole().ids_in("id") }
+}
+
+pub fn words(_: SignedIn<Text>) -> sql.Writable<Words, sql.Everyone> { Words.rows() }

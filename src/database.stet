@@ -34,5 +34,18 @@ pub Migrations is db.Schema {
           constraint told_apart unique (spelling_key, hint_key))
         """,
     ),
+    db.step(
+      "create_word",
+      """
+        create table word (
+          id bigserial primary key,
+          entry_id bigint not null references sense on delete cascade,
+          position int not null,
+          text text not null,
+          sense_id bigint references sense,
+          unique (entry_id, position));
+        create index word_by_sense on word (sense_id, id)
+        """,
+    ),
   ]
 }

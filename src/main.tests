@@ -118,11 +118,69 @@ test "a retry gets the first reply, even if that was lost" {
   })
 }
 
+// ## Definitions
+
+data SentWord is json.Json { text: Text, sense_id: Int? }
+
+fn put_definition(client: TestClient, id: Int, links: [Int?], text: Str = "tok") -> Reply {
+  words = links.map(sense_id => SentWord { text, sense_id })
+  client.put("/senses/{id}/definition", json.object().put("words", words).finish())
+}
+
+fn define(id: Int, links: [Int?]) { expect put_definition(admin(), id, links).status() == 200 }
+
+fn links_of(id: Int) -> List<Int?> {
+  words = admin().get("/senses/{id}/definition").json_at("words")
+  json.decode<List<SentWord>>(words).map(word => word.sense_id)
+}
+
+test "a definition keeps its words in order, and replaces the last one" {
+  with_server(() => {
+    (pen, fence, pig) = (add_sense("banis pik"), add_sense("banis"), add_sense("pik"))
+    expect links_of(pen).is_empty()
+    define(pen, [pig, none, fence, pig])
+    expect links_of(pen) == [pig, none, fence, pig]
+    define(pen, [fence])
+    expect links_of(pen) == [fence]
+    define(pen, [])
+    expect links_of(pen).is_empty()
+  })
+}
+
+test "a word is never linked by its spelling, even if only one sense has that" {
+  with_server(() => {
+    (pen, _) = (add_sense("banis"), add_sense("pik"))
+    expect put_definition(admin(), pen, [none], "pik").json_at("words.0.sense_id") == "null"
+  })
+}
+
+test "a definition that's refused leaves the last one as it was" {
+  with_server(() => {
+    (pen, pig) = (add_sense("banis"), add_sense("pik"))
+    define(pen, List.filled(100, some(pig)))
+    expect put_definition(admin(), pen, [pig, 99]).text_at("code") == "no_such_sense"
+    expect put_definition(admin(), pen, [pig], " ").status() == 400
+    expect put_definition(admin(), pen, List.filled(101, some(pen))).status() == 400
+    expect put_definition(admin(), 99, [pig]).status() == 404
+    expect links_of(pen) == List.filled(100, some(pig))
+  })
+}
+
+test "when two people define a sense at once, their words aren't mixed" {
+  with_server(() => {
+    (pen, fence, pig) = (add_sense("banis pik"), add_sense("banis"), add_sense("pik"))
+    drafts: List<List<Int?>> = [[fence], [pig, pig, pig]]
+    expect tasks.map_index(2, i => put_definition(admin(), pen, drafts[i]).status()) == [200, 200]
+    expect drafts.has(links_of(pen))
+  })
+}
+
 // ## Roles
 
 fn set_up_people(name: Str) -> Customer {
   (reviewer, contributor) = (add_person(name, :reviewer), add_person("{name} jr", :contributor))
-  _ = post_sense(contributor, name)
+  id = post_sense(contributor, name).int_at("id")
+  _ = put_definition(contributor, id, [id, none, none], name)
   _ = post_sense(contributor, name, "another")
   _ = contributor.get("/senses?after={contributor.get("/senses?limit=1").text_at("next")}")
   Customer { people: [reviewer, contributor], staff: [admin()], staff_only: ["/accounts/*"] }

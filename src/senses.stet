@@ -14,10 +14,10 @@ import ./wording { Hint, Spelling }
 pub fn add_routes(edit router: http.Router<Text>) {
   router.change("POST /senses", add_sense)
   router.read("GET /senses", list_senses)
-  router.query("GET /senses/:id", show_sense)
+  router.query("GET /senses/:id", find)
 }
 
-data Sense is Json, Row { id: Id<Senses>, spelling: Text, hint: Text }
+pub data Sense is Json, Row { id: Id<Senses>, spelling: Text, hint: Text }
 
 data NewLabel is Json { spelling: Spelling, hint: Hint = "" }
 
@@ -46,6 +46,6 @@ fn list_senses(caller: SignedIn<Text>, search: Search, paging: owned.Wanted<500>
   db.page<Sense>(rows, "id", paging.page())
 }
 
-fn show_sense(caller: SignedIn<Text>, edit tx: Tx, id: Id<Senses>) -> Sense {
+pub fn find(caller: SignedIn<Text>, edit tx: Tx, id: Id<Senses>) -> Sense {
   error.found(tx.find<Sense>(access.senses(caller), id))
 }

@@ -1,0 +1,66 @@
+// A definition is a list of words, each of which is linked to the sense that it's meant in. The
+// contributor says where one word ends, so a word may be an inflected form or a fixed phrase.
+import error
+import json { Json }
+import sql { Row }
+import server/db { Tx }
+import server/http { SignedIn }
+import server/row_ids { Id }
+import server/verbs { Verbs }
+import ./access { Senses, Words }
+import ./senses
+import ./wording { Spelling }
+
+pub fn add_routes(edit router: http.Router<Text>) {
+  router.query("GET /senses/:id/definition", show_definition)
+  router.change("PUT /senses/:id/definition", replace_definition)
+}
+
+// `entry_id` is the sense whose definition has this word, and `sense_id` is what the word means.
+pub data Word is Row { id: Id<Words>, entry_id: Id<Senses>, text: Text, sense_id: Id<Senses>? }
+pub Word is Json { writes_null = true }
+
+data Definition is Json { words: List<Word> }
+
+pub fn words_of(caller: SignedIn<Text>, edit tx: Tx, entry_id: Id<Senses>) -> List<Word> {
+  tx.all<Word>("select * from {access.words(caller)} where entry_id = {entry_id} order by position")
+}
+
+fn show_definition(caller: SignedIn<Text>, edit tx: Tx, id: Id<Senses>) -> Definition {
+  entry = senses.find(caller, edit tx, id)
+  Definition { words: words_of(caller, edit tx, entry.id) }
+}
+
+data NewWord is Json { text: Spelling, sense_id: Id<Senses>? = none }
+
+type NewWords = List<NewWord> where it.size <= 100, "may have at most 100 words"
+
+data NewDefinition is Json { words: NewWords }
+data WordRow is Row { entry_id: Id<Senses>, position: Int, text: Text, sense_id: Id<Senses>? }
+
+fn replace_definition(
+  caller: SignedIn<Text>,
+  edit tx: Tx,
+  id: Id<Senses>,
+  new: NewDefinition,
+) -> Definition {
+  entry = senses.find(caller, edit tx, id)
+  require_senses(caller, edit tx, new.words.filter_map(word => word.sense_id))
+
+  var rows = List<WordRow>()
+  for position, word in new.words {
+    rows.push(WordRow { entry_id: entry.id, position, text: word.text, sense_id: word.sense_id })
+  }
+
+  tx.execute("delete from {access.words(caller)} where entry_id = {entry.id}")
+  _ = tx.insert_all(access.words(caller), rows)
+  Definition { words: words_of(caller, edit tx, entry.id) }
+}
+
+// The foreign key would refuse these links too, but without saying what's wrong.
+fn require_senses(caller: SignedIn<Text>, edit tx: Tx, ids: [Id<Senses>]) {
+  found = tx.all<Id<Senses>>("select id from {access.senses(caller)} where id = any({ids})")
+  if not ids.all(id => found.has(id)) {
+    fail error.bad_request("A word is linked to a sense that doesn't exist.", code: "no_such_sense")
+  }
+}
