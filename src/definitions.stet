@@ -3,8 +3,9 @@
 import error
 import json { Json }
 import sql { Row }
-import server/db { Tx }
+import server/db { Page, Tx }
 import server/http { SignedIn }
+import server/owned
 import server/row_ids { Id }
 import server/verbs { Verbs }
 import ./access { Senses, Words }
@@ -14,6 +15,9 @@ import ./wording { Spelling }
 pub fn add_routes(edit router: http.Router<Text>) {
   router.query("GET /senses/:id/definition", show_definition)
   router.change("PUT /senses/:id/definition", replace_definition)
+  router.read("GET /unlinked-words", list_unlinked)
+  router.change("PUT /words/:id/link", link)
+  router.change("DELETE /words/:id/link", unlink)
 }
 
 // `entry_id` is the sense whose definition has this word, and `sense_id` is what the word means.
@@ -38,6 +42,8 @@ type NewWords = List<NewWord> where it.size <= 100, "may have at most 100 words"
 data NewDefinition is Json { words: NewWords }
 data WordRow is Row { entry_id: Id<Senses>, position: Int, text: Text, sense_id: Id<Senses>? }
 
+// The new words get new ids, so a link that was meant for the old wording can't land on one of
+// them.
 fn replace_definition(
   caller: SignedIn<Text>,
   edit tx: Tx,
@@ -55,6 +61,21 @@ fn replace_definition(
   tx.execute("delete from {access.words(caller)} where entry_id = {entry.id}")
   _ = tx.insert_all(access.words(caller), rows)
   Definition { words: words_of(caller, edit tx, entry.id) }
+}
+
+fn list_unlinked(caller: SignedIn<Text>, paging: owned.Wanted<500>) -> Page<Word> {
+  db.page<Word>(access.words(caller).where("sense_id is null"), "id", paging.page())
+}
+
+data Link is Json { sense_id: Id<Senses> }
+
+fn link(caller: SignedIn<Text>, edit tx: Tx, id: Id<Words>, new: Link) {
+  require_senses(caller, edit tx, [new.sense_id])
+  tx.must_change("update {access.words(caller)} set sense_id = {new.sense_id} where id = {id}")
+}
+
+fn unlink(caller: SignedIn<Text>, edit tx: Tx, id: Id<Words>) {
+  tx.must_change("update {access.words(caller)} set sense_id = null where id = {id}")
 }
 
 // The foreign key would refuse these links too, but without saying what's wrong.

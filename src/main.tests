@@ -175,19 +175,51 @@ test "when two people define a sense at once, their words aren't mixed" {
   })
 }
 
+fn link(client: TestClient, word_id: Int, sense_id: Int) -> Reply {
+  client.put("/words/{word_id}/link", json.object().int("sense_id", sense_id).finish())
+}
+
+test "a contributor finds a word that isn't linked, and links it" {
+  with_server(() => {
+    (ann, pen, pig) = (add_person("ann", :contributor), add_sense("banis"), add_sense("pik"))
+    define(pen, [pen, none])
+    waiting = ann.get("/unlinked-words")
+    expect waiting.int_at("items.size") == 1 and waiting.int_at("items.0.entry_id") == pen
+
+    word = waiting.int_at("items.0.id")
+    expect link(ann, word, 99).text_at("code") == "no_such_sense"
+    expect link(ann, word, pig).status() == 204 and links_of(pen) == [pen, pig]
+    expect ann.get("/unlinked-words").int_at("items.size") == 0
+    expect ann.delete("/words/{word}/link").status() == 204 and links_of(pen) == [pen, none]
+  })
+}
+
+test "a link for a word that has since been rewritten is refused" {
+  with_server(() => {
+    (pen, pig) = (add_sense("banis"), add_sense("pik"))
+    word = put_definition(admin(), pen, [none], "pik").int_at("words.0.id")
+    _ = put_definition(admin(), pen, [none], "dok")
+    expect link(admin(), word, pig).status() == 404 and links_of(pen) == [none]
+  })
+}
+
 // ## Roles
 
 fn set_up_people(name: Str) -> Customer {
   (reviewer, contributor) = (add_person(name, :reviewer), add_person("{name} jr", :contributor))
   id = post_sense(contributor, name).int_at("id")
-  _ = put_definition(contributor, id, [id, none, none], name)
+  word = put_definition(contributor, id, [none, none, none], name).int_at("words.0.id")
+  _ = link(contributor, word, id)
   _ = post_sense(contributor, name, "another")
-  _ = contributor.get("/senses?after={contributor.get("/senses?limit=1").text_at("next")}")
+  for list in ["/senses", "/unlinked-words"] {
+    _ = contributor.get("{list}?after={contributor.get("{list}?limit=1").text_at("next")}")
+  }
+
   Customer { people: [reviewer, contributor], staff: [admin()], staff_only: ["/accounts/*"] }
 }
 
 // This finds each route by itself, including any that's added later.
 test "each route keeps to its roles" {
   set_time_limit(5m)
-  access_test.run(with_server, set_up_people, [:shared("/senses/*")])
+  access_test.run(with_server, set_up_people, [:shared("/*")])
 }
