@@ -8,6 +8,7 @@ import server/auth
 import server/http { SignedIn, Staff }
 import server/row_ids
 import server/tables
+import server/verbs
 
 // ## Callers
 
@@ -16,6 +17,10 @@ import server/tables
 pub type Role = contributor | reviewer | admin
 pub Role is Json
 pub Role is Row
+
+pub type Reviewer = verbs.HasRole<Text, 1>
+
+expect Int(Role.reviewer) == 1
 
 // The first migration adds this account, which is an admin.
 const admin_id: Str = "1"
@@ -61,7 +66,14 @@ pub Senses is row_ids.Table {
   fn column() -> row_ids.Column { Senses.whole().ids_in("id") }
 }
 
-pub fn senses(_: SignedIn<Text>) -> sql.Writable<Senses, sql.Everyone> { Senses.rows() }
+pub fn senses(_: SignedIn<Text>) -> sql.Rows<Senses> { Senses.rows().read_only() }
+
+// A statement on these can't put a reviewer's mark on a sense, or change a sense that has one.
+pub fn unmarked_senses(_: SignedIn<Text>) -> sql.Writable<Senses, sql.Everyone> {
+  Senses.rows().restrict_to("not is_known and picture is null")
+}
+
+pub fn senses_to_review(_: Reviewer) -> sql.Writable<Senses, sql.Everyone> { Senses.rows() }
 
 // The words of every definition.
 pub type Words {}

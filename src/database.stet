@@ -47,5 +47,9 @@ pub Migrations is db.Schema {
         create index word_by_sense on word (sense_id, id)
         """,
     ),
+    db.step(
+      "add_marks",
+      "alter table sense add is_known boolean not null default false, add picture text",
+    ),
   ]
 }

@@ -13,12 +13,14 @@ import ./access { Role }
 import ./accounts
 import ./database
 import ./definitions
+import ./reviews
 import ./senses
 
 fn add_routes(edit router: http.Router<Text>) {
   accounts.add_routes(edit router)
   senses.add_routes(edit router)
   definitions.add_routes(edit router)
+  reviews.add_routes(edit router)
   router.health("/healthz", () => true)
 }
 

@@ -203,6 +203,48 @@ test "a link for a word that has since been rewritten is refused" {
   })
 }
 
+// ## Reviews
+
+fn mark_known(id: Int) { expect admin().put("/senses/{id}/known", "").status() == 204 }
+
+const sketch: Str = `{"picture":"sketchbook, page 4"}`
+
+fn illustrate(id: Int) {
+  expect admin().put("/senses/{id}/picture", sketch).status() == 204
+}
+
+test "a reviewer marks a sense, and not the others of its spelling" {
+  with_server(() => {
+    ruth = add_person("ruth", :reviewer)
+    (ship, sheep) = (add_sense("sip", "solwara"), add_sense("sip", "gras"))
+    expect ruth.put("/senses/{ship}/known", "").status() == 204
+    expect ruth.put("/senses/{sheep}/picture", sketch).status() == 204
+    expect ruth.get("/senses/{ship}").contains(`"is_known":true,"picture":null`)
+    expect ruth.get("/senses/{sheep}").contains(`"is_known":false,"picture":"sketchbook, page 4"`)
+
+    expect ruth.delete("/senses/{ship}/known").status() == 204
+    expect ruth.delete("/senses/{sheep}/picture").status() == 204
+    for id in [ship, sheep] {
+      expect ruth.get("/senses/{id}").contains(`"is_known":false,"picture":null`)
+    }
+
+    expect ruth.put("/senses/99/known", "").status() == 404
+    expect ruth.put("/senses/{ship}/picture", `{"picture":" "}`).status() == 400
+  })
+}
+
+test "a contributor can't put a mark on or take one off" {
+  with_server(() => {
+    (ann, pig) = (add_person("ann", :contributor), add_sense("pik"))
+    for method in ["PUT", "DELETE"] {
+      expect ann.call(method, "/senses/{pig}/known", "").status() == 403
+      expect ann.call(method, "/senses/{pig}/picture", sketch).status() == 403
+    }
+
+    expect ann.post("/senses", `{"spelling":"dok","is_known":true}`).status() == 400
+  })
+}
+
 // ## Roles
 
 fn set_up_people(name: Str) -> Customer {
@@ -210,16 +252,22 @@ fn set_up_people(name: Str) -> Customer {
   id = post_sense(contributor, name).int_at("id")
   word = put_definition(contributor, id, [none, none, none], name).int_at("words.0.id")
   _ = link(contributor, word, id)
-  _ = post_sense(contributor, name, "another")
+  mark_known(post_sense(contributor, name, "known").int_at("id"))
+  illustrate(post_sense(contributor, name, "drawn").int_at("id"))
   for list in ["/senses", "/unlinked-words"] {
     _ = contributor.get("{list}?after={contributor.get("{list}?limit=1").text_at("next")}")
   }
 
-  Customer { people: [reviewer, contributor], staff: [admin()], staff_only: ["/accounts/*"] }
+  Customer {
+    people: [reviewer, contributor],
+    staff: [admin()],
+    staff_only: ["/accounts/*"],
+    never_changes: [([contributor], "select * from sense where (is_known or picture is not null)")],
+  }
 }
 
 // This finds each route by itself, including any that's added later.
 test "each route keeps to its roles" {
   set_time_limit(5m)
-  access_test.run(with_server, set_up_people, [:shared("/*")])
+  access_test.run(with_server, set_up_people, [:shared("/*")], read_rows: test_db.rows)
 }

@@ -17,7 +17,8 @@ pub fn add_routes(edit router: http.Router<Text>) {
   router.query("GET /senses/:id", find)
 }
 
-pub data Sense is Json, Row { id: Id<Senses>, spelling: Text, hint: Text }
+pub data Sense is Row { id: Id<Senses>, spelling: Text, hint: Text, is_known: Bool, picture: Text? }
+pub Sense is Json { writes_null = true }
 
 data NewLabel is Json { spelling: Spelling, hint: Hint = "" }
 
@@ -27,7 +28,7 @@ fn label_taken() -> error.Error {
 
 fn add_sense(caller: SignedIn<Text>, edit tx: Tx, new: NewLabel) -> Created<Sense> {
   added = tx.execute_one<Sense>("""
-    insert into {access.senses(caller)} (spelling, hint, spelling_key, hint_key)
+    insert into {access.unmarked_senses(caller)} (spelling, hint, spelling_key, hint_key)
     values ({new.spelling}, {new.hint}, {wording.key(new.spelling)}, {wording.key(new.hint)})
     on conflict (spelling_key, hint_key) do nothing returning *
     """)
@@ -38,7 +39,7 @@ data Search is http.Query { spelling: Spelling? = none }
 
 // Searching for a spelling finds all of its senses, so that a contributor can choose among them.
 fn list_senses(caller: SignedIn<Text>, search: Search, paging: owned.Wanted<500>) -> Page<Sense> {
-  var rows = access.senses(caller).read_only()
+  var rows = access.senses(caller)
   if search.spelling is some(spelling) {
     rows = rows.where("spelling_key = {wording.key(spelling)}")
   }

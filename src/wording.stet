@@ -9,6 +9,11 @@ pub type Spelling = Text
 pub type Hint = Text
   where it.char_count() <= 100 and is_one_line(it), "must be one line of at most 100 characters"
 
+// Where a picture is kept, such as a file's name or a page of a sketchbook.
+pub type PictureSource = Text
+  where it.char_count() <= 500 and is_one_line(it) and has_words(it),
+    "must be one line of 1 to 500 characters"
+
 fn is_one_line(text: Str) -> Bool { not text.bytes.any(byte => byte < ' ') }
 
 fn has_words(text: Str) -> Bool { not key(text).is_empty() }
