@@ -22,6 +22,8 @@ pub type Reviewer = verbs.HasRole<Text, 1>
 
 expect Int(Role.reviewer) == 1
 
+pub fn is_reviewer(caller: SignedIn<Text>) -> Bool { caller.role >= Int(Role.reviewer) }
+
 // The first migration adds this account, which is an admin.
 const admin_id: Str = "1"
 
@@ -68,8 +70,9 @@ pub Senses is row_ids.Table {
 
 pub fn senses(_: SignedIn<Text>) -> sql.Rows<Senses> { Senses.rows().read_only() }
 
-// A statement on these can't put a reviewer's mark on a sense, or change a sense that has one.
-pub fn unmarked_senses(_: SignedIn<Text>) -> sql.Writable<Senses, sql.Everyone> {
+// A contributor's statement can't put a reviewer's mark on a sense, or reach a sense that has one.
+pub fn senses_to_edit(caller: SignedIn<Text>) -> sql.Writable<Senses, sql.Everyone> {
+  if is_reviewer(caller) { return Senses.rows() }
   Senses.rows().restrict_to("not is_known and picture is null")
 }
 

@@ -16,6 +16,7 @@ pub fn add_routes(edit router: http.Router<Text>) {
   router.query("GET /senses/:id/definition", show_definition)
   router.change("PUT /senses/:id/definition", replace_definition)
   router.read("GET /unlinked-words", list_unlinked)
+  router.query("GET /senses/:id/uses", list_uses)
   router.change("PUT /words/:id/link", link)
   router.change("DELETE /words/:id/link", unlink)
 }
@@ -65,6 +66,16 @@ fn replace_definition(
 
 fn list_unlinked(caller: SignedIn<Text>, paging: owned.Wanted<500>) -> Page<Word> {
   db.page<Word>(access.words(caller).where("sense_id is null"), "id", paging.page())
+}
+
+fn list_uses(
+  caller: SignedIn<Text>,
+  edit tx: Tx,
+  id: Id<Senses>,
+  paging: owned.Wanted<500>,
+) -> Page<Word> {
+  sense = senses.find(caller, edit tx, id)
+  tx.page<Word>(access.words(caller).where("sense_id = {sense.id}"), "id", paging.page())
 }
 
 data Link is Json { sense_id: Id<Senses> }

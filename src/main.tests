@@ -245,16 +245,67 @@ test "a contributor can't put a mark on or take one off" {
   })
 }
 
+// ## Corrections
+
+test "a contributor corrects a label, until others rely on the sense" {
+  with_server(() => {
+    (ann, ruth) = (add_person("ann", :contributor), add_person("ruth", :reviewer))
+    (pen, pig, dog, sun) = (add_sense("banis"), add_sense("pk"), add_sense("dok"), add_sense("san"))
+    expect ann.put("/senses/{pig}", label("pik")).status() == 204
+    expect ann.put("/senses/{pig}", label("Pik")).status() == 204
+    expect ann.put("/senses/{pig}", label("dok")).text_at("code") == "label_taken"
+    expect ann.get("/senses?spelling=pik").text_at("items.0.spelling") == "Pik"
+
+    define(pen, [pig])
+    mark_known(dog)
+    illustrate(sun)
+    for id in [pig, dog, sun] {
+      expect ann.put("/senses/{id}", label("gavman")).text_at("code") == "needs_reviewer"
+      expect ruth.put("/senses/{id}", label("sip", "{id}")).status() == 204
+    }
+
+    expect links_of(pen) == [pig]
+  })
+}
+
+test "a sense can be deleted once no other definition uses it" {
+  with_server(() => {
+    (ann, pen, pig) = (add_person("ann", :contributor), add_sense("banis"), add_sense("pik"))
+    define(pen, [pig, pen])
+    expect admin().delete("/senses/{pig}").text_at("code") == "in_use"
+    uses = ann.get("/senses/{pig}/uses")
+    expect uses.int_at("items.size") == 1 and uses.int_at("items.0.entry_id") == pen
+    expect ann.delete("/senses/{pen}").status() == 204
+
+    mark_known(pig)
+    expect ann.delete("/senses/{pig}").text_at("code") == "needs_reviewer"
+    expect admin().delete("/senses/{pig}").status() == 204
+    expect ann.get("/senses").int_at("items.size") == 0
+  })
+}
+
+test "when one person deletes a sense as another links to it, only one succeeds" {
+  with_server(() => {
+    (pen, pig) = (add_sense("banis"), add_sense("pik"))
+    statuses = tasks.map_index(2, i => {
+      if i == 0 { return admin().delete("/senses/{pig}").status() }
+      put_definition(admin(), pen, [pig]).status()
+    })
+
+    expect statuses == [204, 400] or statuses == [409, 200]
+  })
+}
+
 // ## Roles
 
 fn set_up_people(name: Str) -> Customer {
   (reviewer, contributor) = (add_person(name, :reviewer), add_person("{name} jr", :contributor))
   id = post_sense(contributor, name).int_at("id")
-  word = put_definition(contributor, id, [none, none, none], name).int_at("words.0.id")
+  word = put_definition(contributor, id, [none, none, none, id], name).int_at("words.0.id")
   _ = link(contributor, word, id)
   mark_known(post_sense(contributor, name, "known").int_at("id"))
   illustrate(post_sense(contributor, name, "drawn").int_at("id"))
-  for list in ["/senses", "/unlinked-words"] {
+  for list in ["/senses", "/unlinked-words", "/senses/{id}/uses"] {
     _ = contributor.get("{list}?after={contributor.get("{list}?limit=1").text_at("next")}")
   }
 

@@ -15,10 +15,15 @@ pub fn add_routes(edit router: http.Router<Text>) {
   router.change("POST /senses", add_sense)
   router.read("GET /senses", list_senses)
   router.query("GET /senses/:id", find)
+  router.change("PUT /senses/:id", relabel)
+  router.change("DELETE /senses/:id", delete_sense)
 }
 
 pub data Sense is Row { id: Id<Senses>, spelling: Text, hint: Text, is_known: Bool, picture: Text? }
 pub Sense is Json { writes_null = true }
+
+// Whether a child can understand it without its definition.
+pub fn Sense.is_marked(self) -> Bool { @is_known or @picture is not none }
 
 data NewLabel is Json { spelling: Spelling, hint: Hint = "" }
 
@@ -28,7 +33,7 @@ fn label_taken() -> error.Error {
 
 fn add_sense(caller: SignedIn<Text>, edit tx: Tx, new: NewLabel) -> Created<Sense> {
   added = tx.execute_one<Sense>("""
-    insert into {access.unmarked_senses(caller)} (spelling, hint, spelling_key, hint_key)
+    insert into {access.senses_to_edit(caller)} (spelling, hint, spelling_key, hint_key)
     values ({new.spelling}, {new.hint}, {wording.key(new.spelling)}, {wording.key(new.hint)})
     on conflict (spelling_key, hint_key) do nothing returning *
     """)
@@ -49,4 +54,48 @@ fn list_senses(caller: SignedIn<Text>, search: Search, paging: owned.Wanted<500>
 
 pub fn find(caller: SignedIn<Text>, edit tx: Tx, id: Id<Senses>) -> Sense {
   error.found(tx.find<Sense>(access.senses(caller), id))
+}
+
+// Whether the definition of another sense has a word that's linked to this one.
+fn is_used(caller: SignedIn<Text>, edit tx: Tx, id: Id<Senses>) -> Bool {
+  words = access.words(caller)
+  tx.one<Int>("select id from {words} where sense_id = {id} and entry_id <> {id} limit 1")
+    is not none
+}
+
+fn needs_reviewer() -> error.Error {
+  error.forbidden("Others rely on this sense, so ask a reviewer.", code: "needs_reviewer")
+}
+
+// Marks and links stay with the sense, so a new label could carry them over to a different word.
+// That's why it takes a reviewer, once there are any.
+fn relabel(caller: SignedIn<Text>, edit tx: Tx, id: Id<Senses>, new: NewLabel) {
+  sense = find(caller, edit tx, id)
+  is_relied_on = sense.is_marked() or is_used(caller, edit tx, id)
+  if is_relied_on and not access.is_reviewer(caller) { fail needs_reviewer() }
+
+  (spelling_key, hint_key) = (wording.key(new.spelling), wording.key(new.hint))
+  other = tx.one<Int>("""
+    select id from {access.senses(caller)}
+    where spelling_key = {spelling_key} and hint_key = {hint_key} and id <> {id}
+    """)
+  if other is not none { fail label_taken() }
+
+  tx.must_change("""
+    update {access.senses_to_edit(caller)}
+    set spelling = {new.spelling}, hint = {new.hint},
+      spelling_key = {spelling_key}, hint_key = {hint_key}
+    where id = {id}
+    """)
+}
+
+// Its own definition goes with it.
+fn delete_sense(caller: SignedIn<Text>, edit tx: Tx, id: Id<Senses>) {
+  sense = find(caller, edit tx, id)
+  if sense.is_marked() and not access.is_reviewer(caller) { fail needs_reviewer() }
+  if is_used(caller, edit tx, id) {
+    fail error.conflict("Another definition uses this sense.", code: "in_use")
+  }
+
+  tx.must_change("delete from {access.senses_to_edit(caller)} where id = {id}")
 }
