@@ -1,0 +1,42 @@
+// Small dictionaries for tests, and a slow model of what a child understands.
+import random
+import ./lexicon { Definition, Lexicon }
+import ./understanding { Understanding }
+
+pub fn understand(definitions: List<Definition>, given: [Size] = []) -> Understanding {
+  is_given = List.filled_by(definitions.size, sense => given.has(sense))
+  Understanding(Frozen.of(Lexicon(definitions)), is_given)
+}
+
+// Makes up a dictionary of up to 12 senses. Its definitions are short, so that it often has both
+// long chains and circles.
+pub fn made_up(seed: u64) -> Understanding {
+  var rng = random.new(seed), definitions = List<Definition>(), given = List<Size>()
+  size = rng.below(13)
+  for sense in 0..size {
+    var words = Definition()
+    for _ in 0..rng.below(4) {
+      words.push(if rng.below(20) == 0 { none } else { some(rng.below(size)) })
+    }
+
+    definitions.push(words)
+    if rng.below(4) == 0 { given.push(sense) }
+  }
+
+  understand(definitions, given)
+}
+
+// A child reads the whole dictionary once a day, and learns each sense whose words she knew that
+// morning. Returns the day on which she learns each sense.
+pub fn days_to_learn(definitions: [Definition], is_given: [Bool]) -> List<Size?> {
+  var days: List<Size?> = is_given.map(given => if given { some(0) } else { none })
+  for day in 1..=definitions.size {
+    morning = copy days
+    for sense, words in definitions {
+      knows_all = words.all(word => word is some(used) and morning[used] is not none)
+      if days[sense] is none and not words.is_empty() and knows_all { days[sense] = day }
+    }
+  }
+
+  days
+}
