@@ -6,7 +6,10 @@
 pub type Definition = List<Size?>
 
 // `users` lists, for each sense, the senses whose definitions have it.
-pub type Lexicon { pub readonly definitions: List<Definition>, pub readonly users: List<List<Size>> }
+pub type Lexicon {
+  pub readonly definitions: List<Definition>,
+  pub readonly users: List<List<Size>>,
+}
   claim @users.size == @definitions.size
   claim every user, words in @definitions {
     every word in words {
@@ -14,33 +17,51 @@ pub type Lexicon { pub readonly definitions: List<Definition>, pub readonly user
     }
   }
   claim every sense, users in @users {
-    every user in users { user < @definitions.size and @definitions[user].has(some(sense)) }
+    every user in users {
+      user < @definitions.size and @definitions[user].has(some(sense))
+    }
   }
 
 pub fn Lexicon.new(take definitions: List<Definition>) -> Lexicon {
   require every words in definitions {
-    every word in words { if word is some(sense) { sense < definitions.size } }
+    every word in words {
+      if word is some(sense) { sense < definitions.size }
+    }
   }
+
   claim result.definitions == old definitions
 
   var users = List.filled(definitions.size, List<Size>())
   for user, words in definitions {
     invariant users.size == definitions.size
     invariant every done in 0..user {
-      every word in definitions[done] { if word is some(sense) { users[sense].has(done) } }
+      every word in definitions[done] {
+        if word is some(sense) { users[sense].has(done) }
+      }
     }
+
     invariant every sense, listed in users {
-      every other in listed { other < definitions.size and definitions[other].has(some(sense)) }
+      every other in listed {
+        other < definitions.size and definitions[other].has(some(sense))
+      }
     }
 
     for at, word in words {
       invariant users.size == definitions.size
       invariant every done in 0..user {
-        every other in definitions[done] { if other is some(sense) { users[sense].has(done) } }
+        every other in definitions[done] {
+          if other is some(sense) { users[sense].has(done) }
+        }
       }
-      invariant every i in 0..at { if words[i] is some(sense) { users[sense].has(user) } }
+
+      invariant every i in 0..at {
+        if words[i] is some(sense) { users[sense].has(user) }
+      }
+
       invariant every sense, listed in users {
-        every other in listed { other < definitions.size and definitions[other].has(some(sense)) }
+        every other in listed {
+          other < definitions.size and definitions[other].has(some(sense))
+        }
       }
 
       sense = word else continue

@@ -296,6 +296,49 @@ test "when one person deletes a sense as another links to it, only one succeeds"
   })
 }
 
+// ## Reports
+
+data ShownSense is json.Json { id: Int, spelling: Text, status: Text, steps: Int? }
+
+fn senses_at(path: Str, field: Str) -> List<ShownSense> {
+  json.decode<List<ShownSense>>(admin().get(path).json_at(field))
+}
+
+fn all_steps() -> List<Int?> {
+  senses_at("/understanding", "senses").map(sense => sense.steps)
+}
+
+test "understanding follows the marks and the links as they change" {
+  with_server(() => {
+    expect admin().get("/understanding").body == `{"understandable":0,"stuck":0,"senses":[]}`
+    (pen, fence) = (add_sense("banis pik"), add_sense("banis"))
+    (wood, pig) = (add_sense("diwai"), add_sense("pik"))
+    define(pen, [fence, pig])
+    define(fence, [wood])
+    mark_known(wood)
+    expect all_steps() == [none, 1, 0, none]
+    expect admin().get("/understanding").contains(`"understandable":2,"stuck":2`)
+
+    illustrate(pig)
+    expect all_steps() == [2, 1, 0, 0]
+    define(fence, [wood, none])
+    expect senses_at("/understanding", "senses").map(sense => sense.status).join(" ")
+      == "stuck stuck known illustrated"
+  })
+}
+
+test "knowing one sense of a spelling doesn't explain the other" {
+  with_server(() => {
+    (ship, sheep) = (add_sense("sip", "solwara"), add_sense("sip", "gras"))
+    expect admin().delete("/senses/{add_sense("pik")}").status() == 204  // The ids have a gap.
+    (wharf, wool) = (add_sense("bris"), add_sense("wul"))
+    mark_known(ship)
+    _ = put_definition(admin(), wharf, [ship], "sip")
+    _ = put_definition(admin(), wool, [sheep], "sip")
+    expect all_steps() == [0, none, 1, none]
+  })
+}
+
 // ## Roles
 
 fn set_up_people(name: Str) -> Customer {

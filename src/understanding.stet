@@ -128,6 +128,8 @@ pub fn Understanding.new(
 
 pub fn Understanding.is_stuck(self, sense: Size) -> Bool { @steps[sense] is none }
 
+pub fn Understanding.stuck_count(self) -> Size { @steps.count(count => count is none) }
+
 // ## What the steps mean
 
 // The spec's rule, with a count: whether a child can learn a sense by opening definitions no more

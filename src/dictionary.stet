@@ -1,0 +1,73 @@
+// The whole dictionary at one moment. Every report is worked out afresh from one of these, so none
+// can be out of date.
+import sql { Row }
+import server/db { Tx }
+import server/http { SignedIn }
+import server/row_ids { Id }
+import ./access { Senses }
+import ./lexicon { Definition, Lexicon }
+import ./senses { Sense }
+import ./understanding { Understanding }
+
+// `links` has an item for each word of the sense's definition.
+pub data Entry is Row { sense: Sense, links: List<Id<Senses>?> }
+
+pub fn load_entries(caller: SignedIn<Text>, edit tx: Tx) -> List<Entry> {
+  tx.all<Entry>("""
+    select id, spelling, hint, is_known, picture, array(
+      select word.sense_id from {access.words(caller)}
+      where word.entry_id = sense.id order by word.position) as links
+    from {access.senses(caller)} order by id
+    """)
+}
+
+// A sense's number in `understanding` is its place among the entries.
+pub type Dictionary {
+  pub readonly entries: Frozen<List<Entry>>,
+  pub readonly understanding: Understanding,
+}
+  claim @understanding.steps.size == @entries.size
+  claim every number, entry in @entries {
+    @understanding.is_given[number] == (entry.sense.is_known or entry.sense.picture is not none)
+  }
+  claim every number, entry in @entries {
+    follows_links(@understanding.lexicon.definitions[number], entry.links, @entries)
+  }
+
+// Each word stands for the very sense that it was linked to, and an unlinked word for none.
+pub spec fn follows_links(words: [Size?], links: [Id<Senses>?], entries: [Entry]) -> Bool {
+  words.size == links.size and every at in 0..words.size {
+    match words[at] {
+      some(number) => number < entries.size and links[at] == some(entries[number].sense.id)
+      none => links[at] is none
+    }
+  }
+}
+
+pub fn Dictionary.new(take entries: Frozen<List<Entry>>) -> Dictionary {
+  claim result.entries == old entries
+
+  var numbers = Map<Id<Senses>, Size>()
+  for number, entry in entries {
+    invariant every id, at in numbers { at < entries.size and entries[at].sense.id == id }
+
+    numbers[entry.sense.id] = number
+  }
+
+  var definitions = List<Definition>()
+  for number, entry in entries {
+    invariant definitions.size == number
+    invariant every done in 0..number {
+      follows_links(definitions[done], entries[done].links, entries)
+    }
+
+    definitions.push(numbered(entry.links, numbers))
+  }
+
+  is_given = entries.map(entry => entry.sense.is_marked())
+  Dictionary { entries, understanding: Understanding(Frozen.of(Lexicon(definitions)), is_given) }
+}
+
+fn numbered(links: [Id<Senses>?], numbers: Map<Id<Senses>, Size>) -> Definition {
+  links.map(link => some(numbers.get(try link) else panic("a foreign key keeps each link's sense")))
+}
