@@ -71,3 +71,7 @@ pub fn Dictionary.new(take entries: Frozen<List<Entry>>) -> Dictionary {
 fn numbered(links: [Id<Senses>?], numbers: Map<Id<Senses>, Size>) -> Definition {
   links.map(link => some(numbers.get(try link) else panic("a foreign key keeps each link's sense")))
 }
+
+pub fn Dictionary.number_of(self, id: Id<Senses>) -> Size? {
+  @entries.find_where(entry => entry.sense.id == id)
+}

@@ -339,6 +339,25 @@ test "knowing one sense of a spelling doesn't explain the other" {
   })
 }
 
+fn ids_at(path: Str, field: Str) -> List<Int> { senses_at(path, field).map(sense => sense.id) }
+
+test "a reading list has each entry after those that it needs" {
+  with_server(() => {
+    (pen, fence, wood) = (add_sense("banis pik"), add_sense("banis"), add_sense("diwai"))
+    (pig, law) = (add_sense("pik"), add_sense("lo"))
+    define(pen, [fence, pig])
+    define(fence, [wood])
+    define(wood, [law])
+    mark_known(wood)
+    illustrate(pig)
+
+    expect ids_at("/reading-list", "senses") == [wood, pig, fence, pen]
+    expect ids_at("/senses/{fence}/reading-list", "senses") == [wood, fence]
+    expect admin().get("/senses/{law}/reading-list").text_at("code") == "stuck"
+    expect admin().get("/senses/99/reading-list").status() == 404
+  })
+}
+
 // ## Roles
 
 fn set_up_people(name: Str) -> Customer {

@@ -1,4 +1,5 @@
 // The routes that look at the whole dictionary.
+import error
 import json { Json }
 import server/db
 import server/http { Request, SignedIn }
@@ -6,10 +7,13 @@ import server/row_ids { Id }
 import server/verbs { Verbs }
 import ./access { Senses }
 import ./dictionary { Dictionary }
+import ./reading
 
 pub fn add_routes(edit router: http.Router<Text>) {
   router.with(http.Options { cpu: 10s, memory: 1 << 30 }, group => {
     group.read("GET /understanding", show_understanding)
+    group.read("GET /reading-list", show_reading_list)
+    group.read("GET /senses/:id/reading-list", show_reading_list_for)
   })
 }
 
@@ -31,6 +35,10 @@ fn view(book: Dictionary, number: Size) -> SenseView {
   SenseView { id: sense.id, spelling: sense.spelling, hint: sense.hint, status, steps }
 }
 
+fn views(book: Dictionary, numbers: [Size]) -> List<SenseView> {
+  numbers.map(number => view(book, number))
+}
+
 table status_of(is_known: Bool, has_picture: Bool, has_steps: Bool) -> Status {
   true | _    | _    => :known
   _    | true | _    => :illustrated
@@ -45,4 +53,18 @@ fn show_understanding(caller: SignedIn<Text>, request: Request) -> Overview {
   senses = List.filled_by(book.entries.size, number => view(book, number))
   stuck = book.understanding.stuck_count()
   Overview { understandable: senses.size - stuck, stuck, senses }
+}
+
+data ReadingList is Json { senses: List<SenseView> }
+
+fn show_reading_list(caller: SignedIn<Text>, request: Request) -> ReadingList {
+  book = load(caller, request)
+  ReadingList { senses: views(book, reading.whole_list(book.understanding)) }
+}
+
+fn show_reading_list_for(caller: SignedIn<Text>, request: Request, id: Id<Senses>) -> ReadingList {
+  book = load(caller, request)
+  list = reading.list_for(book.understanding, error.found(book.number_of(id)))
+    else fail error.conflict("That sense can't be understood yet.", code: "stuck")
+  ReadingList { senses: views(book, list) }
 }
