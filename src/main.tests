@@ -358,6 +358,30 @@ test "a reading list has each entry after those that it needs" {
   })
 }
 
+test "a circle is reported until a picture breaks it" {
+  with_server(() => {
+    (flame, smoke, fire) = (add_sense("lait"), add_sense("smok"), add_sense("paia"))
+    define(flame, [fire])
+    define(smoke, [fire])
+    define(fire, [flame])
+    expect admin().get("/circles").int_at("circles.size") == 1
+    expect ids_at("/circles", "circles.0.senses") == [flame, fire]
+    expect ids_at("/circles", "circles.0.example") == [flame, fire]
+
+    illustrate(fire)
+    expect admin().get("/circles").int_at("circles.size") == 0
+    expect ids_at("/circles?include_broken=true", "circles.0.senses") == [flame, fire]
+  })
+}
+
+test "a sense that's defined with another of its spelling isn't circular" {
+  with_server(() => {
+    (to_fish, fish) = (add_sense("pis", "kisim pis"), add_sense("pis", "abus"))
+    _ = put_definition(admin(), to_fish, [fish], "pis")
+    expect admin().get("/circles").int_at("circles.size") == 0
+  })
+}
+
 // ## Roles
 
 fn set_up_people(name: Str) -> Customer {

@@ -6,6 +6,7 @@ import server/http { Request, SignedIn }
 import server/row_ids { Id }
 import server/verbs { Verbs }
 import ./access { Senses }
+import ./circles { Circle }
 import ./dictionary { Dictionary }
 import ./reading
 
@@ -14,6 +15,7 @@ pub fn add_routes(edit router: http.Router<Text>) {
     group.read("GET /understanding", show_understanding)
     group.read("GET /reading-list", show_reading_list)
     group.read("GET /senses/:id/reading-list", show_reading_list_for)
+    group.read("GET /circles", show_circles)
   })
 }
 
@@ -67,4 +69,21 @@ fn show_reading_list_for(caller: SignedIn<Text>, request: Request, id: Id<Senses
   list = reading.list_for(book.understanding, error.found(book.number_of(id)))
     else fail error.conflict("That sense can't be understood yet.", code: "stuck")
   ReadingList { senses: views(book, list) }
+}
+
+data CircleView is Json { senses: List<SenseView>, example: List<SenseView> }
+
+fn circle_view(book: Dictionary, circle: Circle) -> CircleView {
+  CircleView { senses: views(book, circle.senses), example: views(book, circle.example) }
+}
+
+// A circle is broken once one of its senses is known or illustrated.
+data CircleFilter is http.Query { include_broken: Bool = false }
+data CircleList is Json { circles: List<CircleView> }
+
+fn show_circles(caller: SignedIn<Text>, request: Request, filter: CircleFilter) -> CircleList {
+  book = load(caller, request)
+  is_included = book.understanding.is_given.map(is_given => filter.include_broken or not is_given)
+  found = request.compute(() => circles.find(book.understanding.lexicon, is_included))
+  CircleList { circles: found.map(circle => circle_view(book, circle)) }
 }

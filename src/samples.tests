@@ -40,3 +40,24 @@ pub fn days_to_learn(definitions: [Definition], is_given: [Bool]) -> List<Size?>
 
   days
 }
+
+// Returns each pair of senses where following definitions from the first, through included senses
+// alone, leads to the second.
+pub fn leads_to(definitions: [Definition], is_included: [Bool]) -> Set<(Size, Size)> {
+  var pairs = Set<(Size, Size)>()
+  for a, words in definitions {
+    for word in words {
+      if word is some(b) and is_included[a] and is_included[b] { pairs.add((a, b)) }
+    }
+  }
+
+  for via in 0..definitions.size {
+    for a in 0..definitions.size {
+      for b in 0..definitions.size {
+        if pairs.has((a, via)) and pairs.has((via, b)) { pairs.add((a, b)) }
+      }
+    }
+  }
+
+  pairs
+}
