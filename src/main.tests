@@ -382,6 +382,27 @@ test "a sense that's defined with another of its spelling isn't circular" {
   })
 }
 
+test "a stuck sense is explained by what's wrong beneath it" {
+  with_server(() => {
+    (pen, fence) = (add_sense("banis pik"), add_sense("banis"))
+    (wood, pig) = (add_sense("diwai"), add_sense("pik"))
+    define(pen, [fence, pig])
+    define(fence, [wood, none])
+    define(pig, [pig])
+    path = "/senses/{pen}/understanding"
+    expect admin().get(path).text_at("sense.status") == "stuck"
+    expect ids_at(path, "undefined") == [wood] and ids_at(path, "with_unlinked_words") == [fence]
+    expect ids_at(path, "circles.0.senses") == [pig]
+
+    mark_known(fence)
+    mark_known(pig)
+    expect admin()
+      .get(path)
+      .contains(`"steps":1},"undefined":[],"with_unlinked_words":[],"circles":[]`)
+    expect admin().get("/senses/99/understanding").status() == 404
+  })
+}
+
 // ## Roles
 
 fn set_up_people(name: Str) -> Customer {

@@ -8,6 +8,7 @@ import server/verbs { Verbs }
 import ./access { Senses }
 import ./circles { Circle }
 import ./dictionary { Dictionary }
+import ./obstacles
 import ./reading
 
 pub fn add_routes(edit router: http.Router<Text>) {
@@ -16,6 +17,7 @@ pub fn add_routes(edit router: http.Router<Text>) {
     group.read("GET /reading-list", show_reading_list)
     group.read("GET /senses/:id/reading-list", show_reading_list_for)
     group.read("GET /circles", show_circles)
+    group.read("GET /senses/:id/understanding", explain)
   })
 }
 
@@ -86,4 +88,23 @@ fn show_circles(caller: SignedIn<Text>, request: Request, filter: CircleFilter) 
   is_included = book.understanding.is_given.map(is_given => filter.include_broken or not is_given)
   found = request.compute(() => circles.find(book.understanding.lexicon, is_included))
   CircleList { circles: found.map(circle => circle_view(book, circle)) }
+}
+
+data Explanation is Json {
+  sense: SenseView,
+  undefined: List<SenseView>,
+  with_unlinked_words: List<SenseView>,
+  circles: List<CircleView>,
+}
+
+fn explain(caller: SignedIn<Text>, request: Request, id: Id<Senses>) -> Explanation {
+  book = load(caller, request)
+  number = error.found(book.number_of(id))
+  found = request.compute(() => obstacles.find(book.understanding, number))
+  Explanation {
+    sense: view(book, number),
+    undefined: views(book, found.undefined),
+    with_unlinked_words: views(book, found.with_unlinked_words),
+    circles: found.circles.map(circle => circle_view(book, circle)),
+  }
 }
