@@ -61,3 +61,15 @@ pub fn leads_to(definitions: [Definition], is_included: [Bool]) -> Set<(Size, Si
 
   pairs
 }
+
+// Returns the senses that the child can only learn once these pictures are drawn.
+pub fn freed_by(found: Understanding, pictures: [Size]) -> List<Size> {
+  var is_given = copy found.is_given, freed = List<Size>()
+  for sense in pictures { is_given[sense] = true }
+  before = days_to_learn(found.lexicon.definitions, found.is_given)
+  for sense, day in days_to_learn(found.lexicon.definitions, is_given) {
+    if day is not none and before[sense] is none { freed.push(sense) }
+  }
+
+  freed
+}
