@@ -403,6 +403,27 @@ test "a stuck sense is explained by what's wrong beneath it" {
   })
 }
 
+test "drawing the suggested picture unlocks what was promised" {
+  with_server(() => {
+    (flame, smoke, fire) = (add_sense("lait"), add_sense("smok"), add_sense("paia"))
+    _ = add_sense("lo")
+    define(flame, [fire])
+    define(smoke, [fire])
+    define(fire, [flame])
+    expect admin().get("/picture-suggestions?limit=0").status() == 400
+    expect admin().get("/picture-suggestions?skip={fire}&skip={flame}").int_at("pictures.size") == 0
+
+    reply = admin().get("/picture-suggestions?skip={fire}&skip=99")
+    expect reply.int_at("pictures.size") == 1 and reply.int_at("pictures.0.sense.id") == flame
+    expect reply.int_at("pictures.0.unlocks") == 2
+    expect reply.int_at("stuck_now") == 4 and reply.int_at("stuck_after") == 1
+
+    illustrate(flame)
+    expect all_steps() == [0, 2, 1, none]
+    expect admin().get("/picture-suggestions").int_at("pictures.size") == 0
+  })
+}
+
 // ## Roles
 
 fn set_up_people(name: Str) -> Customer {

@@ -12,8 +12,7 @@ pub data Obstacles {
 pub fn find(found: Understanding, goal: Size) -> Obstacles {
   if not found.is_stuck(goal) { return Obstacles {} }
 
-  is_stuck = found.steps.map(steps => steps is none)
-  is_in_the_way = circles.links_among(found.lexicon, is_stuck).reached([goal])
+  is_in_the_way = circles.links_among(found.lexicon, found.stuck_flags()).reached([goal])
   var obstacles = Obstacles { circles: circles.find(found.lexicon, is_in_the_way) }
   for sense, words in found.lexicon.definitions {
     if not is_in_the_way[sense] { continue }

@@ -20,7 +20,7 @@ pub type Search {
 }
 
 pub fn Search.new(found: Understanding) -> Search {
-  is_stuck = found.steps.map(steps => steps is none)
+  is_stuck = found.stuck_flags()
   var waiting_for: List<Int?> = found.lexicon.definitions.map(words => {
     if words.has(none) { none } else { some(0) }
   })

@@ -9,6 +9,7 @@ import ./access { Senses }
 import ./circles { Circle }
 import ./dictionary { Dictionary }
 import ./obstacles
+import ./pictures
 import ./reading
 
 pub fn add_routes(edit router: http.Router<Text>) {
@@ -18,6 +19,7 @@ pub fn add_routes(edit router: http.Router<Text>) {
     group.read("GET /senses/:id/reading-list", show_reading_list_for)
     group.read("GET /circles", show_circles)
     group.read("GET /senses/:id/understanding", explain)
+    group.read("GET /picture-suggestions", suggest_pictures)
   })
 }
 
@@ -106,5 +108,35 @@ fn explain(caller: SignedIn<Text>, request: Request, id: Id<Senses>) -> Explanat
     undefined: views(book, found.undefined),
     with_unlinked_words: views(book, found.with_unlinked_words),
     circles: found.circles.map(circle => circle_view(book, circle)),
+  }
+}
+
+type PictureCount = Int where 1 <= it <= 50
+
+// `skip` is for senses that can't be drawn, such as "because".
+data PictureRequest is http.Query { limit: PictureCount = 10, skip: List<Id<Senses>> = [] }
+
+data PictureView is Json { sense: SenseView, unlocks: Int }
+data Suggestions is Json { stuck_now: Int, stuck_after: Int, pictures: List<PictureView> }
+
+fn suggest_pictures(
+  caller: SignedIn<Text>,
+  request: Request,
+  wanted: PictureRequest,
+) -> Suggestions {
+  book = load(caller, request)
+  chosen = request.compute(() => {
+    skipped = Set.of(wanted.skip.filter_map(id => book.number_of(id)))
+    pictures.suggest(book.understanding, wanted.limit, skipped)
+  })
+
+  stuck_now = book.understanding.stuck_count()
+  Suggestions {
+    stuck_now,
+    stuck_after: stuck_now - chosen.size - pictures.total_unlocked(chosen),
+    pictures: chosen.map(picture => PictureView {
+      sense: view(book, picture.sense),
+      unlocks: picture.unlocks,
+    }),
   }
 }

@@ -128,6 +128,8 @@ pub fn Understanding.new(
 
 pub fn Understanding.is_stuck(self, sense: Size) -> Bool { @steps[sense] is none }
 
+pub fn Understanding.stuck_flags(self) -> List<Bool> { @steps.map(count => count is none) }
+
 pub fn Understanding.stuck_count(self) -> Size { @steps.count(count => count is none) }
 
 // ## What the steps mean

@@ -1,0 +1,61 @@
+import ./samples { freed_by, leads_to, made_up, understand }
+
+fn suggested(found: Understanding, limit: Size) -> List<(Size, Int)> {
+  suggest(found, limit, Set()).map(picture => (picture.sense, picture.unlocks))
+}
+
+test "each circle gets one picture, and the one that unlocks most comes first" {
+  found = understand([[0], [2], [1], [2], []])
+  expect suggested(found, 9) == [(2, 2), (0, 0)]
+  expect suggested(found, 1) == [(2, 2)]
+}
+
+test "two pictures that unlock many together beat two that each unlock one" {
+  found = understand([[], [0], [], [2], [], [], [4, 5], [4, 5], [4, 5]])
+  expect suggested(found, 2) == [(4, 0), (5, 3)]
+  expect suggested(found, 1) == [(0, 1)]
+}
+
+test "a picture that later ones make needless gives up its place" {
+  found = understand([[1, 2], [], [], [0], [0], [0], [1], [1], [2], [2], [], [10]])
+  expect suggested(found, 3) == [(1, 2), (2, 6), (10, 1)]
+}
+
+test "a picture that's no use without a skipped one isn't suggested" {
+  expect suggest(understand([[], [], [0, 1]]), 9, Set.of([1])).is_empty()
+}
+
+test "each picture unlocks what it promises, and none is wasted" (seed: u64, most: u8, skip: u8) {
+  (found, limit, skipped) = (made_up(seed), Size(most % 6), Size(skip % 12))
+  pictures = suggest(found, limit, Set.of([skipped]))
+  senses = pictures.map(picture => picture.sense)
+  expect senses.size <= limit and not senses.has(skipped)
+
+  for at, picture in pictures {
+    expect freed_by(found, senses[..at + 1]).size
+      == freed_by(found, senses[..at]).size + 1 + picture.unlocks
+
+    others = senses.filter(sense => sense != picture.sense)
+    loses_another = freed_by(found, senses).size - freed_by(found, others).size > 1
+    expect loses_another or is_circular(found, others, picture.sense)
+  }
+}
+
+fn is_circular(found: Understanding, pictures: [Size], sense: Size) -> Bool {
+  is_plain = List.filled_by(found.steps.size, at => not found.is_given[at] and not pictures.has(at))
+  leads_to(found.lexicon.definitions, is_plain).has((sense, sense))
+}
+
+test "a list with room to spare breaks every circle" (seed: u64) {
+  found = made_up(seed)
+  senses = suggest(found, 12, Set()).map(picture => picture.sense)
+  for sense in 0..found.steps.size { expect not is_circular(found, senses, sense) }
+}
+
+test "a list unlocks at least as many as any one picture would" (seed: u64, most: u8) {
+  found = made_up(seed)
+  pictures = suggest(found, 1 + most % 5, Set())
+  for sense in 0..found.steps.size {
+    expect total_unlocked(pictures) >= freed_by(found, [sense]).size - 1
+  }
+}
