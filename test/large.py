@@ -1,0 +1,149 @@
+#!/usr/bin/env python3
+"""Runs every report of the built server on a large dictionary, and checks it against a plain model.
+
+To try another size, pass the number of senses and the most words in a definition.
+"""
+import json
+import os
+import random
+import shutil
+import subprocess
+import sys
+import time
+import urllib.request
+
+SENSES, MOST_WORDS = map(int, sys.argv[1:] or [20_000, 12])
+TOKEN = "the admin's token for this script"
+
+
+def call(method, path, body=None):
+    request = urllib.request.Request(
+        os.environ["URL"] + path,
+        json.dumps(body).encode() if body else None,
+        {"authorization": f"Bearer {TOKEN}", "content-type": "application/json"},
+        method=method,
+    )
+    with urllib.request.urlopen(request, timeout=120) as reply:
+        return reply.read()
+
+
+def report(path):
+    started = time.monotonic()
+    reply = call("GET", path)
+    print(f"{time.monotonic() - started:6.2f} s  {path}")
+    return json.loads(reply)
+
+
+def wait_until_up(server):
+    for _ in range(600):
+        assert server.poll() is None, "the server stopped"
+        try:
+            return call("GET", "/healthz")
+        except OSError:
+            time.sleep(0.1)
+    raise TimeoutError("the server didn't start")
+
+
+def make_up_dictionary():
+    """As in a real one, a few common words do most of the defining, and children know most of those."""
+    rng = random.Random(1)
+    definitions = {
+        sense: [
+            None if rng.random() < 0.001 else int(SENSES ** rng.random())
+            for _ in range(0 if rng.random() < 0.02 else rng.randint(1, MOST_WORDS))
+        ]
+        for sense in range(1, SENSES + 1)
+    }
+    known = {sense for sense in definitions if rng.random() < (0.8 if sense < 500 else 0.1)}
+    return definitions, known
+
+
+def store(definitions, known):
+    """Fills the tables directly, since a request for each row would take minutes."""
+    lines = ["copy sense (spelling, spelling_key, hint, hint_key, is_known) from stdin csv;"]
+    for sense in definitions:
+        lines.append(f"w{sense // 3},w{sense // 3},{sense},{sense},{sense in known}")
+    lines += ["\\.", "copy word (entry_id, position, text, sense_id) from stdin csv;"]
+    for sense, words in definitions.items():
+        lines += [f"{sense},{at},w,{word or ''}" for at, word in enumerate(words)]
+    lines += ["\\.", "analyze sense, word;"]
+    psql = ["psql", "-qX", "-v", "ON_ERROR_STOP=1", os.environ["DATABASE_URL"]]
+    subprocess.run(psql, input="\n".join(lines), text=True, check=True)
+
+
+def model_steps(definitions, given):
+    steps, step = dict.fromkeys(given, 0), 0
+    while True:
+        step += 1
+        learned = [
+            sense
+            for sense, words in definitions.items()
+            if sense not in steps and words and all(word in steps for word in words)
+        ]
+        if not learned:
+            return steps
+        steps.update(dict.fromkeys(learned, step))
+
+
+def check_order(senses, definitions, known):
+    read = set()
+    for sense in senses:
+        assert sense["id"] not in read
+        assert sense["id"] in known or read.issuperset(definitions[sense["id"]])
+        read.add(sense["id"])
+    return read
+
+
+def check_reports(definitions, known):
+    steps = model_steps(definitions, known)
+    shown = {sense["id"]: sense["steps"] for sense in report("/understanding")["senses"]}
+    assert shown == {sense: steps.get(sense) for sense in definitions}
+
+    assert check_order(report("/reading-list")["senses"], definitions, known) == set(steps)
+    hardest = max(steps, key=steps.get)
+    senses = report(f"/senses/{hardest}/reading-list")["senses"]
+    assert hardest in check_order(senses, definitions, known)
+
+    circles = report("/circles")["circles"]
+    assert circles
+    for circle in circles + report("/circles?include_broken=true")["circles"]:
+        example = [sense["id"] for sense in circle["example"]]
+        assert all(b in definitions[a] for a, b in zip(example, example[1:] + example[:1]))
+    assert circles[0] in report(f"/senses/{circles[0]['senses'][0]['id']}/understanding")["circles"]
+
+    suggested = report("/picture-suggestions?limit=50")
+    assert suggested["pictures"] and suggested["stuck_now"] == SENSES - len(steps)
+    drawn = {picture["sense"]["id"] for picture in suggested["pictures"]}
+    assert suggested["stuck_after"] == SENSES - len(model_steps(definitions, known | drawn))
+    for sense in drawn:
+        call("PUT", f"/senses/{sense}/picture", {"picture": f"{sense}.png"})
+    assert report("/understanding")["stuck"] == suggested["stuck_after"]
+    print(f"{len(drawn)} pictures: {suggested['stuck_now']} stuck, then {suggested['stuck_after']}")
+
+
+def check_largest_definition():
+    """The longest texts, in the longest way that JSON can spell them."""
+    words = [{"text": "\U0001d160" * 100, "sense_id": sense} for sense in range(1, 101)]
+    saved = json.loads(call("PUT", "/senses/1/definition", {"words": words}))["words"]
+    assert [{"text": word["text"], "sense_id": word["sense_id"]} for word in saved] == words
+
+
+def main():
+    if not shutil.which("psql"):
+        with open(os.environ["SKIP_FILE"], "w") as reason:
+            reason.write("psql isn't installed")
+        return
+
+    server = subprocess.Popen([os.environ["PROGRAM"]], env={**os.environ, "ADMIN_TOKEN": TOKEN})
+    try:
+        wait_until_up(server)
+        definitions, known = make_up_dictionary()
+        store(definitions, known)
+        check_reports(definitions, known)
+        check_largest_definition()
+    finally:
+        server.terminate()
+        server.wait()
+
+
+main()
