@@ -12,6 +12,7 @@ pub data Obstacles {
 pub fn find(found: Understanding, goal: Size) -> Obstacles {
   if not found.is_stuck(goal) { return Obstacles {} }
 
+  // allow(slow-guard): it only looks at the one starting sense.
   is_in_the_way = circles.links_among(found.lexicon, found.stuck_flags()).reached([goal])
   var obstacles = Obstacles { circles: circles.find(found.lexicon, is_in_the_way) }
   for sense, words in found.lexicon.definitions {

@@ -114,6 +114,7 @@ fn Search.deepest_first(self) -> List<Size> {
     }
   })
 
+  // allow(slow-guard): one more pass over the stuck senses costs little beside the search.
   paths.postorder(stuck).map(sense => Size(sense))
 }
 
