@@ -26,3 +26,18 @@ SPEC.md leaves these open. Each says what the service does until the owner decid
 5. Every circle that's reported is real, and no sense that's caught in one is missed.
 6. Drawing the suggested pictures unlocks as many senses as was promised.
 7. Only a reviewer decides what children know and what has a picture.
+
+## Other rules
+- Spellings and hints are stored as they were typed. They're compared without regard to case,
+  spacing, invisible characters or how an accent was typed. Accents and apostrophes do count.
+- A hint isn't part of a definition, so its words aren't linked or counted.
+- A word's text needn't match its sense's spelling, since it may be inflected or carry punctuation.
+- A definition is replaced whole, and the last one to be saved wins. Its words get new ids, so a link
+  that was meant for the old wording gets 404. An empty list of words removes the definition.
+- A contributor may rewrite the definition of a known or illustrated sense, which keeps its mark.
+- A sense that's both known and illustrated has the status `known`.
+- In a reading list, senses that take the same number of steps are in the order they were added.
+- A sense with no definition may be suggested for a picture, if that helps others.
+- The suggestions may be fewer than `limit`. An id in `skip` that names no sense is ignored.
+- An account's role is fixed. To change it, take the token away and add another account.
+- `ADMIN_TOKEN` always signs in as account 1. Only changing the setting ends it.

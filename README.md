@@ -1,4 +1,92 @@
 # Words That Explain Words
 
-An HTTP service for a school dictionary that's written entirely in its own language. It keeps its
-data in Postgres. SPEC.md says what it's for.
+An HTTP service for a school dictionary that's written entirely in its own language. It follows each
+definition down to the words that children already know, says how many steps that takes, exposes
+circular definitions, and suggests which words to illustrate. It keeps its data in Postgres.
+
+Each entry is one *sense* of a word. A sense is understandable if it's known, illustrated, or defined
+entirely by understandable senses, and otherwise it's *stuck*. NOTES.md has the finer rules, and the
+questions that SPEC.md leaves open.
+
+## Running it
+Postgres 14 or later has to be installed. This serves http://127.0.0.1:8080 on a development database:
+
+    stet build
+    export ADMIN_TOKEN=$(openssl rand -hex 16)
+    kit/bin/with-database tmp/main &
+
+To ship it, build it with `stet release`, and set `ADMIN_TOKEN` and `DATABASE_URL`. It creates its own
+tables. `HOST` and `PORT` say where it listens, and `HOSTS` lists the names that it answers to.
+
+Once it says that it's ready, try a circle in Tok Pisin. Fire is "hot smoke", and smoke is "of fire":
+
+    api() { curl -s -X "$1" "127.0.0.1:8080$2" -H "Authorization: Bearer $ADMIN_TOKEN" ${3:+--json "$3"}; echo; }
+    for word in paia smok hat bilong; do api POST /senses "{\"spelling\": \"$word\"}"; done
+    api PUT /senses/1/definition '{"words": [{"text": "hatpela", "sense_id": 3}, {"text": "smok", "sense_id": 2}]}'
+    api PUT /senses/2/definition '{"words": [{"text": "bilong", "sense_id": 4}, {"text": "paia", "sense_id": 1}]}'
+    api PUT /senses/3/known
+    api PUT /senses/4/known
+
+    api GET /circles                # paia and smok
+    api GET /picture-suggestions    # one picture, of smok, unlocks paia
+    api PUT /senses/2/picture '{"picture": "sketchbook, page 4"}'
+    api GET /reading-list           # smok, hat and bilong at 0 steps, and then paia at 1
+
+## Routes
+Send a token as `Authorization: Bearer …`. Each role may also do all that those above it here may.
+
+| A contributor may | To |
+|-|-|
+| `POST /senses` `{spelling, hint?}` | Add a sense. Senses that share a spelling need different hints, such as an example of each |
+| `GET /senses?spelling=`, `GET /senses/:id` | List the senses, or those of one spelling, or show one |
+| `PUT /senses/:id` `{spelling, hint?}` | Correct a sense's label. It takes a reviewer if the sense is marked, or another definition uses it |
+| `DELETE /senses/:id` | Delete a sense that no other definition uses. It takes a reviewer if the sense is marked |
+| `PUT /senses/:id/definition` `{words: [{text, sense_id?}]}` | Write a definition. `GET` shows it, with an id for each word |
+| `PUT /words/:id/link` `{sense_id}` | Link a word to its sense. `DELETE` unlinks it |
+| `GET /unlinked-words`, `GET /senses/:id/uses` | List the words that have no sense yet, or those that are linked to this one |
+| `GET /understanding` | See every sense's `steps`, and its `status`: `known`, `illustrated`, `explained` or `stuck` |
+| `GET /senses/:id/understanding` | See why a sense is stuck: the `undefined` senses, those `with_unlinked_words` and the `circles` beneath it |
+| `GET /circles?include_broken=` | See the circles that no known or illustrated sense breaks, or with `true`, all of them. Circles that share a sense are one group of `senses`, with an `example` of a way round |
+| `GET /picture-suggestions?limit=&skip=` | Get up to `limit` senses to draw (10 by default, 50 at most). Each `unlocks` that many others, once those before it are drawn. Repeat `skip=ID` for senses that can't be drawn |
+| `GET /reading-list`, `GET /senses/:id/reading-list` | Get every understandable entry in reading order, or just those that one sense needs. That's 409 for a stuck sense |
+
+| A reviewer may | To |
+|-|-|
+| `PUT /senses/:id/known` | Mark a sense that children know. `DELETE` takes the mark off |
+| `PUT /senses/:id/picture` `{picture}` | Mark a sense as illustrated, and say where its picture is. `DELETE` takes the mark off |
+
+| An admin may | To |
+|-|-|
+| `POST /accounts` `{name, role}`, `GET /accounts` | Add a `contributor`, a `reviewer` or an `admin`, or list them |
+| `POST /accounts/:id/token` | Give an account a new token, which ends its last one. `DELETE` just ends it |
+
+A list of senses, words or accounts comes as `{items, next}`, up to 500 at a time. Pass `next` as
+`?after=` for more. A report comes whole, from one moment of the dictionary. A write that's retried with
+the same `Idempotency-Key` header is only done once, unless it makes a token. A spelling, a hint or a
+word may have 100 characters, and a definition 100 words. `GET /healthz` needs no token.
+
+With 20,000 senses, a report takes about 0.2 s, and 50 suggestions 1.5 s. With 100,000 senses and a
+million words they take 1 s and 25 s, in 120 MB. A request is stopped after 30 s.
+
+## What's proved
+For any senses and links that are read from the database:
+- A sense is found understandable exactly when it's known, illustrated or defined entirely by
+  understandable senses, and its steps are the fewest that will do. A circle with no known or
+  illustrated sense in it never explains itself (src/understanding.stet).
+- Each word is followed to the very sense that it was linked to, whatever its spelling, and an
+  unlinked word to none (src/dictionary.stet).
+- A reading list has no entry twice, and puts each after all those that it needs. The whole list has
+  every understandable entry. A list for one sense has that sense, what it needs, and nothing else
+  (src/reading.stet).
+
+## What's only tested
+- Saving and loading the dictionary, and turning the answers above into replies. The tests run the
+  server on Postgres, with people writing at the same time, and test/large.py runs it on 20,000 senses.
+- That each circle is real and none is missed, that a stuck sense's obstacles are all that hold it
+  back, and that pictures unlock what was promised. These are compared with slow, plain models.
+- That each suggested picture helps another sense or breaks a circle, and that a list unlocks at least
+  as many as any one picture would. It may not be the best possible list.
+- Who may do what.
+
+The database checks on every write that a link points to a sense that exists, and that no two senses
+have the same spelling and hint.
