@@ -33,37 +33,7 @@ pub fn Lexicon.new(take definitions: List<Definition>) -> Lexicon {
 
   var users = List.filled(definitions.size, List<Size>())
   for user, words in definitions {
-    invariant users.size == definitions.size
-    invariant every done in 0..user {
-      every word in definitions[done] {
-        if word is some(sense) { users[sense].has(done) }
-      }
-    }
-
-    invariant every sense, listed in users {
-      every other in listed {
-        other < definitions.size and definitions[other].has(some(sense))
-      }
-    }
-
-    for at, word in words {
-      invariant users.size == definitions.size
-      invariant every done in 0..user {
-        every other in definitions[done] {
-          if other is some(sense) { users[sense].has(done) }
-        }
-      }
-
-      invariant every i in 0..at {
-        if words[i] is some(sense) { users[sense].has(user) }
-      }
-
-      invariant every sense, listed in users {
-        every other in listed {
-          other < definitions.size and definitions[other].has(some(sense))
-        }
-      }
-
+    for word in words {
       sense = word else continue
       if users[sense].last() != user { users[sense].push(user) }
     }

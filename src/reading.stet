@@ -67,7 +67,6 @@ fn needed_for(found: Understanding, goal: Size) -> List<Bool> {
   var is_needed = List.filled(found.steps.size, false), unopened: List<Size> = [goal]
   is_needed[goal] = true
   while unopened.pop() is some(user) {
-    invariant is_needed.size == found.steps.size and is_needed[goal]
     invariant every sense in unopened { sense < is_needed.size and is_needed[sense] }
     invariant every sense in 0..is_needed.size {
       if is_needed[sense] {
@@ -110,18 +109,7 @@ fn flag_new(words: [Size?], edit flags: List<Bool>, edit added: List<Size>) {
 
   claim every sense in added { (old added).has(sense) or words.has(some(sense)) }
 
-  for at, word in words {
-    invariant flags.size == old flags.size
-    invariant every sense in 0..flags.size {
-      flags[sense] == ((old flags)[sense] or words[..at].has(some(sense)))
-    }
-
-    invariant every sense in 0..flags.size {
-      if (old added).has(sense) or flags[sense] != (old flags)[sense] { added.has(sense) }
-    }
-
-    invariant every sense in added { (old added).has(sense) or words.has(some(sense)) }
-
+  for word in words {
     if word is some(sense) and not flags[sense] {
       flags[sense] = true
       added.push(sense)
@@ -137,7 +125,6 @@ fn easiest_first(found: Understanding, is_listed: [Bool]) -> List<Size> {
 
   var list = List<Size>()
   for sense, listed in is_listed {
-    invariant every other in list { other < sense and is_listed[other] }
     invariant every other in 0..is_listed.size {
       list.count_of(other) == if other < sense and is_listed[other] { 1 } else { 0 }
     }
@@ -146,7 +133,6 @@ fn easiest_first(found: Understanding, is_listed: [Bool]) -> List<Size> {
   }
 
   list.sort_by_int(sense => found.steps[sense] else panic("a stuck sense is never listed"))
-  prove every at in 0..list.size { list.count_of(list[at]) == 1 }
   proof sorted_is_readable(found, is_listed, list)
   list
 }
@@ -164,6 +150,8 @@ proof fn sorted_is_readable(found: Understanding, is_listed: [Bool], list: [Size
   claim can_be_read_in_order(found, list)
 
   prove every at, sense in list { not list[..at].has(sense) }
+
+  // What a sense needs takes fewer steps, so it's sorted earlier.
   prove every at, sense in list {
     every other in 0..list.size {
       if needs(found, sense, list[other]) { other < at }
@@ -174,9 +162,5 @@ proof fn sorted_is_readable(found: Understanding, is_listed: [Bool], list: [Size
     every used in 0..is_listed.size {
       if needs(found, sense, used) { list.has(used) and list[..at].has(used) }
     }
-  }
-
-  prove every at, sense in list {
-    if not found.is_given[sense] { is_defined_by(found.lexicon.definitions[sense], list[..at]) }
   }
 }

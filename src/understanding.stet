@@ -71,7 +71,6 @@ fn record(edit steps: List<Size?>, senses: Set<Size>, step: Size) {
   }
 
   for sense in senses {
-    invariant steps.size == old steps.size
     invariant every other in 0..steps.size {
       steps[other]
         == if senses.has(other) and not _rest.has(other) { some(step) } else { (old steps)[other] }
