@@ -73,5 +73,22 @@ fn numbered(links: [Id<Senses>?], numbers: Map<Id<Senses>, Size>) -> Definition 
 }
 
 pub fn Dictionary.number_of(self, id: Id<Senses>) -> Size? {
+  // An id finds that very sense, whatever gaps the ids have, and finds none only if it's not there.
+  claim if result is some(number) { number < @entries.size and @entries[number].sense.id == id }
+  claim (result is none) == every entry in @entries { entry.sense.id != id }
+
   @entries.find_where(entry => entry.sense.id == id)
+}
+
+// An id that names no sense is ignored.
+pub fn Dictionary.numbers_of(self, ids: [Id<Senses>]) -> Set<Size> {
+  claim every number, entry in @entries { result.has(number) == ids.has(entry.sense.id) }
+
+  wanted = Set.of(ids)
+  var numbers = Set<Size>()
+  for number, entry in @entries {
+    if wanted.has(entry.sense.id) { numbers.add(number) }
+  }
+
+  numbers
 }

@@ -424,6 +424,31 @@ test "drawing the suggested picture unlocks what was promised" {
   })
 }
 
+test "after a deletion, an id in a path or in skip still means its own sense" {
+  with_server(() => {
+    (typo, fire, flame) = (add_sense("pia"), add_sense("paia"), add_sense("lait"))
+    (wood, fence, _) = (add_sense("diwai"), add_sense("banis"), add_sense("lo"))
+    define(fire, [flame])
+    define(flame, [fire])
+    define(fence, [wood])
+    mark_known(wood)
+    expect admin().delete("/senses/{typo}").status() == 204
+
+    expect ids_at("/senses/{wood}/reading-list", "senses") == [wood]
+    expect ids_at("/senses/{fence}/reading-list", "senses") == [wood, fence]
+    for id in [fire, flame, wood, fence] {
+      expect admin().get("/senses/{id}/understanding").int_at("sense.id") == id
+    }
+
+    expect admin().get("/senses/{typo}/reading-list").status() == 404
+    expect admin().get("/senses/{typo}/understanding").status() == 404
+    for (skipped, other) in [(fire, flame), (flame, fire)] {
+      reply = admin().get("/picture-suggestions?skip={typo}&skip={skipped}")
+      expect reply.int_at("pictures.size") == 1 and reply.int_at("pictures.0.sense.id") == other
+    }
+  })
+}
+
 // ## Roles
 
 fn set_up_people(name: Str) -> Customer {

@@ -77,6 +77,8 @@ fn Search.undo(edit self, effect: Effect) {
 // Tries the stuck senses, and leaves the search as it was. Returns none if no picture would help
 // another sense or break a circle.
 pub fn Search.best_picture(edit self, aim: Aim, skipped: Set<Size>) -> Size? {
+  claim if result is some(sense) { not skipped.has(sense) }
+
   var best: Size? = none, best_score = (0, 0)
 
   // A sense that another picture would free can't unlock more than that picture does.

@@ -9,6 +9,9 @@ import ./understanding { Understanding }
 pub data Picture { sense: Size, unlocks: Int }
 
 pub fn suggest(found: Understanding, limit: Size, skipped: Set<Size>) -> List<Picture> {
+  claim result.size <= limit
+  claim every picture in result { not skipped.has(picture.sense) }
+
   quick = counted(found, choose(found, :most_unlocked, limit, skipped))
   patient = counted(found, choose(found, :most_progress, limit, skipped))
   if total_unlocked(patient) > total_unlocked(quick) { patient } else { quick }
@@ -17,6 +20,9 @@ pub fn suggest(found: Understanding, limit: Size, skipped: Set<Size>) -> List<Pi
 pub fn total_unlocked(pictures: [Picture]) -> Int { pictures.sum(picture => picture.unlocks) }
 
 fn choose(found: Understanding, aim: Aim, limit: Size, skipped: Set<Size>) -> List<Size> {
+  claim result.size <= limit
+  claim every sense in result { not skipped.has(sense) }
+
   var chosen = List<Size>()
 
   // A later picture can make an earlier one needless. The second pass fills the places this frees.
@@ -38,6 +44,9 @@ fn choose(found: Understanding, aim: Aim, limit: Size, skipped: Set<Size>) -> Li
 
 // Keeps a picture only if leaving it out would lose another sense, or leave a circle unbroken.
 fn drop_needless(found: Understanding, edit chosen: List<Size>) {
+  claim chosen.size <= old chosen.size
+  claim every sense in chosen { (old chosen).has(sense) }
+
   var stuck_count = with_pictures(found, chosen).stuck_count()
   for at in reverse 0..chosen.size {
     sense = chosen.remove(at)
@@ -57,6 +66,8 @@ fn is_on_a_circle(found: Understanding, sense: Size) -> Bool {
 
 // The counts come from the same code that will judge the dictionary once the pictures are drawn.
 fn counted(found: Understanding, chosen: [Size]) -> List<Picture> {
+  claim result.map(picture => picture.sense) == chosen
+
   var pictures = List<Picture>(), stuck_before = found.stuck_count()
   for at, sense in chosen {
     stuck_after = with_pictures(found, chosen[..at + 1]).stuck_count()

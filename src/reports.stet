@@ -69,6 +69,10 @@ fn show_reading_list(caller: SignedIn<Text>, request: Request) -> ReadingList {
 }
 
 fn show_reading_list_for(caller: SignedIn<Text>, request: Request, id: Id<Senses>) -> ReadingList {
+  claim if succeeds {
+    any sense in result.senses { sense.id == id }
+  }
+
   book = load(caller, request)
   list = reading.list_for(book.understanding, error.found(book.number_of(id)))
     else fail error.conflict("That sense can't be understood yet.", code: "stuck")
@@ -100,6 +104,8 @@ data Explanation is Json {
 }
 
 fn explain(caller: SignedIn<Text>, request: Request, id: Id<Senses>) -> Explanation {
+  claim if succeeds { result.sense.id == id }
+
   book = load(caller, request)
   number = error.found(book.number_of(id))
   found = request.compute(() => obstacles.find(book.understanding, number))
@@ -124,10 +130,14 @@ fn suggest_pictures(
   request: Request,
   wanted: PictureRequest,
 ) -> Suggestions {
+  claim if succeeds { result.pictures.size <= wanted.limit }
+  claim if succeeds {
+    every picture in result.pictures { not wanted.skip.has(picture.sense.id) }
+  }
+
   book = load(caller, request)
   chosen = request.compute(() => {
-    skipped = Set.of(wanted.skip.filter_map(id => book.number_of(id)))
-    pictures.suggest(book.understanding, wanted.limit, skipped)
+    pictures.suggest(book.understanding, wanted.limit, book.numbers_of(wanted.skip))
   })
 
   stuck_now = book.understanding.stuck_count()
