@@ -30,6 +30,8 @@ test "each picture unlocks what it promises, and none is wasted" (seed: u64, mos
   pictures = suggest(found, limit, Set.of([skipped]))
   senses = pictures.map(picture => picture.sense)
   expect senses.size <= limit and not senses.has(skipped)
+  expect found.stuck_count() - stuck_after(found, pictures)
+    == senses.size + total_unlocked(pictures)
 
   for at, picture in pictures {
     expect freed_by(found, senses[..at + 1]).size

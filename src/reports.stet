@@ -136,14 +136,14 @@ fn suggest_pictures(
   }
 
   book = load(caller, request)
-  chosen = request.compute(() => {
-    pictures.suggest(book.understanding, wanted.limit, book.numbers_of(wanted.skip))
+  (chosen, stuck_after) = request.compute(() => {
+    list = pictures.suggest(book.understanding, wanted.limit, book.numbers_of(wanted.skip))
+    (list, pictures.stuck_after(book.understanding, list))
   })
 
-  stuck_now = book.understanding.stuck_count()
   Suggestions {
-    stuck_now,
-    stuck_after: stuck_now - chosen.size - pictures.total_unlocked(chosen),
+    stuck_now: book.understanding.stuck_count(),
+    stuck_after,
     pictures: chosen.map(picture => PictureView {
       sense: view(book, picture.sense),
       unlocks: picture.unlocks,

@@ -165,6 +165,23 @@ pub proof fn steps_are_exact(found: Understanding, sense: Int, depth: Int) {
   }
 }
 
+pub proof fn has_steps_if_learnable(found: Understanding, sense: Int) {
+  require 0 <= sense < found.steps.size
+  claim (found.steps[sense] is not none) == any depth: Size {
+    can_learn(found.lexicon.definitions, found.is_given, sense, depth)
+  }
+
+  if found.steps[sense] is some(count) {
+    steps_are_exact(found, sense, count)
+  } else {
+    prove every depth: Size {
+      not can_learn(found.lexicon.definitions, found.is_given, sense, depth)
+    } by {
+      steps_are_exact(found, sense, depth)
+    }
+  }
+}
+
 // A child is never sent round in circles. If none of some senses is known or illustrated, and each
 // is defined with one of the others, then none of them is called understandable.
 pub proof fn a_circle_never_explains_itself(found: Understanding, circle: [Size], sense: Size) {
