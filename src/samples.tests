@@ -62,6 +62,17 @@ pub fn leads_to(definitions: [Definition], is_included: [Bool]) -> Set<(Size, Si
   pairs
 }
 
+// Groups the senses that lead to one another, the largest group first.
+pub fn circles_among(senses: [Size], leads: Set<(Size, Size)>) -> List<List<Size>> {
+  var groups = List<List<Size>>()
+  for a in senses {
+    group = senses.filter(b => leads.has((a, b)) and leads.has((b, a)))
+    if group.first() == a { groups.push(group) }
+  }
+
+  groups.sorted_by(group => -group.size)
+}
+
 // Returns the senses that the child can only learn once these pictures are drawn.
 pub fn freed_by(found: Understanding, pictures: [Size]) -> List<Size> {
   var is_given = copy found.is_given, freed = List<Size>()
