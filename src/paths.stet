@@ -1,12 +1,14 @@
 // Where following definitions leads, when only some of the senses are included.
 import ./lexicon { Lexicon }
 
-// Whether both senses are included, and the first is defined with the second.
+pub spec fn is_defined_with(lexicon: Lexicon, user: Size, used: Size) -> Bool {
+  user < lexicon.definitions.size and lexicon.definitions[user].has(some(used))
+}
+
 pub spec fn links_to(lexicon: Lexicon, is_included: [Bool], user: Size, used: Size) -> Bool {
   is_included.get(user) == true
     and is_included.get(used) == true
-    and user < lexicon.definitions.size
-    and lexicon.definitions[user].has(some(used))
+    and is_defined_with(lexicon, user, used)
 }
 
 // Whether following one link or more gets from `start` to `end`.
@@ -33,18 +35,41 @@ spec fn leads_within(
   }
 }
 
+pub spec fn lead_to_each_other(lexicon: Lexicon, is_included: [Bool], a: Size, b: Size) -> Bool {
+  leads_to(lexicon, is_included, a, b) and leads_to(lexicon, is_included, b, a)
+}
+
+// Whether the senses that are left are some of the included ones, with all or none of each circle.
+pub spec fn splits_no_circle(lexicon: Lexicon, is_included: [Bool], is_left: [Bool]) -> Bool {
+  every sense: Size {
+    if is_left.get(sense) == true {
+      is_included.get(sense) == true and every other: Size {
+        if lead_to_each_other(lexicon, is_included, sense, other) { is_left.get(other) == true }
+      }
+    }
+  }
+}
+
+pub spec fn is_search_from(
+  lexicon: Lexicon,
+  is_included: [Bool],
+  start: Size,
+  reached: Map<Size, Size>,
+) -> Bool {
+  (every sense: Size {
+    reached.has(sense) == leads_to(lexicon, is_included, start, sense)
+  })
+    and every sense, user in reached {
+      links_to(lexicon, is_included, user, sense) and (user == start or reached.has(user))
+    }
+}
+
 // Returns each sense that `start` leads to, with the sense before it on a shortest way there. It
 // only has `start` itself if that's on a circle.
 pub fn reached_from(lexicon: Lexicon, is_included: [Bool], start: Size) -> Map<Size, Size> {
   require is_included.size == lexicon.definitions.size
   require start < is_included.size and is_included[start]
-  claim every sense: Size {
-    result.has(sense) == leads_to(lexicon, is_included, start, sense)
-  }
-
-  claim every sense, user in result {
-    links_to(lexicon, is_included, user, sense) and (user == start or result.has(user))
-  }
+  claim is_search_from(lexicon, is_included, start, result)
 
   var reached = Map<Size, Size>(), queue: List<Size> = [start], done: Size = 0
   while done < queue.size {
@@ -176,4 +201,124 @@ proof fn never_leaves_within(
   } by {
     never_leaves_within(lexicon, is_included, start, user, links - 1, is_inside)
   }
+}
+
+pub proof fn leads_on(lexicon: Lexicon, is_included: [Bool], start: Size, via: Size) {
+  require leads_to(lexicon, is_included, start, via)
+  claim every end: Size {
+    if leads_to(lexicon, is_included, via, end) { leads_to(lexicon, is_included, start, end) }
+  }
+
+  follows_every_link(lexicon, is_included, start)
+  never_leaves(lexicon, is_included, via, sense => leads_to(lexicon, is_included, start, sense))
+}
+
+proof fn follows_every_link(lexicon: Lexicon, is_included: [Bool], start: Size) {
+  claim every user: Size {
+    every used: Size {
+      if links_to(lexicon, is_included, user, used)
+          and (user == start or leads_to(lexicon, is_included, start, user)) {
+        leads_to(lexicon, is_included, start, used)
+      }
+    }
+  } by {
+    one_more_link(lexicon, is_included, start, user, used)
+  }
+}
+
+pub proof fn circles_that_meet_are_one(lexicon: Lexicon, is_included: [Bool], start: Size) {
+  claim every member: Size {
+    every other: Size {
+      if lead_to_each_other(lexicon, is_included, start, member) {
+        lead_to_each_other(lexicon, is_included, start, other)
+          == lead_to_each_other(lexicon, is_included, member, other)
+      }
+    }
+  } by {
+    leads_on(lexicon, is_included, start, member)
+    leads_on(lexicon, is_included, member, start)
+    if leads_to(lexicon, is_included, other, start) { leads_on(lexicon, is_included, other, start) }
+    if leads_to(lexicon, is_included, other, member) {
+      leads_on(lexicon, is_included, other, member)
+    }
+  }
+}
+
+pub proof fn taking_a_circle_splits_none(
+  lexicon: Lexicon,
+  is_included: [Bool],
+  was_left: [Bool],
+  is_left: [Bool],
+  start: Size,
+) {
+  require splits_no_circle(lexicon, is_included, was_left)
+  require every sense: Size {
+    (is_left.get(sense) == true)
+      == (was_left.get(sense) == true
+        and sense != start
+        and not lead_to_each_other(lexicon, is_included, start, sense))
+  }
+
+  claim splits_no_circle(lexicon, is_included, is_left)
+
+  circles_that_meet_are_one(lexicon, is_included, start)
+}
+
+// Leaving out other circles, or senses that are on none, doesn't change the circle of `start`.
+pub proof fn circle_is_kept(lexicon: Lexicon, is_included: [Bool], is_left: [Bool], start: Size) {
+  require splits_no_circle(lexicon, is_included, is_left) and is_left.get(start) == true
+  claim every other: Size {
+    lead_to_each_other(lexicon, is_left, start, other)
+      == lead_to_each_other(lexicon, is_included, start, other)
+  } by {
+    no_way_is_gained(lexicon, is_included, is_left, start)
+    no_way_is_gained(lexicon, is_included, is_left, other)
+    if lead_to_each_other(lexicon, is_included, start, other) {
+      no_way_round_is_lost(lexicon, is_included, is_left, start, other)
+      no_way_round_is_lost(lexicon, is_included, is_left, other, start)
+    }
+  }
+}
+
+proof fn no_way_is_gained(lexicon: Lexicon, is_included: [Bool], is_left: [Bool], start: Size) {
+  require splits_no_circle(lexicon, is_included, is_left)
+  claim every end: Size {
+    if leads_to(lexicon, is_left, start, end) { leads_to(lexicon, is_included, start, end) }
+  }
+
+  follows_every_link(lexicon, is_included, start)
+  never_leaves(lexicon, is_left, start, sense => leads_to(lexicon, is_included, start, sense))
+}
+
+proof fn no_way_round_is_lost(
+  lexicon: Lexicon,
+  is_included: [Bool],
+  is_left: [Bool],
+  start: Size,
+  end: Size,
+) {
+  require splits_no_circle(lexicon, is_included, is_left) and is_left.get(start) == true
+  require lead_to_each_other(lexicon, is_included, start, end)
+  claim leads_to(lexicon, is_left, start, end)
+
+  // Each sense on the way leads back to `start` too, so it's still there.
+  prove every user: Size {
+    every used: Size {
+      if links_to(lexicon, is_included, user, used)
+          and leads_to(lexicon, is_included, used, start) {
+        leads_to(lexicon, is_included, user, start)
+      }
+    }
+  } by {
+    one_more_link(lexicon, is_included, user, user, used)
+    leads_on(lexicon, is_included, user, used)
+  }
+
+  follows_every_link(lexicon, is_included, start)
+  follows_every_link(lexicon, is_left, start)
+  never_leaves(lexicon, is_included, start, sense => {
+    leads_to(lexicon, is_included, start, sense)
+      and (leads_to(lexicon, is_left, start, sense)
+        or not leads_to(lexicon, is_included, sense, start))
+  })
 }
