@@ -54,6 +54,16 @@ test "an admin finds an account, and takes its token away" {
   })
 }
 
+test "ADMIN_TOKEN still signs in after account 1's token is replaced or ended" {
+  with_server(() => {
+    stored = with_token("stored", admin().post("/accounts/1/token", "").text_at("token"))
+    expect stored.get("/accounts").status() == 200 and admin().get("/accounts").status() == 200
+
+    expect stored.delete("/accounts/1/token").status() == 204
+    expect stored.get("/accounts").status() == 401 and admin().get("/accounts").status() == 200
+  })
+}
+
 // ## Senses
 
 fn label(spelling: Str, hint: Str = "") -> Text {
@@ -322,8 +332,37 @@ test "understanding follows the marks and the links as they change" {
     illustrate(pig)
     expect all_steps() == [2, 1, 0, 0]
     define(fence, [wood, none])
-    expect senses_at("/understanding", "senses").map(sense => sense.status).join(" ")
-      == "stuck stuck known illustrated"
+    expect all_statuses() == "stuck stuck known illustrated"
+  })
+}
+
+fn all_statuses() -> Text {
+  senses_at("/understanding", "senses").map(sense => sense.status).join(" ")
+}
+
+test "a sense with both marks is called known, and either one keeps it understandable" {
+  (first, second, status) = each(("known", "picture", "illustrated"), ("picture", "known", "known"))
+  with_server(() => {
+    (wood, fence) = (add_sense("diwai"), add_sense("banis"))
+    define(fence, [wood])
+    mark_known(wood)
+    illustrate(wood)
+    expect all_statuses() == "known explained" and all_steps() == [0, 1]
+
+    expect admin().delete("/senses/{wood}/{first}").status() == 204
+    expect all_statuses() == "{status} explained" and all_steps() == [0, 1]
+    expect admin().delete("/senses/{wood}/{second}").status() == 204
+    expect all_statuses() == "stuck stuck"
+  })
+}
+
+test "a marked sense keeps its mark when a contributor rewrites its definition" {
+  with_server(() => {
+    (ann, wood, pig) = (add_person("ann", :contributor), add_sense("diwai"), add_sense("pik"))
+    mark_known(wood)
+    illustrate(pig)
+    for id in [wood, pig] { expect put_definition(ann, id, [none]).status() == 200 }
+    expect all_statuses() == "known illustrated"
   })
 }
 
