@@ -1,11 +1,13 @@
 // These tests run the real server beside an empty database, on a simulated network and clock.
 import json
 import keys { FakeKeys }
+import random
 import tasks
 import server/access_test { Customer }
 import server/db { Schema }
 import server/scenarios { Reply, TestClient, anonymous, as_user }
 import server/test_db
+import ./samples
 
 with scenarios
 
@@ -310,9 +312,11 @@ test "when one person deletes a sense as another links to it, only one succeeds"
 
 data ShownSense is json.Json { id: Int, spelling: Text, status: Text, steps: Int? }
 
-fn senses_at(path: Str, field: Str) -> List<ShownSense> {
-  json.decode<List<ShownSense>>(admin().get(path).json_at(field))
+fn senses_in(reply: Reply, field: Str) -> List<ShownSense> {
+  json.decode<List<ShownSense>>(reply.json_at(field))
 }
+
+fn senses_at(path: Str, field: Str) -> List<ShownSense> { senses_in(admin().get(path), field) }
 
 fn all_steps() -> List<Int?> {
   senses_at("/understanding", "senses").map(sense => sense.steps)
@@ -485,6 +489,209 @@ test "after a deletion, an id in a path or in skip still means its own sense" {
       reply = admin().get("/picture-suggestions?skip={typo}&skip={skipped}")
       expect reply.int_at("pictures.size") == 1 and reply.int_at("pictures.0.sense.id") == other
     }
+  })
+}
+
+// ## The whole server against a plain model
+
+// Actions name a sense by its place among those that are left, so that they seldom miss.
+type Place = Int where 0 <= it < 6
+type Places = List<Place?> where it.size <= 3
+type Mark = known | picture
+
+type Action =
+  | add
+  | delete(Place)
+  | define(Place, Places)
+  | link_first_word(Place, Place?)
+  | toggle(Place, Mark)
+
+type Actions = List<Action> where it.size <= 8
+
+data ModelSense { id: Int, links: List<Int?> = [], marks: Set<Mark> = Set() }
+type Model { senses: List<ModelSense> = [], deleted: List<Int> = [] }
+
+fn Model.id_at(self, place: Place) -> Int { @senses[place % @senses.size].id }
+
+// Takes the action on both the server and the model.
+fn Model.act(edit self, action: Action) {
+  if @senses.is_empty() and action is not :add { return }
+  match action {
+    :add => @senses.push(ModelSense { id: add_sense("sip", "{@senses.size + @deleted.size}") })
+    :delete(place) => {
+      id = @id_at(place)
+      is_used = @senses.any(sense => sense.id != id and sense.links.has(id))
+      expect admin().delete("/senses/{id}").status() == if is_used { 409 } else { 204 }
+      if not is_used { @deleted.push(@senses.remove(place % @senses.size).id) }
+    }
+    :define(place, words) => {
+      links = words.map(word => word.map(used => @id_at(used)))
+      define(@id_at(place), links)
+      @senses[place % @senses.size].links = links
+    }
+    :link_first_word(place, used) => {
+      if @senses[place % @senses.size].links.is_empty() { return }
+      word = admin().get("/senses/{@id_at(place)}/definition").int_at("words.0.id")
+      meaning = used.map(at => @id_at(at))
+      reply = if meaning is some(id) {
+        link(admin(), word, id)
+      } else {
+        admin().delete("/words/{word}/link")
+      }
+
+      expect reply.status() == 204
+      @senses[place % @senses.size].links[0] = meaning
+    }
+    :toggle(place, mark) => {
+      edit sense = @senses[place % @senses.size]
+      is_new = sense.marks.add(mark)
+      if not is_new { sense.marks.retain(other => other != mark) }
+      path = "/senses/{sense.id}/{mark.name}"
+      expect (if is_new { admin().put(path, sketch) } else { admin().delete(path) }).status() == 204
+    }
+  }
+}
+
+fn Model.definitions(self) -> List<List<Size?>> {
+  ids = @senses.map(sense => sense.id)
+  @senses.map(sense => sense.links.map(id => ids.find(try id)))
+}
+
+// The steps of each sense, once the senses with these ids are drawn too.
+fn Model.steps(self, drawn: [Int] = []) -> List<Size?> {
+  is_given = @senses.map(sense => not sense.marks.is_empty() or drawn.has(sense.id))
+  samples.days_to_learn(@definitions(), is_given)
+}
+
+fn Model.stuck_count(self, drawn: [Int] = []) -> Int { @steps(drawn).count(steps => steps is none) }
+
+fn Model.places(self) -> List<Size> { List.filled_by(@senses.size, place => Size(place)) }
+
+fn Model.shown(self, places: [Size]) -> List<ShownSense> {
+  places.map(place => {
+    (sense, steps) = (@senses[place], @steps()[place])
+    status = match steps {
+      none => "stuck"
+      some(0) => if sense.marks.has(:known) { "known" } else { "illustrated" }
+      some(_) => "explained"
+    }
+
+    ShownSense { id: sense.id, spelling: "sip", status, steps }
+  })
+}
+
+fn Model.expect_circles(self, reply: Reply, groups: [List<Size>]) {
+  expect reply.int_at("circles.size") == groups.size
+  for at, group in groups {
+    expect senses_in(reply, "circles.{at}.senses") == @shown(group)
+    example = senses_in(reply, "circles.{at}.example").map(sense => sense.id)
+    expect not example.is_empty()
+    for step, id in example {
+      next = example[(step + 1) % example.size]
+      expect group.any(place => @senses[place].id == id and @senses[place].links.has(next))
+    }
+  }
+}
+
+fn Model.expect_whole_reports(self) {
+  (places, steps) = (@places(), @steps())
+  readable =
+    places.filter(place => steps[place] is not none).sorted_by(place => steps[place] else 0)
+  overview = admin().get("/understanding")
+  expect senses_in(overview, "senses") == @shown(places)
+  expect overview.int_at("understandable") == readable.size
+  expect overview.int_at("stuck") == @stuck_count()
+  expect senses_at("/reading-list", "senses") == @shown(readable)
+
+  for include_broken in [false, true] {
+    is_included = @senses.map(sense => include_broken or sense.marks.is_empty())
+    groups = samples.circles_among(places, samples.leads_to(@definitions(), is_included))
+    @expect_circles(admin().get("/circles?include_broken={include_broken}"), groups)
+  }
+}
+
+fn Model.expect_reports_on(self, goal: Size) {
+  (definitions, steps) = (@definitions(), @steps())
+  leads = samples.leads_to(definitions, @senses.map(sense => sense.marks.is_empty()))
+  opened = @places().filter(
+    place => @senses[place].marks.is_empty() and (place == goal or leads.has((goal, place)))
+  )
+
+  stuck = opened.filter(place => steps[place] is none)
+  why = admin().get("/senses/{@senses[goal].id}/understanding")
+  expect [json.decode<ShownSense>(why.json_at("sense"))] == @shown([goal])
+  expect senses_in(why, "undefined") == @shown(stuck.filter(at => definitions[at].is_empty()))
+  expect senses_in(why, "with_unlinked_words")
+    == @shown(stuck.filter(at => definitions[at].has(none)))
+  @expect_circles(why, samples.circles_among(stuck, leads))
+
+  list = admin().get("/senses/{@senses[goal].id}/reading-list")
+  if steps[goal] is none {
+    expect list.status() == 409
+  } else {
+    needed = @places().filter(at => at == goal or opened.any(user => definitions[user].has(at)))
+    expect senses_in(list, "senses") == @shown(needed.sorted_by(at => steps[at] else 0))
+  }
+}
+
+fn Model.expect_suggestions(self, skipped: Int) {
+  reply = admin().get("/picture-suggestions?skip={skipped}")
+  var drawn = List<Int>()
+  for at in 0..reply.int_at("pictures.size") {
+    stuck_before = @stuck_count(drawn)
+    drawn.push(reply.int_at("pictures.{at}.sense.id"))
+    expect reply.int_at("pictures.{at}.unlocks") == stuck_before - @stuck_count(drawn) - 1
+  }
+
+  expect not drawn.has(skipped)
+  expect reply.int_at("stuck_now") == @stuck_count()
+  expect reply.int_at("stuck_after") == @stuck_count(drawn)
+
+  // No other sense was skipped, since none would do better alone.
+  for sense in @senses {
+    if sense.id != skipped {
+      expect @stuck_count(drawn) + drawn.size <= @stuck_count([sense.id]) + 1
+    }
+  }
+}
+
+fn Model.expect_reports(self) {
+  @expect_whole_reports()
+  for place, sense in @senses {
+    @expect_reports_on(place)
+    @expect_suggestions(sense.id)
+  }
+
+  for id in @deleted {
+    expect admin().get("/senses/{id}/understanding").status() == 404
+    expect admin().get("/senses/{id}/reading-list").status() == 404
+    @expect_suggestions(id)
+  }
+}
+
+// Six senses of one spelling, whose ids have gaps.
+fn made_up_start(seed: u64) -> List<Action> {
+  var rng = random.new(seed), actions = List.filled(8, Action.add)
+  for _ in 0..2 { actions.push(:delete(rng.below(6))) }
+  for place in 0..6 {
+    actions.push(:define(place, List.filled_by(rng.below(3), _ => some(Place(rng.below(6))))))
+    if rng.below(3) == 0 { actions.push(:toggle(place, Mark.all[rng.below(2)])) }
+  }
+
+  actions
+}
+
+test "every report agrees with a plain model, before and after any edits" (
+  seed: u64,
+  edits: Actions,
+) {
+  set_time_limit(5m)
+  with_server(() => {
+    var model = Model {}
+    for action in made_up_start(seed) { model.act(action) }
+    model.expect_reports()
+    for action in edits { model.act(action) }
+    model.expect_reports()
   })
 }
 
