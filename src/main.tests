@@ -492,6 +492,25 @@ test "after a deletion, an id in a path or in skip still means its own sense" {
   })
 }
 
+test "reports that are read while others write each show the dictionary as it once was" {
+  with_server(() => {
+    (wood, fence, pen) = (add_sense("diwai"), add_sense("banis"), add_sense("banis pik"))
+    mark_known(wood)
+    define(pen, [wood])
+    moments: List<List<Int?>> = [[0, none, 1], [0, none], [none, none]]
+
+    _ = simulate(only: [], () => tasks.map_index(3, person => {
+      if person == 0 {
+        expect admin().delete("/senses/{pen}").status() == 204
+        expect admin().delete("/senses/{wood}/known").status() == 204
+        define(fence, [wood])
+      } else {
+        for _ in 0..3 { expect moments.has(all_steps()) }
+      }
+    }))
+  })
+}
+
 // ## The whole server against a plain model
 
 // Actions name a sense by its place among those that are left, so that they seldom miss.

@@ -11,9 +11,11 @@ import subprocess
 import sys
 import time
 import urllib.request
+from concurrent.futures import ThreadPoolExecutor
 
 SENSES, MOST_WORDS = map(int, sys.argv[1:] or [20_000, 12])
 TOKEN = "the admin's token for this script"
+PSQL = ["psql", "-qXAt", "-v", "ON_ERROR_STOP=1", os.environ["DATABASE_URL"]]
 
 
 def call(method, path, body=None):
@@ -67,8 +69,7 @@ def store(definitions, known):
     for sense, words in definitions.items():
         lines += [f"{sense},{at},w,{word or ''}" for at, word in enumerate(words)]
     lines += ["\\.", "analyze sense, word;"]
-    psql = ["psql", "-qX", "-v", "ON_ERROR_STOP=1", os.environ["DATABASE_URL"]]
-    subprocess.run(psql, input="\n".join(lines), text=True, check=True)
+    subprocess.run(PSQL, input="\n".join(lines), text=True, check=True)
 
 
 def model_steps(definitions, given):
@@ -128,6 +129,40 @@ def check_largest_definition():
     assert [{"text": word["text"], "sense_id": word["sense_id"]} for word in saved] == words
 
 
+def read_during_write(path, table, write):
+    """Holds a report up when it gets to `table`, and commits `write` before letting it go on."""
+    with ThreadPoolExecutor() as pool, subprocess.Popen(
+        PSQL, stdin=subprocess.PIPE, stdout=subprocess.PIPE, text=True
+    ) as writer:
+
+        def ask(sql):
+            print(sql, file=writer.stdin, flush=True)
+            return writer.stdout.readline().strip() == "t"
+
+        assert ask(f"begin; lock table {table}; select true;")
+        reading = pool.submit(report, path)
+        while not ask("select bool_or(pg_backend_pid() = any(pg_blocking_pids(pid))) from pg_locks;"):
+            assert not reading.done(), "the report didn't wait for the table"
+            time.sleep(0.01)
+        assert ask(f"{write}; commit; select true;")
+        return reading.result()
+
+
+def check_one_moment():
+    """Two senses swap parts in one commit. The old marks with the new words, or the other way
+    round, would make both understandable, which they never are."""
+    fire, smoke = (json.loads(call("POST", "/senses", {"spelling": word}))["id"] for word in ["paia", "smok"])
+    call("PUT", f"/senses/{fire}/known")
+    call("PUT", f"/senses/{fire}/definition", {"words": [{"text": "smok", "sense_id": smoke}]})
+    swap = f"""
+        update sense set is_known = not is_known where id in ({fire}, {smoke});
+        update word set entry_id = sense_id, sense_id = entry_id where entry_id in ({fire}, {smoke})"""
+    for table in ["word", "sense"]:
+        senses = read_during_write("/understanding", table, swap)["senses"]
+        steps = [sense["steps"] for sense in senses if sense["id"] in (fire, smoke)]
+        assert steps in ([0, None], [None, 0]), steps
+
+
 def main():
     if not shutil.which("psql"):
         with open(os.environ["SKIP_FILE"], "w") as reason:
@@ -141,6 +176,7 @@ def main():
         store(definitions, known)
         check_reports(definitions, known)
         check_largest_definition()
+        check_one_moment()
     finally:
         server.terminate()
         server.wait()
