@@ -26,6 +26,9 @@ SPEC.md leaves these open. Each says what the service does until the owner decid
 5. Every circle that's reported is real, and no sense that's caught in one is missed.
 6. Drawing the suggested pictures unlocks as many senses as was promised.
 7. Only a reviewer decides what children know and what has a picture.
+8. An id in a path or in `skip` means that very sense, whatever has been deleted.
+9. A stuck sense is shown all that holds it back, and nothing else.
+10. A report comes from one moment of the dictionary, whoever is writing meanwhile.
 
 ## Other rules
 - Spellings and hints are stored as they were typed. They're compared without regard to case,
@@ -37,6 +40,7 @@ SPEC.md leaves these open. Each says what the service does until the owner decid
 - A contributor may rewrite the definition of a known or illustrated sense, which keeps its mark.
 - A sense that's both known and illustrated has the status `known`.
 - In a reading list, senses that take the same number of steps are in the order they were added.
+- The largest circle comes first. Its senses, and circles of one size, are in the order they were added.
 - A sense with no definition may be suggested for a picture, if that helps others.
 - The suggestions may be fewer than `limit`. An id in `skip` that names no sense is ignored.
 - An account's role is fixed. To change it, take the token away and add another account.

@@ -78,15 +78,31 @@ For any senses and links that are read from the database:
 - A reading list has no entry twice, and puts each after all those that it needs. The whole list has
   every understandable entry. A list for one sense has that sense, what it needs, and nothing else
   (src/reading.stet).
+- Every circle is real: its senses all lead to one another, it has every sense that does so, and its
+  example is a way round among them. A sense that leads back to itself is in exactly one circle
+  (src/circles.stet).
+- A stuck sense's obstacles are exactly the undefined senses, the senses with unlinked words and the
+  circles that are met by starting at it and going through stuck senses alone (src/obstacles.stet).
+- Each suggested picture unlocks exactly as many other senses as it says, once those before it are
+  drawn, and `stuck_after` is how many are stuck once they all are (src/pictures.stet).
+- An id finds that very sense, whatever gaps the ids have, and finds nothing only if there's no such
+  sense (src/dictionary.stet). An explanation is of the sense in its path, a reading list for one sense
+  has that sense, and the suggestions keep to `limit` and have no sense from `skip` (src/reports.stet).
+
+These proofs are about the answers that are given. They don't show that a report finishes, or never
+ends with an error.
 
 ## What's only tested
-- Saving and loading the dictionary, and turning the answers above into replies. The tests run the
-  server on Postgres, with people writing at the same time, and test/large.py runs it on 20,000 senses.
-- That each circle is real and none is missed, that a stuck sense's obstacles are all that hold it
-  back, and that pictures unlock what was promised. These are compared with slow, plain models.
-- That each suggested picture helps another sense or breaks a circle, and that a list unlocks at least
-  as many as any one picture would. It may not be the best possible list.
-- Who may do what.
+- Saving and loading the dictionary, choosing the senses that `/circles` looks among, and turning the
+  answers above into replies. Every report of the server, on Postgres, is compared with a slow, plain
+  model after generated edits and deletions. test/large.py runs the reports on 20,000 senses.
+- That people can write at the same time, and that a report comes from one moment while they do.
+  test/large.py commits a write in the middle of a report. It needs psql, and is skipped without it.
+- That the largest circle comes first, and that each example is a shortest way round from its start.
+- That the suggestions are any good: each picture helps another sense or breaks a circle, and a list
+  unlocks at least as many as any one picture would. It may not be the best possible list.
+- Who may do what, and which tokens sign in.
 
+## What's checked as it runs
 The database checks on every write that a link points to a sense that exists, and that no two senses
 have the same spelling and hint.
