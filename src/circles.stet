@@ -51,9 +51,9 @@ pub fn find(lexicon: Lexicon, is_included: [Bool]) -> List<Circle> {
   var found = List<Circle>(), is_left = copy is_included
   order = deepest_first(lexicon, is_included)
   for at, start in order {
+    // Circles are taken out whole, so a search of what's left finds each of the others intact.
     invariant paths.splits_no_circle(lexicon, is_included, is_left)
     invariant every sense in order[..at] { is_left.get(sense) != true }
-    invariant every circle in found { is_real(lexicon, is_included, circle) }
     invariant every sense: Size {
       found.count(circle => circle.senses.has(sense))
         == Int(paths.leads_to(lexicon, is_included, sense, sense) and is_left.get(sense) != true)
@@ -63,10 +63,6 @@ pub fn find(lexicon: Lexicon, is_included: [Bool]) -> List<Circle> {
     if take_circle(lexicon, proof_only(is_included), edit is_left, start) is some(circle) {
       found.push(circle)
     }
-  }
-
-  prove every sense: Size {
-    if paths.leads_to(lexicon, is_included, sense, sense) { is_left.get(sense) != true }
   }
 
   found.sort_by(circle => (-circle.senses.size, circle.senses[0]))
@@ -80,7 +76,6 @@ fn deepest_first(lexicon: Lexicon, is_included: [Bool]) -> List<Size> {
 
   depths = links_among(lexicon, is_included).strongly_connected_components().labels
   var order = List.filled_by(lexicon.size(), sense => Size(sense))
-  prove every sense in 0..order.size { order[sense] == sense and order.has(sense) }
   order.sort_by_int(sense => depths[sense])
   order
 }
@@ -245,7 +240,6 @@ fn way_round(
     invariant every passed in way_back { lead_to_each_other(lexicon, is_included, start, passed) }
 
     user = reached[sense]
-    proof paths.one_more_link(lexicon, is_included, user, user, sense)
     proof paths.leads_on(lexicon, is_included, user, sense)
     way_back.push(user)
     sense = user

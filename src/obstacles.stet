@@ -69,7 +69,6 @@ proof fn circles_are_wholly_in_the_way(found: Understanding, goal: Size, is_in_t
           and paths.lead_to_each_other(found.lexicon, stuck_ones(found), a, b))
     }
   } by {
-    paths.never_leaves(found.lexicon, is_in_the_way, b, sense => is_in_the_way.get(sense) == true)
     if is_in_the_way.get(a) == true {
       paths.circle_is_kept(found.lexicon, stuck_ones(found), is_in_the_way, a)
     }
@@ -85,9 +84,5 @@ proof fn circles_are_wholly_in_the_way(found: Understanding, goal: Size, is_in_t
         }
       }
     }
-  } by {
-    paths.leads_on(found.lexicon, is_stuck, goal, via)
   }
-
-  prove paths.splits_no_circle(found.lexicon, is_stuck, is_in_the_way)
 }

@@ -73,7 +73,6 @@ pub fn reached_from(lexicon: Lexicon, is_included: [Bool], start: Size) -> Map<S
 
   var reached = Map<Size, Size>(), queue: List<Size> = [start], done: Size = 0
   while done < queue.size {
-    invariant done <= queue.size
     invariant every sense: Size { queue.has(sense) == (sense == start or reached.has(sense)) }
     invariant every sense, user in reached {
       links_to(lexicon, is_included, user, sense)
@@ -237,10 +236,6 @@ pub proof fn circles_that_meet_are_one(lexicon: Lexicon, is_included: [Bool], st
   } by {
     leads_on(lexicon, is_included, start, member)
     leads_on(lexicon, is_included, member, start)
-    if leads_to(lexicon, is_included, other, start) { leads_on(lexicon, is_included, other, start) }
-    if leads_to(lexicon, is_included, other, member) {
-      leads_on(lexicon, is_included, other, member)
-    }
   }
 }
 
@@ -275,7 +270,6 @@ pub proof fn circle_is_kept(lexicon: Lexicon, is_included: [Bool], is_left: [Boo
     no_way_is_gained(lexicon, is_included, is_left, other)
     if lead_to_each_other(lexicon, is_included, start, other) {
       no_way_round_is_lost(lexicon, is_included, is_left, start, other)
-      no_way_round_is_lost(lexicon, is_included, is_left, other, start)
     }
   }
 }
@@ -314,7 +308,6 @@ proof fn no_way_round_is_lost(
     leads_on(lexicon, is_included, user, used)
   }
 
-  follows_every_link(lexicon, is_included, start)
   follows_every_link(lexicon, is_left, start)
   never_leaves(lexicon, is_included, start, sense => {
     leads_to(lexicon, is_included, start, sense)

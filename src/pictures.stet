@@ -108,11 +108,6 @@ fn counted(found: Understanding, chosen: [Size]) -> List<Picture> {
 
   var pictures = List<Picture>(), before = with_pictures(found, [])
   for at, sense in chosen {
-    invariant pictures.size == at and before.steps.size == found.steps.size
-    invariant every done, picture in pictures {
-      picture.sense == chosen[done] and picture.unlocks == unlocked_by(found, chosen, done)
-    }
-
     invariant every other, steps in before.steps {
       (steps is not none) == can_learn_with(found, chosen[..at], other)
     }

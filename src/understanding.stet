@@ -172,6 +172,7 @@ pub proof fn has_steps_if_learnable(found: Understanding, sense: Int) {
   }
 
   if found.steps[sense] is some(count) {
+    // Its own count is a depth that will do.
     steps_are_exact(found, sense, count)
   } else {
     prove every depth: Size {
