@@ -5,7 +5,7 @@ import random
 import tasks
 import server/access_test { Customer }
 import server/db { Schema }
-import server/scenarios { Reply, TestClient, anonymous, as_user }
+import server/scenarios { Reply, TestClient, anonymous, as_user, wait }
 import server/test_db
 import ./samples
 
@@ -63,6 +63,22 @@ test "ADMIN_TOKEN still signs in after account 1's token is replaced or ended" {
 
     expect stored.delete("/accounts/1/token").status() == 204
     expect stored.get("/accounts").status() == 401 and admin().get("/accounts").status() == 200
+  })
+}
+
+test "an admin whose token is ended can't get a new one by a request that's under way" {
+  with_server(() => {
+    eve = add_person("eve", :admin)
+    statuses = tasks.map_index(2, i => {
+      if i == 0 {
+        return eve.with_slow_body(1s).post("/accounts/2/token", "\{}").status()
+      }
+
+      wait(200ms)
+      admin().delete("/accounts/2/token").status()
+    })
+
+    expect statuses == [401, 204]
   })
 }
 
