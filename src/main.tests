@@ -82,6 +82,41 @@ test "an admin whose token is ended can't get a new one by a request that's unde
   })
 }
 
+// This finds each route by itself, including any that's added later.
+test "no write goes through once its token has been ended or replaced" {
+  how = each("DELETE", "POST")
+  with_server(() => {
+    for (method, pattern) in scenarios.served_routes() {
+      if method == "GET" { continue }
+      eve = with_token("eve", admin().post("/accounts/1/token", "").text_at("token"))
+      _ = tasks.map_index(2, i => {
+        if i == 0 {
+          path = scenarios.fill_in_path(pattern, ["1"])[0]
+          expect eve.with_slow_body(1s).call(method, path, "\{}").status() == 401
+        } else {
+          wait(200ms)
+          expect admin().call(how, "/accounts/1/token", "").status() < 300
+        }
+      })
+    }
+  })
+}
+
+test "an ended token leaves no new one behind, in whatever order the two requests run" {
+  with_server(() => {
+    eve = add_person("eve", :admin)
+    _ = simulate(only: [], () => tasks.map_index(2, i => {
+      if i == 0 {
+        expect eve.post("/accounts/2/token", "").status() is 201 | 401
+      } else {
+        expect admin().delete("/accounts/2/token").status() == 204
+      }
+    }))
+
+    expect test_db.rows("select id from account where token_hash is not null").is_empty()
+  })
+}
+
 // ## Senses
 
 fn label(spelling: Str, hint: Str = "") -> Text {
