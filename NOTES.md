@@ -29,6 +29,8 @@ SPEC.md leaves these open. Each says what the service does until the owner decid
 8. An id in a path or in `skip` means that very sense, whatever has been deleted.
 9. A stuck sense is shown all that holds it back, and nothing else.
 10. A report comes from one moment of the dictionary, whoever is writing meanwhile.
+11. Once a token has been ended or replaced, nothing more is written with it, even by a request that
+    was already under way.
 
 ## Other rules
 - Spellings and hints are stored as they were typed. They're compared without regard to case,

@@ -2,9 +2,8 @@
 // can be out of date.
 import sql { Row }
 import server/db { Tx }
-import server/http { SignedIn }
 import server/row_ids { Id }
-import ./access { Senses }
+import ./access { Reader, Senses }
 import ./lexicon { Definition, Lexicon }
 import ./senses { Sense }
 import ./understanding { Understanding }
@@ -12,7 +11,7 @@ import ./understanding { Understanding }
 // `links` has an item for each word of the sense's definition.
 pub data Entry is Row { sense: Sense, links: List<Id<Senses>?> }
 
-pub fn load_entries(caller: SignedIn<Text>, edit tx: Tx) -> List<Entry> {
+pub fn load_entries(caller: Reader, edit tx: Tx) -> List<Entry> {
   tx.all<Entry>("""
     select id, spelling, hint, is_known, picture, array(
       select word.sense_id from {access.words(caller)}

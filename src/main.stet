@@ -9,7 +9,7 @@ import system
 import server/config
 import server/db { Db, Tx }
 import server/http
-import ./access { Role }
+import ./access { Login, Role }
 import ./accounts
 import ./database
 import ./definitions
@@ -17,7 +17,7 @@ import ./reports
 import ./reviews
 import ./senses
 
-fn add_routes(edit router: http.Router<Text>) {
+fn add_routes(edit router: http.Router<Login>) {
   accounts.add_routes(edit router)
   senses.add_routes(edit router)
   definitions.add_routes(edit router)

@@ -2,17 +2,17 @@
 import error
 import json { Json }
 import server/db
-import server/http { Request, SignedIn }
+import server/http { Request }
 import server/row_ids { Id }
 import server/verbs { Verbs }
-import ./access { Senses }
+import ./access { Login, Reader, Senses }
 import ./circles { Circle }
 import ./dictionary { Dictionary }
 import ./obstacles
 import ./pictures
 import ./reading
 
-pub fn add_routes(edit router: http.Router<Text>) {
+pub fn add_routes(edit router: http.Router<Login>) {
   router.with(http.Options { cpu: 10s, memory: 1 << 30 }, group => {
     group.read("GET /understanding", show_understanding)
     group.read("GET /reading-list", show_reading_list)
@@ -23,7 +23,7 @@ pub fn add_routes(edit router: http.Router<Text>) {
   })
 }
 
-fn load(caller: SignedIn<Text>, request: Request) -> Frozen<Dictionary> {
+fn load(caller: Reader, request: Request) -> Frozen<Dictionary> {
   entries = Frozen.of(db.snapshot(tx => dictionary.load_entries(caller, edit tx)))
   request.compute(() => Frozen.of(Dictionary(entries)))
 }
@@ -54,7 +54,7 @@ table status_of(is_known: Bool, has_picture: Bool, has_steps: Bool) -> Status {
 
 data Overview is Json { understandable: Int, stuck: Int, senses: List<SenseView> }
 
-fn show_understanding(caller: SignedIn<Text>, request: Request) -> Overview {
+fn show_understanding(caller: Reader, request: Request) -> Overview {
   book = load(caller, request)
   senses = List.filled_by(book.entries.size, number => view(book, number))
   stuck = book.understanding.stuck_count()
@@ -63,12 +63,12 @@ fn show_understanding(caller: SignedIn<Text>, request: Request) -> Overview {
 
 data ReadingList is Json { senses: List<SenseView> }
 
-fn show_reading_list(caller: SignedIn<Text>, request: Request) -> ReadingList {
+fn show_reading_list(caller: Reader, request: Request) -> ReadingList {
   book = load(caller, request)
   ReadingList { senses: views(book, reading.whole_list(book.understanding)) }
 }
 
-fn show_reading_list_for(caller: SignedIn<Text>, request: Request, id: Id<Senses>) -> ReadingList {
+fn show_reading_list_for(caller: Reader, request: Request, id: Id<Senses>) -> ReadingList {
   claim if succeeds {
     any sense in result.senses { sense.id == id }
   }
@@ -89,7 +89,7 @@ fn circle_view(book: Dictionary, circle: Circle) -> CircleView {
 data CircleFilter is http.Query { include_broken: Bool = false }
 data CircleList is Json { circles: List<CircleView> }
 
-fn show_circles(caller: SignedIn<Text>, request: Request, filter: CircleFilter) -> CircleList {
+fn show_circles(caller: Reader, request: Request, filter: CircleFilter) -> CircleList {
   book = load(caller, request)
   is_included = book.understanding.is_given.map(is_given => filter.include_broken or not is_given)
   found = request.compute(() => circles.find(book.understanding.lexicon, is_included))
@@ -103,7 +103,7 @@ data Explanation is Json {
   circles: List<CircleView>,
 }
 
-fn explain(caller: SignedIn<Text>, request: Request, id: Id<Senses>) -> Explanation {
+fn explain(caller: Reader, request: Request, id: Id<Senses>) -> Explanation {
   claim if succeeds { result.sense.id == id }
 
   book = load(caller, request)
@@ -125,11 +125,7 @@ data PictureRequest is http.Query { limit: PictureCount = 10, skip: List<Id<Sens
 data PictureView is Json { sense: SenseView, unlocks: Int }
 data Suggestions is Json { stuck_now: Int, stuck_after: Int, pictures: List<PictureView> }
 
-fn suggest_pictures(
-  caller: SignedIn<Text>,
-  request: Request,
-  wanted: PictureRequest,
-) -> Suggestions {
+fn suggest_pictures(caller: Reader, request: Request, wanted: PictureRequest) -> Suggestions {
   claim if succeeds { result.pictures.size <= wanted.limit }
   claim if succeeds {
     every picture in result.pictures { not wanted.skip.has(picture.sense.id) }

@@ -5,10 +5,10 @@ import server/db { Tx }
 import server/http
 import server/row_ids { Id }
 import server/verbs { Verbs }
-import ./access { Reviewer, Senses }
+import ./access { Login, Reviewer, Senses }
 import ./wording { PictureSource }
 
-pub fn add_routes(edit router: http.Router<Text>) {
+pub fn add_routes(edit router: http.Router<Login>) {
   router.change("PUT /senses/:id/known", mark_known)
   router.change("DELETE /senses/:id/known", unmark_known)
   router.change("PUT /senses/:id/picture", set_picture)

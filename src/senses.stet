@@ -4,14 +4,14 @@ import error
 import json { Json }
 import sql { Row }
 import server/db { Page, Tx }
-import server/http { Created, SignedIn }
+import server/http { Created }
 import server/owned
 import server/row_ids { Id }
 import server/verbs { Verbs }
-import ./access { Senses }
+import ./access { Contributor, Login, Reader, Senses }
 import ./wording { Hint, Spelling }
 
-pub fn add_routes(edit router: http.Router<Text>) {
+pub fn add_routes(edit router: http.Router<Login>) {
   router.change("POST /senses", add_sense)
   router.read("GET /senses", list_senses)
   router.query("GET /senses/:id", find)
@@ -31,7 +31,7 @@ fn label_taken() -> error.Error {
   error.conflict("Another sense has that spelling and hint.", code: "label_taken")
 }
 
-fn add_sense(caller: SignedIn<Text>, edit tx: Tx, new: NewLabel) -> Created<Sense> {
+fn add_sense(caller: Contributor, edit tx: Tx, new: NewLabel) -> Created<Sense> {
   added = tx.execute_one<Sense>("""
     insert into {access.senses_to_edit(caller)} (spelling, hint, spelling_key, hint_key)
     values ({new.spelling}, {new.hint}, {wording.key(new.spelling)}, {wording.key(new.hint)})
@@ -43,7 +43,7 @@ fn add_sense(caller: SignedIn<Text>, edit tx: Tx, new: NewLabel) -> Created<Sens
 data Search is http.Query { spelling: Spelling? = none }
 
 // Searching for a spelling finds all of its senses, so that a contributor can choose among them.
-fn list_senses(caller: SignedIn<Text>, search: Search, paging: owned.Wanted<500>) -> Page<Sense> {
+fn list_senses(caller: Reader, search: Search, paging: owned.Wanted<500>) -> Page<Sense> {
   var rows = access.senses(caller)
   if search.spelling is some(spelling) {
     rows = rows.where("spelling_key = {wording.key(spelling)}")
@@ -52,12 +52,12 @@ fn list_senses(caller: SignedIn<Text>, search: Search, paging: owned.Wanted<500>
   db.page<Sense>(rows, "id", paging.page())
 }
 
-pub fn find(caller: SignedIn<Text>, edit tx: Tx, id: Id<Senses>) -> Sense {
+pub fn find(caller: Reader, edit tx: Tx, id: Id<Senses>) -> Sense {
   error.found(tx.find<Sense>(access.senses(caller), id))
 }
 
 // Whether the definition of another sense has a word that's linked to this one.
-fn is_used(caller: SignedIn<Text>, edit tx: Tx, id: Id<Senses>) -> Bool {
+fn is_used(caller: Reader, edit tx: Tx, id: Id<Senses>) -> Bool {
   words = access.words(caller)
   tx.one<Int>("select id from {words} where sense_id = {id} and entry_id <> {id} limit 1")
     is not none
@@ -69,14 +69,14 @@ fn needs_reviewer() -> error.Error {
 
 // Marks and links stay with the sense, so a new label could carry them over to a different word.
 // That's why it takes a reviewer, once there are any.
-fn relabel(caller: SignedIn<Text>, edit tx: Tx, id: Id<Senses>, new: NewLabel) {
-  sense = find(caller, edit tx, id)
-  is_relied_on = sense.is_marked() or is_used(caller, edit tx, id)
-  if is_relied_on and not access.is_reviewer(caller) { fail needs_reviewer() }
+fn relabel(caller: Contributor, edit tx: Tx, id: Id<Senses>, new: NewLabel) {
+  sense = find(caller.reader, edit tx, id)
+  is_relied_on = sense.is_marked() or is_used(caller.reader, edit tx, id)
+  if is_relied_on and not caller.is_reviewer() { fail needs_reviewer() }
 
   (spelling_key, hint_key) = (wording.key(new.spelling), wording.key(new.hint))
   other = tx.one<Int>("""
-    select id from {access.senses(caller)}
+    select id from {access.senses(caller.reader)}
     where spelling_key = {spelling_key} and hint_key = {hint_key} and id <> {id}
     """)
   if other is not none { fail label_taken() }
@@ -90,10 +90,10 @@ fn relabel(caller: SignedIn<Text>, edit tx: Tx, id: Id<Senses>, new: NewLabel) {
 }
 
 // Its own definition goes with it.
-fn delete_sense(caller: SignedIn<Text>, edit tx: Tx, id: Id<Senses>) {
-  sense = find(caller, edit tx, id)
-  if sense.is_marked() and not access.is_reviewer(caller) { fail needs_reviewer() }
-  if is_used(caller, edit tx, id) {
+fn delete_sense(caller: Contributor, edit tx: Tx, id: Id<Senses>) {
+  sense = find(caller.reader, edit tx, id)
+  if sense.is_marked() and not caller.is_reviewer() { fail needs_reviewer() }
+  if is_used(caller.reader, edit tx, id) {
     fail error.conflict("Another definition uses this sense.", code: "in_use")
   }
 
