@@ -1,3 +1,4 @@
+import ./lexicon { Definition }
 import ./samples { freed_by, leads_to, made_up, understand }
 
 fn suggested(found: Understanding, limit: Size) -> List<(Size, Int)> {
@@ -23,6 +24,25 @@ test "a picture that later ones make needless gives up its place" {
 
 test "a picture that's no use without a skipped one isn't suggested" {
   expect suggest(understand([[], [], [0, 1]]), 9, Set.of([1])).is_empty()
+}
+
+test "definitions that wait for a skipped word don't crowd out those that can be finished" {
+  // Each of ten words is used only beside 0, which can't be drawn. 11 and 12 unlock five.
+  var definitions = List.filled(13, Definition())
+  for word in 1..=10 { definitions.grow_by(6, [0, word]) }
+  definitions.grow_by(5, [11, 12])
+  expect suggest(understand(definitions), 10, Set.of([0]))
+    == [Picture { sense: 11, unlocks: 0 }, Picture { sense: 12, unlocks: 5 }]
+}
+
+test "definitions that need more pictures than the limit don't crowd out the others" {
+  found = understand([[], [], [], [], [], [0, 1, 2], [0, 1, 2], [3, 4]])
+  expect suggested(found, 2) == [(3, 0), (4, 1)]
+}
+
+test "a circle is broken, even if other words are waited for more" {
+  found = understand([[], [], [], [0, 1], [0, 1], [5, 2]])
+  expect suggested(found, 1) == [(5, 0)]
 }
 
 test "each picture unlocks what it promises, and none is wasted" (seed: u64, most: u8, skip: u8) {
