@@ -81,3 +81,45 @@ test "a list unlocks at least as many as any one picture would" (seed: u64, most
     expect total_unlocked(pictures) >= freed_by(found, [sense]).size - 1
   }
 }
+
+// Whether no more than `room` further pictures, of the words of one definition, would explain it.
+fn can_finish_one(found: Understanding, drawn: [Size], room: Int, skipped: Size) -> Bool {
+  freed = freed_by(found, drawn)
+  for sense, words in found.lexicon.definitions {
+    if not found.is_stuck(sense) or freed.has(sense) { continue }
+    if words.is_empty() or words.has(none) or words.has(sense) { continue }
+    needed = Set.of(words.filter_map(word => word))
+      .filter(used => found.is_stuck(used) and not freed.has(used))
+
+    if needed.size <= room and not needed.has(skipped) { return true }
+  }
+
+  false
+}
+
+test "a list has no room left for pictures that would finish a definition or break a circle" (
+  seed: u64,
+  skip: u8,
+) {
+  (found, skipped) = (made_up(seed), Size(skip % 12))
+  for limit in 1..=6 {
+    drawn = suggest(found, limit, Set.of([skipped])).map(picture => picture.sense)
+    if drawn.size == limit { continue }
+    expect not can_finish_one(found, drawn, limit - drawn.size, skipped)
+    for sense in 0..found.steps.size {
+      expect sense == skipped or not is_circular(found, drawn, sense)
+    }
+  }
+}
+
+test "a list unlocks something, if its limit is enough to finish any definition" (
+  seed: u64,
+  skip: u8,
+) {
+  (found, skipped) = (made_up(seed), Size(skip % 12))
+  for limit in 1..=6 {
+    if can_finish_one(found, [], limit, skipped) {
+      expect total_unlocked(suggest(found, limit, Set.of([skipped]))) > 0
+    }
+  }
+}
