@@ -44,6 +44,7 @@ SPEC.md leaves these open. Each says what the service does until the owner decid
 - In a reading list, senses that take the same number of steps are in the order they were added.
 - The largest circle comes first. Its senses, and circles of one size, are in the order they were added.
 - A sense with no definition may be suggested for a picture, if that helps others.
-- The suggestions may be fewer than `limit`. An id in `skip` that names no sense is ignored.
+- The suggestions are fewer than `limit` only if the places left couldn't break a circle, or hold all
+  the stuck words of any definition. An id in `skip` that names no sense is ignored.
 - An account's role is fixed. To change it, take the token away and add another account.
 - `ADMIN_TOKEN` always signs in as account 1. Only changing the setting ends it.

@@ -5,9 +5,9 @@ import ./circles
 import ./lexicon { Lexicon }
 import ./understanding { Understanding }
 
-// `most_unlocked` can't see that two pictures may unlock a great deal together, when neither does
-// alone. `most_progress` can, since it gives credit for each word that a definition stops waiting
-// for.
+// `most_unlocked` takes a sure gain, or else works on a definition that there's room to finish. So
+// it can miss pictures that unlock a great deal together. `most_progress` gives credit for each
+// word that any definition stops waiting for, and so may spend its pictures and finish nothing.
 pub type Aim = most_unlocked | most_progress
 
 pub type Search {
@@ -74,12 +74,13 @@ fn Search.undo(edit self, effect: Effect) {
   }
 }
 
-// Tries the stuck senses, and leaves the search as it was. Returns none if no picture would help
-// another sense or break a circle.
-pub fn Search.best_picture(edit self, aim: Aim, skipped: Set<Size>) -> Size? {
+// Tries the stuck senses, and leaves the search as it was. `room` is how many pictures the list can
+// still take. Returns none if no picture would serve the aim or break a circle.
+pub fn Search.best_picture(edit self, aim: Aim, room: Size, skipped: Set<Size>) -> Size? {
   claim if result is some(sense) { not skipped.has(sense) }
 
   var best: Size? = none, best_score = (0, 0)
+  credits = @finishing_credits(room, skipped)
 
   // A sense that another picture would free can't unlock more than that picture does.
   var is_outdone = List.filled(@is_stuck.size, false)
@@ -90,7 +91,7 @@ pub fn Search.best_picture(edit self, aim: Aim, skipped: Set<Size>) -> Size? {
     for freed in effect.freed { is_outdone[freed] = true }
 
     score = match aim {
-      :most_unlocked => (effect.freed.size - 1, effect.progress)
+      :most_unlocked => (effect.freed.size - 1, @lexicon.users[sense].sum(user => credits[user]))
       :most_progress => (effect.progress, effect.freed.size - 1)
     }
 
@@ -100,7 +101,25 @@ pub fn Search.best_picture(edit self, aim: Aim, skipped: Set<Size>) -> Size? {
     }
   }
 
-  best else @first_on_a_circle(skipped)
+  best else @best_on_a_circle(skipped)
+}
+
+// Returns the credit for drawing one word of each definition. It's 0 unless there's room to draw
+// all of that definition's stuck words, and falls steeply with their number, so that the pictures
+// don't spread over many definitions and finish few.
+fn Search.finishing_credits(self, room: Size, skipped: Set<Size>) -> List<Int> {
+  var credits = List.filled_by(@is_stuck.size, user => {
+    count = @waiting_for[user] else return 0
+    if not @is_stuck[user] or not (0 < count <= room) { return 0 }
+    if @lexicon.definitions[user].has(user) { 0 } else { full_credit.ceil_div(count.pow(4)) }
+  })
+
+  for sense, users in @lexicon.users {
+    if not (@is_stuck[sense] and skipped.has(sense)) { continue }
+    for user in users { credits[user] = 0 }
+  }
+
+  credits
 }
 
 // Orders the stuck senses so that a picture is tried before the senses that it frees. Otherwise a
@@ -120,10 +139,18 @@ fn Search.deepest_first(self) -> List<Size> {
   paths.postorder(stuck).map(sense => Size(sense))
 }
 
-fn Search.first_on_a_circle(self, skipped: Set<Size>) -> Size? {
+// Of the senses that are on a circle, returns the one that most definitions have.
+fn Search.best_on_a_circle(self, skipped: Set<Size>) -> Size? {
+  claim if result is some(sense) { not skipped.has(sense) }
+
+  var best: Size? = none, most_users = 0
   for sense, circle in circles.links_among(@lexicon, @is_stuck).cycles() {
-    if circle is not none and not skipped.has(sense) { return sense }
+    if circle is none or skipped.has(sense) { continue }
+    if @lexicon.users[sense].size > most_users {
+      best = sense
+      most_users = @lexicon.users[sense].size
+    }
   }
 
-  none
+  best
 }

@@ -2,7 +2,7 @@ import ./samples { freed_by, made_up, understand }
 
 fn best(found: Understanding, aim: Aim = :most_unlocked, skipped: [Size] = []) -> Size? {
   var search = Search(found)
-  search.best_picture(aim, Set.of(skipped))
+  search.best_picture(aim, found.steps.size, Set.of(skipped))
 }
 
 test "the best picture is where circles meet, unless that can't be drawn" {
@@ -40,7 +40,7 @@ test "no picture unlocks more than the best one" (seed: u64, skipped: u8) {
 test "a search keeps track of what its pictures have freed" (seed: u64, aim: Aim) {
   found = made_up(seed)
   var search = Search(found), drawn = List<Size>(), freed = List<Size>()
-  while search.best_picture(aim, Set()) is some(sense) {
+  while search.best_picture(aim, found.steps.size, Set()) is some(sense) {
     drawn.push(sense)
     freed.extend(search.draw(sense).freed)
     expect freed.sorted() == freed_by(found, drawn)

@@ -60,20 +60,24 @@ fn choose(found: Understanding, aim: Aim, limit: Size, skipped: Set<Size>) -> Li
   claim result.size <= limit
   claim every sense in result { not skipped.has(sense) }
 
-  var chosen = List<Size>()
+  var chosen = List<Size>(), pass_aim = aim
 
-  // A later picture can make an earlier one needless. The second pass fills the places this frees.
-  for _ in 0..2 {
+  // Some pictures turn out to be needless, and a further pass fills the places that this frees.
+  // Each of those passes unlocks another sense or breaks a circle for good, so they come to an end.
+  while chosen.size < limit {
     var search = Search(with_pictures(found, chosen))
     kept = chosen.size
     while chosen.size < limit {
-      is_last = chosen.size + 1 == limit  // No picture will follow to finish what this one begins.
-      sense = search.best_picture(if is_last { :most_unlocked } else { aim }, skipped) else break
+      room = limit - chosen.size
+      if room == 1 { pass_aim = :most_unlocked }  // No picture will finish what this one begins.
+      sense = search.best_picture(pass_aim, room, skipped) else break
       _ = search.draw(sense)
       chosen.push(sense)
     }
 
-    if chosen.size > kept { drop_needless(found, edit chosen) }
+    if chosen.size == kept { break }
+    drop_needless(found, edit chosen)
+    pass_aim = :most_unlocked
   }
 
   chosen
