@@ -14,6 +14,7 @@ import urllib.request
 from concurrent.futures import ThreadPoolExecutor
 
 SENSES, MOST_WORDS = map(int, sys.argv[1:] or [20_000, 12])
+CROWD = 20  # The server has 16 connections to the database.
 TOKEN = "the admin's token for this script"
 PSQL = ["psql", "-qXAt", "-v", "ON_ERROR_STOP=1", os.environ["DATABASE_URL"]]
 
@@ -163,6 +164,21 @@ def check_one_moment():
         assert steps in ([0, None], [None, 0]), steps
 
 
+def check_crowd(path):
+    """One account asks for more reports than there are connections, and the database is slow to
+    give them. That mustn't keep anyone from looking up a sense."""
+    with ThreadPoolExecutor(CROWD + 1) as pool, subprocess.Popen(
+        PSQL, stdin=subprocess.PIPE, stdout=subprocess.PIPE, text=True
+    ) as holder:
+        print("begin; lock table word; select true;", file=holder.stdin, flush=True)
+        assert holder.stdout.readline().strip() == "t"
+        reports = [pool.submit(call, "GET", path) for _ in range(CROWD)]
+        time.sleep(0.5)
+        pool.submit(call, "GET", "/senses/1").result(timeout=10)
+        print("commit;", file=holder.stdin, flush=True)
+        assert len({reply.result() for reply in reports}) == 1
+
+
 def main():
     if not shutil.which("psql"):
         with open(os.environ["SKIP_FILE"], "w") as reason:
@@ -177,6 +193,7 @@ def main():
         check_reports(definitions, known)
         check_largest_definition()
         check_one_moment()
+        check_crowd("/senses/1/understanding")
     finally:
         server.terminate()
         server.wait()
