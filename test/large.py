@@ -15,6 +15,14 @@ from concurrent.futures import ThreadPoolExecutor
 
 SENSES, MOST_WORDS = map(int, sys.argv[1:] or [20_000, 12])
 CROWD = 20  # The server has 16 connections to the database.
+REPORTS = [
+    "/understanding",
+    "/senses/{known}/understanding",
+    "/reading-list",
+    "/senses/{known}/reading-list",
+    "/circles",
+    "/picture-suggestions?limit=1",
+]
 TOKEN = "the admin's token for this script"
 PSQL = ["psql", "-qXAt", "-v", "ON_ERROR_STOP=1", os.environ["DATABASE_URL"]]
 
@@ -166,7 +174,7 @@ def check_one_moment():
 
 def check_crowd(path):
     """One account asks for more reports than there are connections, and the database is slow to
-    give them. That mustn't keep anyone from looking up a sense."""
+    give them. That mustn't keep anyone from looking up a sense, and few may load at once."""
     with ThreadPoolExecutor(CROWD + 1) as pool, subprocess.Popen(
         PSQL, stdin=subprocess.PIPE, stdout=subprocess.PIPE, text=True
     ) as holder:
@@ -175,6 +183,10 @@ def check_crowd(path):
         reports = [pool.submit(call, "GET", path) for _ in range(CROWD)]
         time.sleep(0.5)
         pool.submit(call, "GET", "/senses/1").result(timeout=10)
+        print("select count(*) from pg_locks where relation = 'word'::regclass and not granted"
+              " and database = (select oid from pg_database where datname = current_database());",
+              file=holder.stdin, flush=True)
+        assert int(holder.stdout.readline()) <= 4
         print("commit;", file=holder.stdin, flush=True)
         assert len({reply.result() for reply in reports}) == 1
 
@@ -193,7 +205,8 @@ def main():
         check_reports(definitions, known)
         check_largest_definition()
         check_one_moment()
-        check_crowd("/senses/1/understanding")
+        for path in REPORTS:
+            check_crowd(path.format(known=min(known)))
     finally:
         server.terminate()
         server.wait()
