@@ -46,5 +46,7 @@ SPEC.md leaves these open. Each says what the service does until the owner decid
 - A sense with no definition may be suggested for a picture, if that helps others.
 - The suggestions are fewer than `limit` only if the places left couldn't break a circle, or hold all
   the stuck words of any definition. An id in `skip` that names no sense is ignored.
+- Four reports are made at a time, and three at most for one account. One that has waited 20 s for its
+  turn gets 503, with the code `busy`.
 - An account's role is fixed. To change it, take the token away and add another account.
 - `ADMIN_TOKEN` always signs in as account 1. Only changing the setting ends it.

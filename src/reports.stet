@@ -4,6 +4,7 @@ import json { Json }
 import server/db
 import server/http { Request }
 import server/row_ids { Id }
+import server/slots
 import server/verbs { Verbs }
 import ./access { Login, Reader, Senses }
 import ./circles { Circle }
@@ -23,9 +24,17 @@ pub fn add_routes(edit router: http.Router<Login>) {
   })
 }
 
-fn load(caller: Reader, request: Request) -> Frozen<Dictionary> {
-  entries = Frozen.of(db.snapshot(tx => dictionary.load_entries(caller, edit tx)))
-  request.compute(() => Frozen.of(Dictionary(entries)))
+// A report takes a database connection, a core and a copy of the whole dictionary. So only four are
+// made at once, and one account can't have them all.
+fn report<R: Owned>(
+  caller: Reader,
+  request: Request,
+  make: fn(Frozen<Dictionary>) -> R fails error.Error,
+) -> R {
+  slots.run_when_free("reports", () => 4, 20s, max_per_tenant: 3, () => {
+    entries = Frozen.of(db.snapshot(tx => dictionary.load_entries(caller, edit tx)))
+    make(request.compute(() => Frozen.of(Dictionary(entries))))
+  }) else fail error.unavailable("Too many reports are waiting.", code: "busy")
 }
 
 type Status = known | illustrated | explained | stuck
@@ -55,17 +64,19 @@ table status_of(is_known: Bool, has_picture: Bool, has_steps: Bool) -> Status {
 data Overview is Json { understandable: Int, stuck: Int, senses: List<SenseView> }
 
 fn show_understanding(caller: Reader, request: Request) -> Overview {
-  book = load(caller, request)
-  senses = List.filled_by(book.entries.size, number => view(book, number))
-  stuck = book.understanding.stuck_count()
-  Overview { understandable: senses.size - stuck, stuck, senses }
+  report(caller, request, book => {
+    senses = List.filled_by(book.entries.size, number => view(book, number))
+    stuck = book.understanding.stuck_count()
+    Overview { understandable: senses.size - stuck, stuck, senses }
+  })
 }
 
 data ReadingList is Json { senses: List<SenseView> }
 
 fn show_reading_list(caller: Reader, request: Request) -> ReadingList {
-  book = load(caller, request)
-  ReadingList { senses: views(book, reading.whole_list(book.understanding)) }
+  report(caller, request, book => {
+    ReadingList { senses: views(book, reading.whole_list(book.understanding)) }
+  })
 }
 
 fn show_reading_list_for(caller: Reader, request: Request, id: Id<Senses>) -> ReadingList {
@@ -73,10 +84,11 @@ fn show_reading_list_for(caller: Reader, request: Request, id: Id<Senses>) -> Re
     any sense in result.senses { sense.id == id }
   }
 
-  book = load(caller, request)
-  list = reading.list_for(book.understanding, error.found(book.number_of(id)))
-    else fail error.conflict("That sense can't be understood yet.", code: "stuck")
-  ReadingList { senses: views(book, list) }
+  report(caller, request, book => {
+    list = reading.list_for(book.understanding, error.found(book.number_of(id)))
+      else fail error.conflict("That sense can't be understood yet.", code: "stuck")
+    ReadingList { senses: views(book, list) }
+  })
 }
 
 data CircleView is Json { senses: List<SenseView>, example: List<SenseView> }
@@ -90,10 +102,11 @@ data CircleFilter is http.Query { include_broken: Bool = false }
 data CircleList is Json { circles: List<CircleView> }
 
 fn show_circles(caller: Reader, request: Request, filter: CircleFilter) -> CircleList {
-  book = load(caller, request)
-  is_included = book.understanding.is_given.map(is_given => filter.include_broken or not is_given)
-  found = request.compute(() => circles.find(book.understanding.lexicon, is_included))
-  CircleList { circles: found.map(circle => circle_view(book, circle)) }
+  report(caller, request, book => {
+    is_included = book.understanding.is_given.map(is_given => filter.include_broken or not is_given)
+    found = request.compute(() => circles.find(book.understanding.lexicon, is_included))
+    CircleList { circles: found.map(circle => circle_view(book, circle)) }
+  })
 }
 
 data Explanation is Json {
@@ -106,15 +119,16 @@ data Explanation is Json {
 fn explain(caller: Reader, request: Request, id: Id<Senses>) -> Explanation {
   claim if succeeds { result.sense.id == id }
 
-  book = load(caller, request)
-  number = error.found(book.number_of(id))
-  found = request.compute(() => obstacles.find(book.understanding, number))
-  Explanation {
-    sense: view(book, number),
-    undefined: views(book, found.undefined),
-    with_unlinked_words: views(book, found.with_unlinked_words),
-    circles: found.circles.map(circle => circle_view(book, circle)),
-  }
+  report(caller, request, book => {
+    number = error.found(book.number_of(id))
+    found = request.compute(() => obstacles.find(book.understanding, number))
+    Explanation {
+      sense: view(book, number),
+      undefined: views(book, found.undefined),
+      with_unlinked_words: views(book, found.with_unlinked_words),
+      circles: found.circles.map(circle => circle_view(book, circle)),
+    }
+  })
 }
 
 type PictureCount = Int where 1 <= it <= 50
@@ -131,18 +145,19 @@ fn suggest_pictures(caller: Reader, request: Request, wanted: PictureRequest) ->
     every picture in result.pictures { not wanted.skip.has(picture.sense.id) }
   }
 
-  book = load(caller, request)
-  (chosen, stuck_after) = request.compute(() => {
-    list = pictures.suggest(book.understanding, wanted.limit, book.numbers_of(wanted.skip))
-    (list, pictures.stuck_after(book.understanding, list))
-  })
+  report(caller, request, book => {
+    (chosen, stuck_after) = request.compute(() => {
+      list = pictures.suggest(book.understanding, wanted.limit, book.numbers_of(wanted.skip))
+      (list, pictures.stuck_after(book.understanding, list))
+    })
 
-  Suggestions {
-    stuck_now: book.understanding.stuck_count(),
-    stuck_after,
-    pictures: chosen.map(picture => PictureView {
-      sense: view(book, picture.sense),
-      unlocks: picture.unlocks,
-    }),
-  }
+    Suggestions {
+      stuck_now: book.understanding.stuck_count(),
+      stuck_after,
+      pictures: chosen.map(picture => PictureView {
+        sense: view(book, picture.sense),
+        unlocks: picture.unlocks,
+      }),
+    }
+  })
 }
