@@ -164,6 +164,18 @@ test "a spelling is one line that isn't blank or too long" {
   })
 }
 
+test "a control character can't make a second sense that looks the same, or a blank one" {
+  with_server(() => {
+    pig = add_sense("pik")
+    for char in ["\u{7f}", "\u{85}", "\u{9d}", "\u{2028}", "\u{2029}"] {
+      expect post_sense(admin(), "pi{char}k").status() == 400
+      expect post_sense(admin(), "pik", char).status() == 400
+      expect post_sense(admin(), char).status() == 400
+      expect put_definition(admin(), pig, [none], "pi{char}k").status() == 400
+    }
+  })
+}
+
 test "when two people add the same sense at once, only one is kept" {
   with_server(() => {
     people = [add_person("ann", :contributor), add_person("bo", :contributor)]
