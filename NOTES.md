@@ -34,7 +34,8 @@ SPEC.md leaves these open. Each says what the service does until the owner decid
 
 ## Other rules
 - Spellings and hints are stored as they were typed. They're compared without regard to case,
-  spacing, invisible characters or how an accent was typed. Accents and apostrophes do count.
+  spacing, invisible characters or how an accent was typed. Accents and apostrophes do count. Text with
+  a control character or a line break is refused.
 - A hint isn't part of a definition, so its words aren't linked or counted.
 - A word's text needn't match its sense's spelling, since it may be inflected or carry punctuation.
 - A definition is replaced whole, and the last one to be saved wins. Its words get new ids, so a link

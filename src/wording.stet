@@ -14,7 +14,9 @@ pub type PictureSource = Text
   where it.char_count() <= 500 and is_one_line(it) and has_words(it),
     "must be one line of 1 to 500 characters"
 
-fn is_one_line(text: Str) -> Bool { not text.bytes.any(byte => byte < ' ') }
+fn is_one_line(text: Str) -> Bool {
+  not text.has_controls() and not text.contains("\u{2028}") and not text.contains("\u{2029}")
+}
 
 fn has_words(text: Str) -> Bool { not key(text).is_empty() }
 
