@@ -14,6 +14,17 @@ SPEC.md leaves these open. Each says what the service does until the owner decid
 - **Who says that a sense is illustrated?** A reviewer, since a picture counts for as much as being
   known. The service records where the picture is, and doesn't hold the picture.
 - **Who may read the dictionary?** Only people with an account.
+- **How near to the best must the suggestions be?** They come from two quick searches, which can be far
+  off. Say three words together unlock 20 senses, two others unlock 8, and one more unlocks 1. With
+  `limit=2`, just that last word is suggested. A wider search would take longer.
+- **Are ', ’ and ʼ the same apostrophe?** No. So "ma'a" typed on a laptop and "ma’a" typed on a phone
+  can be two senses with no hint, and a search for one misses the other. Treating them as one would be
+  wrong if the language tells them apart.
+- **Does a mark belong to the label that the reviewer saw?** No, to the id. If a contributor relabels an
+  unused sense while a reviewer is looking at it, the mark lands on the new label. To stop that, a
+  reviewer would have to send the label with the mark.
+- **Can a mistake be undone?** No. Any contributor may replace or remove any definition, or delete an
+  unused sense that has no mark, and no earlier version is kept. Nothing limits how much one may add.
 
 ## Rules that must always hold
 1. A sense is called understandable exactly when it's known, illustrated, or defined entirely by
@@ -36,6 +47,7 @@ SPEC.md leaves these open. Each says what the service does until the owner decid
 - Spellings and hints are stored as they were typed. They're compared without regard to case,
   spacing, invisible characters or how an accent was typed. Accents and apostrophes do count. Text with
   a control character or a line break is refused.
+- A label is replaced whole, so a correction that leaves out the hint removes it.
 - A hint isn't part of a definition, so its words aren't linked or counted.
 - A word's text needn't match its sense's spelling, since it may be inflected or carry punctuation.
 - A definition is replaced whole, and the last one to be saved wins. Its words get new ids, so a link
@@ -49,5 +61,6 @@ SPEC.md leaves these open. Each says what the service does until the owner decid
   the stuck words of any definition. An id in `skip` that names no sense is ignored.
 - Four reports are made at a time, and three at most for one account. One that has waited 20 s for its
   turn gets 503, with the code `busy`.
+- A read that's under way when its token ends is still answered.
 - An account's role is fixed. To change it, take the token away and add another account.
 - `ADMIN_TOKEN` always signs in as account 1. Only changing the setting ends it.

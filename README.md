@@ -65,8 +65,9 @@ A list of senses, words or accounts comes as `{items, next}`, up to 500 at a tim
 the same `Idempotency-Key` header is only done once, unless it makes a token. A spelling, a hint or a
 word may have 100 characters, and a definition 100 words. `GET /healthz` needs no token.
 
-With 20,000 senses, a report takes about 0.2 s, and 50 suggestions 1.5 s. With 100,000 senses and a
-million words they take 1 s and 25 s, in 120 MB. A request is stopped after 30 s.
+With 20,000 senses, a report takes about 0.2 s, and 50 suggestions 1 s. With 100,000 senses and a
+million words they take 1 s and 7 s, in about 100 MB for each report that's being made. Reports wait
+their turn, and a request is stopped after 30 s.
 
 ## What's proved
 For any senses and links that are read from the database:
@@ -90,7 +91,7 @@ For any senses and links that are read from the database:
   has that sense, and the suggestions keep to `limit` and have no sense from `skip` (src/reports.stet).
 
 These proofs are about the answers that are given. They don't show that a report finishes, or never
-ends with an error.
+ends with an error. Nor do they show that any picture is suggested, since an empty list would meet them.
 
 ## What's only tested
 - Saving and loading the dictionary, choosing the senses that `/circles` looks among, and turning the
@@ -98,10 +99,13 @@ ends with an error.
   model after generated edits and deletions. test/large.py runs the reports on 20,000 senses.
 - That people can write at the same time, and that a report comes from one moment while they do.
   test/large.py commits a write in the middle of a report. It needs psql, and is skipped without it.
+- That a crowd of reports doesn't keep others from looking up a sense (test/large.py).
 - That the largest circle comes first, and that each example is a shortest way round from its start.
 - That the suggestions are any good: each picture helps another sense or breaks a circle, and a list
-  unlocks at least as many as any one picture would. It may not be the best possible list.
-- Who may do what, and which tokens sign in.
+  unlocks at least as many as any one picture would. It unlocks something whenever the stuck words of one
+  definition would fit in it, and leaves no place empty that could break a circle. It may still be far
+  from the best list, and NOTES.md has an example.
+- Who may do what, which tokens sign in, and that no route writes with a token that has ended.
 
 ## What's checked as it runs
 The database checks on every write that a link points to a sense that exists, and that no two senses
