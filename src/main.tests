@@ -530,6 +530,40 @@ test "drawing the suggested picture unlocks what was promised" {
   })
 }
 
+// Adds the senses a to f. Then 20 more are defined as "a b c", 8 as "d e" and 1 as "f".
+fn add_three_groups() -> List<Int> {
+  ids = ["a", "b", "c", "d", "e", "f"].map(spelling => add_sense(spelling))
+  for (count, words) in [(20, ids[..3]), (8, ids[3..5]), (1, ids[5..])] {
+    for n in 0..count {
+      define(add_sense("tok", "{n} of {count}"), words.map(id => some(id)))
+    }
+  }
+
+  ids
+}
+
+// Returns the suggested spellings in alphabetical order, and each `unlocks` in the list's order.
+fn pictures_in(reply: Reply) -> (Text, List<Int>) {
+  paths = List.filled_by(reply.int_at("pictures.size"), at => "pictures.{at}")
+  spellings = paths.map(path => reply.text_at("{path}.sense.spelling"))
+  (spellings.sorted().join(" "), paths.map(path => reply.int_at("{path}.unlocks")))
+}
+
+test "a short list has the words that unlock most together, of those that fit and can be drawn" {
+  with_server(() => {
+    d = add_three_groups()[3]
+    two = admin().get("/picture-suggestions?limit=2")
+    expect pictures_in(two) == ("d e", [0, 8])
+    expect two.int_at("stuck_now") == 35 and two.int_at("stuck_after") == 25
+
+    without_d = admin().get("/picture-suggestions?limit=2&skip={d}")
+    expect pictures_in(without_d) == ("f", [1]) and without_d.int_at("stuck_after") == 33
+
+    three = admin().get("/picture-suggestions?limit=3")
+    expect pictures_in(three) == ("a b c", [0, 0, 20]) and three.int_at("stuck_after") == 12
+  })
+}
+
 test "after a deletion, an id in a path or in skip still means its own sense" {
   with_server(() => {
     (typo, fire, flame) = (add_sense("pia"), add_sense("paia"), add_sense("lait"))
