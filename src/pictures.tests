@@ -1,5 +1,5 @@
 import ./lexicon { Definition }
-import ./samples { freed_by, leads_to, made_up, understand }
+import ./samples { freed_by, leads_to, made_up, made_up_with_groups, understand }
 
 fn suggested(found: Understanding, limit: Size) -> List<(Size, Int)> {
   suggest(found, limit, Set()).map(picture => (picture.sense, picture.unlocks))
@@ -120,6 +120,32 @@ test "a list unlocks something, if its limit is enough to finish any definition"
   for limit in 1..=6 {
     if can_finish_one(found, [], limit, skipped) {
       expect total_unlocked(suggest(found, limit, Set.of([skipped]))) > 0
+    }
+  }
+}
+
+// The most that drawing just the stuck words of one definition would unlock.
+fn floor_of(found: Understanding, limit: Size, skipped: Size) -> Int {
+  var floor = 0
+  for sense, words in found.lexicon.definitions {
+    if not found.is_stuck(sense) or words.has(none) { continue }
+    drawn = Set.of(words.filter_map(word => word)).keys().filter(used => found.is_stuck(used))
+    if drawn.size > limit or drawn.has(skipped) { continue }
+    floor = max(floor, freed_by(found, drawn).size - drawn.size)
+  }
+
+  floor
+}
+
+test "a list unlocks at least as many as the stuck words of any one definition would" (
+  seed: u64,
+  skip: u8,
+) {
+  skipped = Size(skip % 24)
+  for found in [made_up(seed), made_up_with_groups(seed)] {
+    for limit in 1..=5 {
+      drawn = suggest(found, limit, Set.of([skipped])).map(picture => picture.sense)
+      expect freed_by(found, drawn).size - drawn.size >= floor_of(found, limit, skipped)
     }
   }
 }

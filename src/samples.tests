@@ -26,6 +26,28 @@ pub fn made_up(seed: u64) -> Understanding {
   understand(definitions, given)
 }
 
+// Adds groups of senses that share a definition, so that some words are worth far more together
+// than they are apart. Half of the senses that it starts from lose their definitions.
+pub fn made_up_with_groups(seed: u64) -> Understanding {
+  var rng = random.new(seed)
+  start = made_up(seed)
+  size = start.steps.size
+  var definitions = copy start.lexicon.definitions
+  for edit words in definitions {
+    if rng.below(2) == 0 { words.clear() }
+  }
+
+  for _ in 0..size / 2 {
+    words: Definition = List.filled_by(1 + rng.below(4), _ => some(Size(rng.below(size))))
+    definitions.grow_by(1 + rng.below(2 * words.size), words)
+  }
+
+  Understanding(
+    Frozen.of(Lexicon(definitions)),
+    List.filled_by(definitions.size, sense => sense < size and start.is_given[sense]),
+  )
+}
+
 // A child reads the whole dictionary once a day, and learns each sense whose words she knew that
 // morning. Returns the day on which she learns each sense.
 pub fn days_to_learn(definitions: [Definition], is_given: [Bool]) -> List<Size?> {
