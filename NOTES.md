@@ -14,9 +14,6 @@ SPEC.md leaves these open. Each says what the service does until the owner decid
 - **Who says that a sense is illustrated?** A reviewer, since a picture counts for as much as being
   known. The service records where the picture is, and doesn't hold the picture.
 - **Who may read the dictionary?** Only people with an account.
-- **How near to the best must the suggestions be?** They come from two quick searches, which can be far
-  off. Say three words together unlock 20 senses, two others unlock 8, and one more unlocks 1. With
-  `limit=2`, just that last word is suggested. A wider search would take longer.
 - **Are ', ’ and ʼ the same apostrophe?** No. So "ma'a" typed on a laptop and "ma’a" typed on a phone
   can be two senses with no hint, and a search for one misses the other. Treating them as one would be
   wrong if the language tells them apart.
@@ -42,6 +39,9 @@ SPEC.md leaves these open. Each says what the service does until the owner decid
 10. A report comes from one moment of the dictionary, whoever is writing meanwhile.
 11. Once a token has been ended or replaced, nothing more is written with it, even by a request that
     was already under way.
+12. Up to 5,000 senses and 50,000 words, the suggestions never fall below their floor. Take any stuck
+    sense whose definition is fully linked, and whose distinct stuck words fit in `limit`, with none in
+    `skip`. The list unlocks at least as many other senses as drawing just those words would.
 
 ## Other rules
 - Spellings and hints are stored as they were typed. They're compared without regard to case,

@@ -65,6 +65,12 @@ A list of senses, words or accounts comes as `{items, next}`, up to 500 at a tim
 the same `Idempotency-Key` header is only done once, unless it makes a token. A spelling, a hint or a
 word may have 100 characters, and a definition 100 words. `GET /healthz` needs no token.
 
+The suggestions needn't be the best list, but they have a floor. They unlock at least as many senses as
+drawing the stuck words of any one stuck, fully linked definition would, if those fit in `limit` and none
+is in `skip`. That holds up to 5,000 senses and 50,000 words of definitions. In a larger dictionary,
+the definitions are tried in the order that their senses were added, until 20 million links have been
+followed, so a later one may be missed.
+
 With 20,000 senses, a report takes about 0.2 s, and 50 suggestions 1 s. With 100,000 senses and a
 million words they take 1 s and 7 s, in about 100 MB for each report that's being made. Reports wait
 their turn, and a request is stopped after 30 s.
@@ -103,8 +109,9 @@ ends with an error. Nor do they show that any picture is suggested, since an emp
 - That the largest circle comes first, and that each example is a shortest way round from its start.
 - That the suggestions are any good: each picture helps another sense or breaks a circle, and a list
   unlocks at least as many as any one picture would. It unlocks something whenever the stuck words of one
-  definition would fit in it, and leaves no place empty that could break a circle. It may still be far
-  from the best list, and NOTES.md has an example.
+  definition would fit in it, and leaves no place empty that could break a circle.
+- The suggestions' floor. It's compared with a slow model on made-up dictionaries, and test/large.py
+  tries it at 5,000 senses and 50,000 words.
 - Who may do what, which tokens sign in, and that no route writes with a token that has ended.
 
 ## What's checked as it runs

@@ -1,5 +1,5 @@
-// Finds the one picture that would help most. It only proposes, and pictures.stet works out what a
-// list of them really unlocks.
+// Finds the one picture, or the words of the one definition, that would help most. It only
+// proposes, and pictures.stet works out what a list of pictures really unlocks.
 import graph { Graph }
 import ./circles
 import ./lexicon { Lexicon }
@@ -153,4 +153,59 @@ fn Search.best_on_a_circle(self, skipped: Set<Size>) -> Size? {
   }
 
   best
+}
+
+// Trying one definition may follow every link. So past this size, the search stops once it has
+// followed `max_links_followed` in all.
+fn is_large(lexicon: Lexicon) -> Bool {
+  lexicon.size() > 5_000 or lexicon.definitions.sum(words => words.size) > 50_000
+}
+
+const max_links_followed = 20_000_000
+
+// Tries drawing all the stuck words of each definition, and leaves the search as it was. Returns
+// the pictures that unlock most, or none if no definition's unlock more than `to_beat`.
+pub fn Search.best_words(edit self, room: Size, skipped: Set<Size>, to_beat: Int) -> List<Size>? {
+  claim if result is some(senses) {
+    senses.size <= room and every sense in senses { not skipped.has(sense) }
+  }
+
+  may_stop_short = is_large(@lexicon)
+  var best: List<Size>? = none, most_unlocked = to_beat, links_followed = 0
+  for entry in 0..@is_stuck.size {
+    if may_stop_short and links_followed > max_links_followed { break }
+    if not @is_stuck[entry] or @waiting_for[entry] is none { continue }
+    words = @stuck_words(entry)
+
+    // A word by itself can't beat `best_picture`, which doesn't walk a long chain again and again.
+    if not (2 <= words.size <= room) or words.any(word => skipped.has(word)) { continue }
+
+    var effects = List<Effect>()
+    for word in words {
+      if @is_stuck[word] { effects.push(@draw(word)) }
+    }
+
+    for effect in effects {
+      @undo(effect)
+      links_followed += effect.freed.sum(freed => @lexicon.users[freed].size)
+    }
+
+    unlocked = effects.sum(effect => effect.freed.size) - words.size
+    if unlocked > most_unlocked {
+      best = words
+      most_unlocked = unlocked
+    }
+  }
+
+  best
+}
+
+// Each is listed once.
+fn Search.stuck_words(self, entry: Size) -> List<Size> {
+  var words = List<Size>()
+  for word in @lexicon.definitions[entry] {
+    if word is some(used) and @is_stuck[used] { words.push_unique(used) }
+  }
+
+  words
 }

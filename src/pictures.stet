@@ -1,5 +1,6 @@
 // Suggests a short list of senses to illustrate. Finding the best list is NP-hard, so this builds
-// two lists a picture at a time, and keeps the better one.
+// two lists a picture at a time, and keeps the better one. If the words of one definition would
+// unlock more than that, it builds a list that starts with those instead.
 import ./circles
 import ./picture_search { Aim, Search }
 import ./understanding { Understanding, can_learn }
@@ -40,9 +41,14 @@ pub fn suggest(found: Understanding, limit: Size, skipped: Set<Size>) -> List<Pi
     picture.unlocks == unlocked_by(found, result.map(each => each.sense), at)
   }
 
-  quick = counted(found, choose(found, :most_unlocked, limit, skipped))
-  patient = counted(found, choose(found, :most_progress, limit, skipped))
-  if total_unlocked(patient) > total_unlocked(quick) { patient } else { quick }
+  quick = counted(found, choose(found, [], :most_unlocked, limit, skipped))
+  patient = counted(found, choose(found, [], :most_progress, limit, skipped))
+  better = if total_unlocked(patient) > total_unlocked(quick) { patient } else { quick }
+
+  var search = Search(found)
+  var words = search.best_words(limit, skipped, total_unlocked(better)) else return better
+  drop_needless(found, edit words)
+  counted(found, choose(found, words, :most_unlocked, limit, skipped))
 }
 
 // Returns how many senses will still be stuck once all of the pictures are drawn.
@@ -56,11 +62,19 @@ pub fn stuck_after(found: Understanding, pictures: [Picture]) -> Size {
 
 fn total_unlocked(pictures: [Picture]) -> Int { pictures.sum(picture => picture.unlocks) }
 
-fn choose(found: Understanding, aim: Aim, limit: Size, skipped: Set<Size>) -> List<Size> {
+// Fills a list that begins as `start`. It ends up unlocking at least as many as that does.
+fn choose(
+  found: Understanding,
+  start: [Size],
+  aim: Aim,
+  limit: Size,
+  skipped: Set<Size>,
+) -> List<Size> {
+  proved require start.size <= limit and every sense in start { not skipped.has(sense) }
   claim result.size <= limit
   claim every sense in result { not skipped.has(sense) }
 
-  var chosen = List<Size>(), pass_aim = aim
+  var chosen = copy start, pass_aim = aim
 
   // Some pictures turn out to be needless, and a further pass fills the places that this frees.
   // Each of those passes unlocks another sense or breaks a circle for good, so they come to an end.

@@ -40,13 +40,26 @@ test "definitions that need more pictures than the limit don't crowd out the oth
   expect suggested(found, 2) == [(3, 0), (4, 1)]
 }
 
+test "a list that starts with one definition's words leaves out a needless one, and fills its room" {
+  // 0, 1 and 2 unlock eight, and 2 follows from the other two. 7 unlocks two, and 8 and 9 one each.
+  var definitions: List<Definition> = [[], [], [0, 1], [], [], [], [], [], [], []]
+  definitions.append([[7], [7], [8], [9]])
+  definitions.grow_by(8, [2, 0, 1])
+  definitions.grow_by(30, [3, 4, 5, 6])
+  expect suggested(understand(definitions), 3) == [(0, 0), (1, 9), (7, 2)]
+}
+
 test "a circle is broken, even if other words are waited for more" {
   found = understand([[], [], [], [0, 1], [0, 1], [5, 2]])
   expect suggested(found, 1) == [(5, 0)]
 }
 
+fn either_kind(seed: u64) -> Understanding {
+  if each(false, true) { made_up_with_groups(seed) } else { made_up(seed) }
+}
+
 test "each picture unlocks what it promises, and none is wasted" (seed: u64, most: u8, skip: u8) {
-  (found, limit, skipped) = (made_up(seed), Size(most % 6), Size(skip % 12))
+  (found, limit, skipped) = (either_kind(seed), Size(most % 6), Size(skip % 12))
   pictures = suggest(found, limit, Set.of([skipped]))
   senses = pictures.map(picture => picture.sense)
   expect senses.size <= limit and not senses.has(skipped)
@@ -75,7 +88,7 @@ test "a list with room to spare breaks every circle" (seed: u64) {
 }
 
 test "a list unlocks at least as many as any one picture would" (seed: u64, most: u8) {
-  found = made_up(seed)
+  found = either_kind(seed)
   pictures = suggest(found, 1 + most % 5, Set())
   for sense in 0..found.steps.size {
     expect total_unlocked(pictures) >= freed_by(found, [sense]).size - 1
@@ -101,7 +114,7 @@ test "a list has no room left for pictures that would finish a definition or bre
   seed: u64,
   skip: u8,
 ) {
-  (found, skipped) = (made_up(seed), Size(skip % 12))
+  (found, skipped) = (either_kind(seed), Size(skip % 12))
   for limit in 1..=6 {
     drawn = suggest(found, limit, Set.of([skipped])).map(picture => picture.sense)
     if drawn.size == limit { continue }
@@ -116,7 +129,7 @@ test "a list unlocks something, if its limit is enough to finish any definition"
   seed: u64,
   skip: u8,
 ) {
-  (found, skipped) = (made_up(seed), Size(skip % 12))
+  (found, skipped) = (either_kind(seed), Size(skip % 12))
   for limit in 1..=6 {
     if can_finish_one(found, [], limit, skipped) {
       expect total_unlocked(suggest(found, limit, Set.of([skipped]))) > 0
@@ -141,11 +154,9 @@ test "a list unlocks at least as many as the stuck words of any one definition w
   seed: u64,
   skip: u8,
 ) {
-  skipped = Size(skip % 24)
-  for found in [made_up(seed), made_up_with_groups(seed)] {
-    for limit in 1..=5 {
-      drawn = suggest(found, limit, Set.of([skipped])).map(picture => picture.sense)
-      expect freed_by(found, drawn).size - drawn.size >= floor_of(found, limit, skipped)
-    }
+  (found, skipped) = (either_kind(seed), Size(skip % 24))
+  for limit in 1..=5 {
+    drawn = suggest(found, limit, Set.of([skipped])).map(picture => picture.sense)
+    expect freed_by(found, drawn).size - drawn.size >= floor_of(found, limit, skipped)
   }
 }

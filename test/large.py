@@ -71,7 +71,8 @@ def make_up_dictionary():
 
 def store(definitions, known):
     """Fills the tables directly, since a request for each row would take minutes."""
-    lines = ["copy sense (spelling, spelling_key, hint, hint_key, is_known) from stdin csv;"]
+    lines = ["truncate sense, word restart identity;"]
+    lines.append("copy sense (spelling, spelling_key, hint, hint_key, is_known) from stdin csv;")
     for sense in definitions:
         lines.append(f"w{sense // 3},w{sense // 3},{sense},{sense},{sense in known}")
     lines += ["\\.", "copy word (entry_id, position, text, sense_id) from stdin csv;"]
@@ -191,6 +192,20 @@ def check_crowd(path):
         assert len({reply.result() for reply in reports}) == 1
 
 
+def check_floor():
+    """The largest dictionary that has a floor. Nearly all of its definitions are slow to try and
+    unlock nothing, ten words unlock one sense each, and the last ten together unlock 20."""
+    common, singles, best = list(range(1, 10)), range(10, 20), list(range(20, 30))
+    definitions = {sense: [] for sense in range(1, 30)}
+    definitions |= {sense + 20: [sense] for sense in singles}
+    definitions |= {sense: common + [sense] for sense in range(40, 4981)}
+    definitions |= {sense: (best * 3)[:29] for sense in range(4981, 5001)}
+    assert len(definitions) == 5_000 and sum(map(len, definitions.values())) == 50_000
+    store(definitions, set())
+    pictures = report("/picture-suggestions?limit=10")["pictures"]
+    assert sum(picture["unlocks"] for picture in pictures) >= 20
+
+
 def main():
     if not shutil.which("psql"):
         with open(os.environ["SKIP_FILE"], "w") as reason:
@@ -207,6 +222,7 @@ def main():
         check_one_moment()
         for path in REPORTS:
             check_crowd(path.format(known=min(known)))
+        check_floor()
     finally:
         server.terminate()
         server.wait()
