@@ -2,6 +2,7 @@
 import json
 import keys { FakeKeys }
 import random
+import sql
 import tasks
 import server/access_test { Customer }
 import server/db { Schema }
@@ -173,6 +174,53 @@ test "a control character can't make a second sense that looks the same, or a bl
       expect post_sense(admin(), char).status() == 400
       expect put_definition(admin(), pig, [none], "pi{char}k").status() == 400
     }
+  })
+}
+
+fn search(spelling: Str) -> Reply { admin().get("/senses?spelling={spelling.percent_encode()}") }
+
+data Listed is json.Json { id: Int, spelling: Text, is_known: Bool }
+
+fn found_by(spelling: Str) -> List<Listed> {
+  json.decode<List<Listed>>(search(spelling).json_at("items"))
+}
+
+test "a phone's apostrophe and a laptop's are one letter, which is shown as it was typed" {
+  with_server(() => {
+    id = add_sense("ma'a")
+    for typed in ["ma’a", "maʼa", "MAꞋA"] {
+      expect found_by(typed) == [Listed { id, spelling: "ma'a", is_known: false }]
+    }
+
+    expect post_sense(admin(), "ma‘a").text_at("code") == "label_taken"
+    expect post_sense(admin(), "maa").status() == 201
+    expect post_sense(admin(), "maꞌa", "ya'i").text_at("spelling") == "maꞌa"
+    expect post_sense(admin(), "ma'a", "ya’i").status() == 409
+  })
+}
+
+// The migrations from when each apostrophe was a different letter.
+fn steps_before_one_apostrophe() -> [db.Step] { database.Migrations.steps[..6] }
+
+test "senses that were saved with different apostrophes all stay, and keep their label taken" {
+  saved: Sql = """
+    insert into sense (spelling, spelling_key, hint, hint_key, is_known)
+    values ('ma''a', 'ma''a', '', '', true), ('ma’a', 'ma’a', '', '', false),
+      ('ko’u', 'ko’u', '', '', false);
+    insert into word (entry_id, position, text, sense_id) values (3, 0, 'ma’a', 2)
+    """
+
+  test_db.run(main, steps_before_one_apostrophe(), inserts: [saved], () => {
+    expect found_by("maʼa") == [
+      Listed { id: 1, spelling: "ma'a", is_known: true },
+      Listed { id: 2, spelling: "ma’a", is_known: false },
+    ]
+
+    expect all_statuses() == "known stuck stuck"
+    expect found_by("ko'u") == [Listed { id: 3, spelling: "ko’u", is_known: false }]
+    expect post_sense(admin(), "maꞌa").status() == 409
+    expect add_person("ruth", :reviewer).put("/senses/1", label("ma'a", "kaikai")).status() == 204
+    expect post_sense(admin(), "maꞌa").status() == 409
   })
 }
 
