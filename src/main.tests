@@ -224,6 +224,98 @@ test "senses that were saved with different apostrophes all stay, and keep their
   })
 }
 
+const apostrophes: List<Text> = ["'", "\u{2018}", "\u{2019}", "\u{2bc}", "\u{a78b}", "\u{a78c}"]
+
+type Apostrophe = Int where 0 <= it < 6
+
+// The spelling "maa" and the hint "yai", each of which may have an apostrophe inside it.
+data Typed { in_spelling: Apostrophe?, in_hint: Apostrophe? }
+
+fn typed_letter(apostrophe: Apostrophe?) -> Str { apostrophes[apostrophe else return ""] }
+fn Typed.spelling(self) -> Text { "ma{typed_letter(@in_spelling)}a" }
+fn Typed.hint(self) -> Text { "ya{typed_letter(@in_hint)}i" }
+
+fn Typed.is_spelled_like(self, other: Typed) -> Bool {
+  (@in_spelling is none) == (other.in_spelling is none)
+}
+
+fn Typed.is_like(self, other: Typed) -> Bool {
+  @is_spelled_like(other) and (@in_hint is none) == (other.in_hint is none)
+}
+
+// Three senses that now have one label, two that have another, and one that's alone with its label.
+const saved_senses: Sql = """
+  insert into sense (spelling, spelling_key, hint, hint_key, is_known, picture) values
+    ('ma’a', 'ma’a', 'yai', 'yai', true, null), ('ma''a', 'ma''a', 'yai', 'yai', false, 'page 4'),
+    ('maꞋa', 'maꞌa', 'yai', 'yai', false, null), ('maa', 'maa', 'ya‘i', 'ya‘i', false, null),
+    ('maa', 'maa', 'yaʼi', 'yaʼi', true, null), ('maʼa', 'maʼa', 'yaꞌi', 'yaꞌi', false, null)
+  """
+
+fn saved_labels() -> List<(Int, Typed)> {
+  [
+    (1, Typed { in_spelling: 2, in_hint: none }),
+    (2, Typed { in_spelling: 0, in_hint: none }),
+    (3, Typed { in_spelling: 4, in_hint: none }),
+    (4, Typed { in_spelling: none, in_hint: 1 }),
+    (5, Typed { in_spelling: none, in_hint: 3 }),
+    (6, Typed { in_spelling: 3, in_hint: 5 }),
+  ]
+}
+
+type LabelEdit = add(Typed) | relabel(Place, Typed) | delete(Place)
+type LabelEdits = List<LabelEdit> where it.size <= 12
+
+data ListedLabel is json.Json { id: Int, spelling: Text, hint: Text }
+
+test "however its apostrophes are typed, a label is found, and is taken while any sense has it" (
+  edits: LabelEdits,
+  wanted: Typed,
+) {
+  set_time_limit(5m)
+  test_db.run(main, steps_before_one_apostrophe(), inserts: [saved_senses], () => {
+    var model = saved_labels()
+    for change in edits {
+      match change {
+        :add(typed) => {
+          is_taken = model.any(((_, other)) => other.is_like(typed))
+          reply = post_sense(admin(), typed.spelling(), typed.hint())
+          expect reply.status() == if is_taken { 409 } else { 201 }
+          if not is_taken { model.push((reply.int_at("id"), typed)) }
+        }
+        :relabel(place, typed) => if model.get(place) is some((id, _)) {
+          is_taken = model.any(((other_id, other)) => other_id != id and other.is_like(typed))
+          reply = admin().put("/senses/{id}", label(typed.spelling(), typed.hint()))
+          expect reply.status() == if is_taken { 409 } else { 204 }
+          if not is_taken { model[place] = (id, typed) }
+        }
+        :delete(place) => if place < model.size {
+          expect admin().delete("/senses/{model.remove(place).0}").status() == 204
+        }
+      }
+    }
+
+    alike = model
+      .filter(((_, typed)) => typed.is_spelled_like(wanted))
+      .map(((id, typed)) => ListedLabel { id, spelling: typed.spelling(), hint: typed.hint() })
+    expect json.decode<List<ListedLabel>>(search(wanted.spelling()).json_at("items")) == alike
+  })
+}
+
+test "an upgrade changes no sense's id, text, definition, links or marks" {
+  words: Sql = """
+    insert into word (entry_id, position, text, sense_id)
+    values (1, 0, 'ma’a', 2), (2, 0, 'maꞋa', 3), (2, 1, 'ko’u', null), (3, 0, 'maa', 5)
+    """
+
+  test_db.run(main, steps_before_one_apostrophe(), false, inserts: [saved_senses, words], () => {
+    senses: Sql = "select id, spelling, hint, is_known, picture from sense order by id"
+    before = (test_db.rows(senses), test_db.rows("select * from word order by id"))
+    scenarios.start([])
+    expect scenarios.becomes_true(10s, () => anonymous().get("/healthz").end is :status(200))
+    expect (test_db.rows(senses), test_db.rows("select * from word order by id")) == before
+  })
+}
+
 test "when two people add the same sense at once, only one is kept" {
   with_server(() => {
     people = [add_person("ann", :contributor), add_person("bo", :contributor)]
