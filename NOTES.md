@@ -14,9 +14,6 @@ SPEC.md leaves these open. Each says what the service does until the owner decid
 - **Who says that a sense is illustrated?** A reviewer, since a picture counts for as much as being
   known. The service records where the picture is, and doesn't hold the picture.
 - **Who may read the dictionary?** Only people with an account.
-- **Are ', ’ and ʼ the same apostrophe?** No. So "ma'a" typed on a laptop and "ma’a" typed on a phone
-  can be two senses with no hint, and a search for one misses the other. Treating them as one would be
-  wrong if the language tells them apart.
 - **Does a mark belong to the label that the reviewer saw?** No, to the id. If a contributor relabels an
   unused sense while a reviewer is looking at it, the mark lands on the new label. To stop that, a
   reviewer would have to send the label with the mark.
@@ -42,11 +39,17 @@ SPEC.md leaves these open. Each says what the service does until the owner decid
 12. Up to 5,000 senses and 50,000 words, the suggestions never fall below their floor. Take any stuck
     sense whose definition is fully linked, and whose distinct stuck words fit in `limit`, with none in
     `skip`. The list unlocks at least as many other senses as drawing just those words would.
+13. A change in how labels are compared never merges or loses a saved sense, or changes its id, text,
+    definition, links or marks.
 
 ## Other rules
 - Spellings and hints are stored as they were typed. They're compared without regard to case,
   spacing, invisible characters or how an accent was typed. Accents and apostrophes do count. Text with
   a control character or a line break is refused.
+- U+0027, U+2018, U+2019, U+02BC, U+A78B and U+A78C are all one apostrophe when they're compared.
+- Senses that were saved when their apostrophes told them apart may share a label. No further sense may
+  take it while any of them has it. A correction to one of them has to be to a free label, so one that
+  only changes the case or the apostrophe gets 409 `label_taken`.
 - A label is replaced whole, so a correction that leaves out the hint removes it.
 - A hint isn't part of a definition, so its words aren't linked or counted.
 - A word's text needn't match its sense's spelling, since it may be inflected or carry punctuation.

@@ -16,7 +16,9 @@ Postgres 14 or later has to be installed. This serves http://127.0.0.1:8080 on a
     kit/bin/with-database tmp/main &
 
 To ship it, build it with `stet release`, and set `ADMIN_TOKEN` and `DATABASE_URL`. It creates its own
-tables. `HOST` and `PORT` say where it listens, and `HOSTS` lists the names that it answers to.
+tables. `HOST` and `PORT` say where it listens, and `HOSTS` lists the names that it answers to. Stop
+any older copies before you upgrade, since one from before the apostrophes were made one letter can't add
+senses to the upgraded database, or start on it.
 
 Once it says that it's ready, try a circle in Tok Pisin. Fire is "hot smoke", and smoke is "of fire":
 
@@ -112,8 +114,10 @@ ends with an error. Nor do they show that any picture is suggested, since an emp
   definition would fit in it, and leaves no place empty that could break a circle.
 - The suggestions' floor. It's compared with a slow model on made-up dictionaries, and test/large.py
   tries it at 5,000 senses and 50,000 words.
+- That the six apostrophes are one letter, and that an upgrade keeps every saved sense as it was.
 - Who may do what, which tokens sign in, and that no route writes with a token that has ended.
 
 ## What's checked as it runs
-The database checks on every write that a link points to a sense that exists, and that no two senses
-have the same spelling and hint.
+The database checks on every write that a link points to a sense that exists, and that no sense
+takes a spelling and hint that another has. Only senses that were saved when their apostrophes told them
+apart can share one.

@@ -51,5 +51,34 @@ pub Migrations is db.Schema {
       "add_marks",
       "alter table sense add is_known boolean not null default false, add picture text",
     ),
+    // Keys now have one apostrophe, so some saved senses come to share a label. `twin` numbers
+    // those from 0, and a label is only ever given with 0. When twin 0 gives its label up, the next
+    // one takes its place, so `told_apart` refuses that label for as long as any sense has it.
+    db.step(
+      "fold_apostrophes",
+      """
+        alter table sense drop constraint told_apart, add twin int not null default 0;
+        update sense
+          set spelling_key = regexp_replace(spelling_key, '‘|’|ʼ|ꞌ', '''', 'g'),
+            hint_key = regexp_replace(hint_key, '‘|’|ʼ|ꞌ', '''', 'g')
+          where spelling_key || hint_key ~ '‘|’|ʼ|ꞌ';
+        update sense set twin = numbered.place - 1
+          from (
+            select id, row_number() over (partition by spelling_key, hint_key order by id) as place
+            from sense) numbered
+          where numbered.id = sense.id and numbered.place > 1;
+        alter table sense add constraint told_apart unique (spelling_key, hint_key, twin),
+          add constraint one_apostrophe check (spelling_key || hint_key !~ '‘|’|ʼ|ꞌ');
+
+        create function promote_twin() returns trigger language plpgsql as $$ begin
+          update sense set twin = 0 where twin > 0 and id = (
+            select id from sense where spelling_key = old.spelling_key and hint_key = old.hint_key
+            order by twin limit 1);
+          return null;
+        end $$;
+        create trigger keep_label_taken after delete or update of spelling_key, hint_key on sense
+          for each row when (old.twin = 0) execute function promote_twin()
+        """,
+    ).block_rollback(),  // An older build would look for keys of the old kind.
   ]
 }

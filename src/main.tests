@@ -301,6 +301,20 @@ test "however its apostrophes are typed, a label is found, and is taken while an
   })
 }
 
+test "a label stays taken while two of the three senses that share it give it up at once" {
+  test_db.run(main, steps_before_one_apostrophe(), inserts: [saved_senses], () => {
+    statuses = simulate(only: [], () => tasks.map_index(3, person => match person {
+      0 => admin().put("/senses/1", label("ma'a", "kaikai")).status()
+      1 => admin().delete("/senses/2").status()
+      else => post_sense(admin(), "ma‘a", "yai").status()
+    }))
+
+    expect statuses == [204, 204, 409] and post_sense(admin(), "ma‘a", "yai").status() == 409
+    expect admin().put("/senses/3", label("ma'a", "wara")).status() == 204
+    expect post_sense(admin(), "ma‘a", "yai").status() == 201
+  })
+}
+
 test "an upgrade changes no sense's id, text, definition, links or marks" {
   words: Sql = """
     insert into word (entry_id, position, text, sense_id)

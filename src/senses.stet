@@ -35,7 +35,7 @@ fn add_sense(caller: Contributor, edit tx: Tx, new: NewLabel) -> Created<Sense> 
   added = tx.execute_one<Sense>("""
     insert into {access.senses_to_edit(caller)} (spelling, hint, spelling_key, hint_key)
     values ({new.spelling}, {new.hint}, {wording.key(new.spelling)}, {wording.key(new.hint)})
-    on conflict (spelling_key, hint_key) do nothing returning *
+    on conflict (spelling_key, hint_key, twin) do nothing returning *
     """)
   Created(added else fail label_taken())
 }
@@ -77,14 +77,14 @@ fn relabel(caller: Contributor, edit tx: Tx, id: Id<Senses>, new: NewLabel) {
   (spelling_key, hint_key) = (wording.key(new.spelling), wording.key(new.hint))
   other = tx.one<Int>("""
     select id from {access.senses(caller.reader)}
-    where spelling_key = {spelling_key} and hint_key = {hint_key} and id <> {id}
+    where spelling_key = {spelling_key} and hint_key = {hint_key} and id <> {id} limit 1
     """)
   if other is not none { fail label_taken() }
 
   tx.must_change("""
     update {access.senses_to_edit(caller)}
     set spelling = {new.spelling}, hint = {new.hint},
-      spelling_key = {spelling_key}, hint_key = {hint_key}
+      spelling_key = {spelling_key}, hint_key = {hint_key}, twin = 0
     where id = {id}
     """)
 }

@@ -21,17 +21,29 @@ fn is_one_line(text: Str) -> Bool {
 fn has_words(text: Str) -> Bool { not key(text).is_empty() }
 
 // Two texts have the same key if they differ only in case, in spacing, in characters that don't
-// show, or in how an accented letter was typed. Accents and apostrophes count, since they often
-// mark a tone or a glottal stop.
+// show, in how an accented letter was typed, or in which apostrophe they have. Accents and
+// apostrophes count, since they often mark a tone or a glottal stop. The keys are saved with each
+// sense, so a change here needs a migration.
 pub fn key(text: Str) -> Text {
   var visible = ""
   for char in text.chars {
     if not unicode.is_default_ignorable(char) { visible.push_char(char) }
   }
 
-  unicode.name_key(unicode.words(visible).join(" "))
+  // This comes last, since ignoring case turns "ŉ" into "ʼn".
+  var folded = ""
+  for char in unicode.name_key(unicode.words(visible).join(" ")).chars {
+    folded.push_char(if is_apostrophe(char) { '\'' } else { char })
+  }
+
+  folded
+}
+
+fn is_apostrophe(char: Char) -> Bool {
+  char is '\'' | '\u{2018}' | '\u{2019}' | '\u{2bc}' | '\u{a78b}' | '\u{a78c}'
 }
 
 expect key(" Haus \u{a0}SIK\u{200b}") == "haus sik"
 expect key("a\u{308}") == key("ä") and key("ä") != key("a")
 expect key("ma'a") != key("maa")
+expect key("' ‘ ’ ʼ Ꞌ ꞌ ŉ") == "' ' ' ' ' ' 'n"
