@@ -474,6 +474,40 @@ test "a contributor can't put a mark on or take one off" {
   })
 }
 
+test "a sense isn't marked as known if its label has changed since the reviewer saw it" {
+  with_server(() => {
+    (ann, ruth) = (add_person("ann", :contributor), add_person("ruth", :reviewer))
+    sense = "/senses/{add_sense("wara")}"
+    expect ann.put(sense, label("gavman")).status() == 204
+
+    refused = ruth.put("{sense}/known", `{"spelling": "wara"}`)
+    expect refused.status() == 409 and refused.text_at("code") == "label_changed"
+    expect ruth.put("{sense}/known", `{"hint": "x"}`).status() == 400
+    expect ann.put("{sense}/known", `{"spelling": " GAVMAN"}`).status() == 403
+    expect all_statuses() == "stuck"
+
+    expect ruth.put("{sense}/known", `{"spelling": " GAVMAN"}`).status() == 204
+    expect all_statuses() == "known"
+    expect ruth.delete("{sense}/known").status() == 204 and all_statuses() == "stuck"
+    expect ruth.put("{sense}/known", "").status() == 204 and all_statuses() == "known"
+  })
+}
+
+test "a picture that names a label only lands on a sense with that spelling and hint" {
+  with_server(() => {
+    (ruth, sense) = (add_person("ruth", :reviewer), "/senses/{add_sense("pik", "long bus")}")
+    refused = ruth.put("{sense}/picture", `{"picture": "page 4", "spelling": "pik"}`)
+    expect refused.status() == 409 and refused.text_at("code") == "label_changed"
+    expect ruth.get(sense).json_at("picture") == "null"
+
+    right = `{"picture": "page 4", "spelling": "pik", "hint": "Long bus"}`
+    wrong = `{"picture": "page 9", "spelling": "dok", "hint": "long bus"}`
+    expect ruth.put("{sense}/picture", right).status() == 204
+    expect ruth.put("{sense}/picture", wrong).status() == 409
+    expect ruth.get(sense).text_at("picture") == "page 4"
+  })
+}
+
 // ## Corrections
 
 test "a contributor corrects a label, until others rely on the sense" {
