@@ -508,6 +508,53 @@ test "a picture that names a label only lands on a sense with that spelling and 
   })
 }
 
+// Returns the reply's status. The sense's picture, if that's the mark, is "page 4".
+fn put_mark(id: Int, mark: Mark, spelling: Str, hint: Str?) -> Int {
+  var body = json.object().text("spelling", spelling)
+  if hint is some(text) { body = body.text("hint", text) }
+  if mark is :picture { body = body.text("picture", "page 4") }
+  admin().put("/senses/{id}/{mark.name}", body.finish()).status()
+}
+
+test "a mark lands if the sense has the label that it names, and otherwise changes nothing" (
+  saved: Typed,
+  seen: Typed,
+  saved_has_hint: Bool,
+  seen_has_hint: Bool,
+) {
+  set_time_limit(5m)
+  with_server(() => {
+    id = add_sense(saved.spelling(), if saved_has_hint { saved.hint() } else { "" })
+    hint = if seen_has_hint { some(seen.hint()) } else { none }
+    is_same = saved_has_hint == seen_has_hint
+      and if seen_has_hint { seen.is_like(saved) } else { seen.is_spelled_like(saved) }
+
+    for mark in Mark.all {
+      before = admin().get("/senses/{id}").body
+      expect put_mark(id, mark, seen.spelling(), hint) == if is_same { 204 } else { 409 }
+      expect (admin().get("/senses/{id}").body != before) == is_same
+    }
+  })
+}
+
+test "a mark never ends up on the new label, in whatever order it and a correction run" {
+  mark = each(Mark.all)
+  with_server(() => {
+    (ann, id) = (add_person("ann", :contributor), add_sense("wara"))
+    statuses = simulate(only: [], () => tasks.map_index(2, person => {
+      if person == 0 { return put_mark(id, mark, "wara", none) }
+      ann.put("/senses/{id}", label("gavman")).status()
+    }))
+
+    [sense] = senses_at("/understanding", "senses") else panic("there's one sense")
+    if sense.spelling == "wara" {
+      expect statuses == [204, 403] and sense.status != "stuck"
+    } else {
+      expect statuses == [409, 204] and sense.status == "stuck"
+    }
+  })
+}
+
 // ## Corrections
 
 test "a contributor corrects a label, until others rely on the sense" {
