@@ -14,9 +14,6 @@ SPEC.md leaves these open. Each says what the service does until the owner decid
 - **Who says that a sense is illustrated?** A reviewer, since a picture counts for as much as being
   known. The service records where the picture is, and doesn't hold the picture.
 - **Who may read the dictionary?** Only people with an account.
-- **Does a mark belong to the label that the reviewer saw?** No, to the id. If a contributor relabels an
-  unused sense while a reviewer is looking at it, the mark lands on the new label. To stop that, a
-  reviewer would have to send the label with the mark.
 - **Can a mistake be undone?** No. Any contributor may replace or remove any definition, or delete an
   unused sense that has no mark, and no earlier version is kept. Nothing limits how much one may add.
 
@@ -41,6 +38,8 @@ SPEC.md leaves these open. Each says what the service does until the owner decid
     `skip`. The list unlocks at least as many other senses as drawing just those words would.
 13. A change in how labels are compared never merges or loses a saved sense, or changes its id, text,
     definition, links or marks.
+14. A mark that names a label only lands on a sense that has that label at that moment, whoever is
+    writing meanwhile.
 
 ## Other rules
 - Spellings and hints are stored as they were typed. They're compared without regard to case,
@@ -56,6 +55,10 @@ SPEC.md leaves these open. Each says what the service does until the owner decid
 - A definition is replaced whole, and the last one to be saved wins. Its words get new ids, so a link
   that was meant for the old wording gets 404. An empty list of words removes the definition.
 - A contributor may rewrite the definition of a known or illustrated sense, which keeps its mark.
+- A mark that names no label goes by the id alone, whatever the sense is now called.
+- `PUT /senses/:id/known` ignores any field but `spelling` and `hint`, and any JSON that isn't an object.
+  A body that isn't JSON gets 400, since it may have been meant to name a label. On both marks, so does
+  a `spelling` or `hint` that's null.
 - A sense that's both known and illustrated has the status `known`.
 - In a reading list, senses that take the same number of steps are in the order they were added.
 - The largest circle comes first. Its senses, and circles of one size, are in the order they were added.

@@ -54,8 +54,12 @@ Send a token as `Authorization: Bearer …`. Each role may also do all that thos
 
 | A reviewer may | To |
 |-|-|
-| `PUT /senses/:id/known` | Mark a sense that children know. `DELETE` takes the mark off |
-| `PUT /senses/:id/picture` `{picture}` | Mark a sense as illustrated, and say where its picture is. `DELETE` takes the mark off |
+| `PUT /senses/:id/known` `{spelling?, hint?}` | Mark a sense that children know. `DELETE` takes the mark off |
+| `PUT /senses/:id/picture` `{picture, spelling?, hint?}` | Mark a sense as illustrated, and say where its picture is. `DELETE` takes the mark off |
+
+With a mark, send the spelling and hint that you checked. If the sense has another label by then, the
+reply is 409 `label_changed`, and nothing changes. A spelling alone means that there's no hint, and a hint
+alone is 400. Without either, the mark lands whatever the label is, and `known` needs no body.
 
 | An admin may | To |
 |-|-|
@@ -115,6 +119,7 @@ ends with an error. Nor do they show that any picture is suggested, since an emp
 - The suggestions' floor. It's compared with a slow model on made-up dictionaries, and test/large.py
   tries it at 5,000 senses and 50,000 words.
 - That the six apostrophes are one letter, and that an upgrade keeps every saved sense as it was.
+- That a mark which names a label only lands on a sense that has it, even as someone relabels that sense.
 - Who may do what, which tokens sign in, and that no route writes with a token that has ended.
 
 ## What's checked as it runs

@@ -508,6 +508,24 @@ test "a picture that names a label only lands on a sense with that spelling and 
   })
 }
 
+test "a body that names no label marks the sense, and one that can't be read marks nothing" {
+  with_server(() => {
+    sense = "/senses/{add_sense("wara")}"
+    for body in ["", " ", "\{}", "null", "[]", `{"note": "class 2"}`] {
+      expect admin().put("{sense}/known", body).status() == 204 and all_statuses() == "known"
+      expect admin().delete("{sense}/known").status() == 204
+    }
+
+    for body in [`{"spelling": "wara"`, `{"spelling": null}`, `{"spelling": " "}`, "wara"] {
+      expect admin().put("{sense}/known", body).status() == 400
+    }
+
+    expect admin().put("{sense}/picture", `{"picture": "page 4", "hint": ""}`).status() == 400
+    expect all_statuses() == "stuck"
+    for mark in Mark.all { expect put_mark(99, mark, "wara", none) == 404 }
+  })
+}
+
 // Returns the reply's status. The sense's picture, if that's the mark, is "page 4".
 fn put_mark(id: Int, mark: Mark, spelling: Str, hint: Str?) -> Int {
   var body = json.object().text("spelling", spelling)
@@ -1053,8 +1071,11 @@ fn set_up_people(name: Str) -> Customer {
   id = post_sense(contributor, name).int_at("id")
   word = put_definition(contributor, id, [none, none, none, id], name).int_at("words.0.id")
   _ = link(contributor, word, id)
-  mark_known(post_sense(contributor, name, "known").int_at("id"))
-  illustrate(post_sense(contributor, name, "drawn").int_at("id"))
+  for mark in Mark.all {
+    marked = post_sense(contributor, name, mark.name).int_at("id")
+    expect put_mark(marked, mark, name, mark.name) == 204
+  }
+
   for list in ["/senses", "/unlinked-words", "/senses/{id}/uses"] {
     _ = contributor.get("{list}?after={contributor.get("{list}?limit=1").text_at("next")}")
   }
