@@ -120,7 +120,8 @@ ends with an error. Nor do they show that any picture is suggested, since an emp
   tries it at 5,000 senses and 50,000 words.
 - That the six apostrophes are one letter, and that an upgrade keeps every saved sense as it was.
 - That a mark which names a label only lands on a sense that has it, even as someone relabels that sense.
-- Who may do what, which tokens sign in, and that no route writes with a token that has ended.
+- Who may do what, which tokens sign in, and that no route writes with a token that has ended. A test
+  also ends a token while its write is held up in the database.
 
 ## What's checked as it runs
 The database checks on every write that a link points to a sense that exists, and that no sense

@@ -118,6 +118,52 @@ test "an ended token leaves no new one behind, in whatever order the two request
   })
 }
 
+// Takes a lock on another connection to the database, and holds it this long. Returns the moment
+// that it began to let go.
+fn hold_lock(lock: sql.Statement, time: Duration) -> MonotonicTime {
+  var other = test_db.of_scene()
+  other.idle_transaction_timeout = none  // That goes by the real clock.
+  with db.Pool = db.new_pool(), db.Db = other {
+    db.transaction_no_retry(tx => {
+      _ = tx.execute_and_count(lock)
+      wait(time)
+      Clock.monotonic()
+    })
+  }
+}
+
+// How many connections are waiting to use this table.
+fn waiting_for(table_name: Str) -> Int {
+  test_db.rows("""
+    select pid from pg_locks
+    where relation = to_regclass({table_name}) and not granted
+      and database = (select oid from pg_database where datname = current_database())
+    """).size
+}
+
+test "a write that's held up in the database isn't saved after its token has ended" {
+  (how, status) = each(("DELETE", 204), ("POST", 201))
+  with_server(() => {
+    ann = add_person("ann", :contributor)
+    (let_go_at, written, ended_at) = tasks.all(
+      () => hold_lock("lock table sense", 1500ms),
+      () => {
+        wait(500ms)
+        post_sense(ann, "pik").status()
+      },
+      () => {
+        wait(1s)
+        expect waiting_for("sense") == 1
+        expect admin().call(how, "/accounts/2/token", "").status() == status
+        Clock.monotonic()
+      },
+    )
+
+    expect (written, found_by("pik").size) == if ended_at < let_go_at { (401, 0) } else { (201, 1) }
+    expect post_sense(ann, "dok").status() == 401
+  })
+}
+
 // ## Senses
 
 fn label(spelling: Str, hint: Str = "") -> Text {
