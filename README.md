@@ -111,7 +111,8 @@ ends with an error. Nor do they show that any picture is suggested, since an emp
   model after generated edits and deletions. test/large.py runs the reports on 20,000 senses.
 - That people can write at the same time, and that a report comes from one moment while they do.
   test/large.py commits a write in the middle of a report. It needs psql, and is skipped without it.
-- That a crowd of reports doesn't keep others from looking up a sense (test/large.py).
+- That a crowd of reports doesn't keep others from looking up a sense (test/large.py), and that one
+  account's reports leave a turn for another's.
 - That the largest circle comes first, and that each example is a shortest way round from its start.
 - That the suggestions are any good: each picture helps another sense or breaks a circle, and a list
   unlocks at least as many as any one picture would. It unlocks something whenever the stuck words of one

@@ -907,6 +907,41 @@ test "reports that are read while others write each show the dictionary as it on
   })
 }
 
+test "an account that asks for many slow reports leaves a turn for someone else" {
+  with_server(() => {
+    (ann, bo) = (add_person("ann", :contributor), add_person("bo", :contributor))
+    pig = add_sense("pik")
+    mark_known(pig)
+    paths = [
+      "/understanding",
+      "/senses/{pig}/understanding",
+      "/reading-list",
+      "/senses/{pig}/reading-list",
+      "/circles",
+      "/picture-suggestions",
+    ]
+
+    (_, anns, bos, begun) = tasks.all(
+      () => hold_lock("lock table word", 5s),
+      () => {
+        wait(1s)
+        tasks.map(paths, path => ann.get(path).status())
+      },
+      () => {
+        wait(3s)
+        bo.get("/understanding").status()
+      },
+      () => List.filled_by(2, _ => {
+        wait(2s)
+        waiting_for("word")
+      }),
+    )
+
+    expect begun == [3, 4]  // Before and after bo asks.
+    expect anns == List.filled(6, 200) and bos == 200
+  })
+}
+
 // ## The whole server against a plain model
 
 // Actions name a sense by its place among those that are left, so that they seldom miss.
