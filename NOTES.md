@@ -1,21 +1,13 @@
 # Notes
 
 ## Open questions
-SPEC.md leaves these open. Each says what the service does until the owner decides.
+Each says what the service does until the owner decides.
 
-- **Is an entry a sense, or a spelling with all of its senses?** It's one sense. If the senses of a
-  spelling had to be read together, a reading list might have no valid order.
-- **Is a sense with no definition "defined entirely by understandable senses"?** No. Nor is one
-  whose definition has a word that isn't linked yet.
-- **What is a step?** A known or illustrated sense takes 0 steps. Any other takes one more than the
-  hardest word of its definition.
-- **How many reviewers have to agree that children know a sense?** One, and any reviewer can take
-  the mark off again.
-- **Who says that a sense is illustrated?** A reviewer, since a picture counts for as much as being
-  known. The service records where the picture is, and doesn't hold the picture.
-- **Who may read the dictionary?** Only people with an account.
-- **Can a mistake be undone?** No. Any contributor may replace or remove any definition, or delete an
-  unused sense that has no mark, and no earlier version is kept. Nothing limits how much one may add.
+- **May a sense that shares its label be corrected to that same label?** No. Only senses that were saved
+  when their apostrophes told them apart can share one. A correction has to be to a free label, so one
+  that only changes the case or the apostrophe gets 409 `label_taken`.
+- **Should `PUT /senses/:id/known` refuse a field that it doesn't know, as other routes do?** It doesn't,
+  since a body with no label has to work. So if `spelling` is misspelt, the mark lands unchecked.
 
 ## Rules that must always hold
 1. A sense is called understandable exactly when it's known, illustrated, or defined entirely by
@@ -42,13 +34,23 @@ SPEC.md leaves these open. Each says what the service does until the owner decid
     writing meanwhile.
 
 ## Other rules
+- An entry is one sense, and not a spelling with all of its senses.
+- A sense with no definition isn't "defined entirely by understandable senses". Nor is one whose
+  definition has a word that isn't linked yet.
+- A known or illustrated sense takes 0 steps. Any other takes one more than the hardest word of its
+  definition.
+- One reviewer is enough to say that children know a sense, and any reviewer can take the mark off again.
+- A reviewer says that a sense is illustrated, since a picture counts for as much as being known. The
+  service records where the picture is, and doesn't hold the picture.
+- Only people with an account may read the dictionary.
+- Contributors are trusted. Any of them may replace or remove any definition, or delete an unused sense
+  that has no mark. No earlier version is kept, and nothing limits how much one may add.
 - Spellings and hints are stored as they were typed. They're compared without regard to case,
   spacing, invisible characters or how an accent was typed. Accents and apostrophes do count. Text with
   a control character or a line break is refused.
 - U+0027, U+2018, U+2019, U+02BC, U+A78B and U+A78C are all one apostrophe when they're compared.
 - Senses that were saved when their apostrophes told them apart may share a label. No further sense may
-  take it while any of them has it. A correction to one of them has to be to a free label, so one that
-  only changes the case or the apostrophe gets 409 `label_taken`.
+  take it while any of them has it, and each can be corrected to a free one.
 - A label is replaced whole, so a correction that leaves out the hint removes it.
 - A hint isn't part of a definition, so its words aren't linked or counted.
 - A word's text needn't match its sense's spelling, since it may be inflected or carry punctuation.

@@ -6,7 +6,10 @@ circular definitions, and suggests which words to illustrate. It keeps its data 
 
 Each entry is one *sense* of a word. A sense is understandable if it's known, illustrated, or defined
 entirely by understandable senses, and otherwise it's *stuck*. NOTES.md has the finer rules, and the
-questions that SPEC.md leaves open.
+questions that are still open.
+
+Contributors are trusted, and the service keeps no history and sets no quota. Only a backup of the
+database undoes a mistake, so make backups.
 
 ## Running it
 Postgres 14 or later has to be installed. This serves http://127.0.0.1:8080 on a development database:
