@@ -602,20 +602,38 @@ test "a mark lands if the sense has the label that it names, and otherwise chang
 }
 
 test "a mark never ends up on the new label, in whatever order it and a correction run" {
-  mark = each(Mark.all)
+  (mark, head_start) = (each(Mark.all), each(0ms, 50ms))
   with_server(() => {
     (ann, id) = (add_person("ann", :contributor), add_sense("wara"))
     statuses = simulate(only: [], () => tasks.map_index(2, person => {
-      if person == 0 { return put_mark(id, mark, "wara", none) }
-      ann.put("/senses/{id}", label("gavman")).status()
+      if person == 0 { return ann.put("/senses/{id}", label("gavman")).status() }
+      wait(head_start)
+      put_mark(id, mark, "wara", none)
     }))
 
     [sense] = senses_at("/understanding", "senses") else panic("there's one sense")
     if sense.spelling == "wara" {
-      expect statuses == [204, 403] and sense.status != "stuck"
+      expect statuses == [403, 204] and sense.status != "stuck"
     } else {
-      expect statuses == [409, 204] and sense.status == "stuck"
+      expect statuses == [204, 409] and sense.status == "stuck"
     }
+  })
+}
+
+test "a mark is refused if a correction is saved between its check and its write" {
+  mark = each(Mark.all)
+  with_server(() => {
+    id = add_sense("wara")
+    (_, status) = tasks.all(
+      () => hold_lock("update sense set spelling = 'gavman', spelling_key = 'gavman'", 2s),
+      () => {
+        wait(1s)
+        expect found_by("wara").size == 1
+        put_mark(id, mark, "wara", none)
+      },
+    )
+
+    expect status == 409 and all_statuses() == "stuck"
   })
 }
 
