@@ -81,8 +81,8 @@ the definitions are tried in the order that their senses were added, until 20 mi
 followed, so a later one may be missed.
 
 With 20,000 senses, a report takes about 0.2 s, and 50 suggestions 1 s. With 100,000 senses and a
-million words they take 1 s and 7 s, in about 100 MB for each report that's being made. Reports wait
-their turn, and a request is stopped after 30 s.
+million words they take 1 s and 7 to 15 s, in about 100 MB for each report that's being made. Reports
+wait their turn, and a request is stopped after 30 s.
 
 ## What's proved
 For any senses and links that are read from the database:
