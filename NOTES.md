@@ -3,22 +3,26 @@
 ## Open questions
 Each says what the service does until the owner decides.
 
-- **May a sense that shares its label be corrected to that same label?** No. Only senses that were saved
-  when their apostrophes told them apart can share one. A correction has to be to a free label, so one
-  that only changes the case or the apostrophe gets 409 `label_taken`.
-- **Should `PUT /senses/:id/known` refuse a field that it doesn't know, as other routes do?** It doesn't,
-  since a body with no label has to work. So if `spelling` is misspelt, the mark lands unchecked.
+- **Does a picture still "help bring another sense into reach" if a later one in the list covers all that
+  it did?** Only as a last resort. Such a picture normally gives up its place, but that can clash with the
+  rule on short lists. Take a circle of three one-word definitions, with `max_steps=1`. After any one
+  picture, a second would unlock the last sense, and once that's drawn the first helps only itself. The
+  list then has both, each with `unlocks` 1.
+- **Should `/circles` refuse `max_steps`?** It ignores it, whatever its value, as every route ignores a
+  parameter that it doesn't take.
 
 ## Rules that must always hold
 1. A sense is called understandable exactly when it's known, illustrated, or defined entirely by
-   understandable senses. A circle of definitions never explains itself.
+   understandable senses. A circle of definitions never explains itself. In a report for one `year`, a
+   sense is only known if its `from_year` is no later than that.
 2. The number of steps that's given for a sense is the number that a child really needs.
 3. Senses that share a spelling are never confused. A word means the sense that a contributor linked
    it to, and the service never guesses one from its spelling.
 4. A reading list puts every entry after all the entries needed to understand it, and leaves none of
    those out.
 5. Every circle that's reported is real, and no sense that's caught in one is missed.
-6. Drawing the suggested pictures unlocks as many senses as was promised.
+6. Drawing the suggested pictures unlocks as many senses as was promised. For a class, it brings that
+   many into the class's reach.
 7. Only a reviewer decides what children know and what has a picture.
 8. An id in a path or in `skip` means that very sense, whatever has been deleted.
 9. A stuck sense is shown all that holds it back, and nothing else.
@@ -27,11 +31,16 @@ Each says what the service does until the owner decides.
     was already under way.
 12. Up to 5,000 senses and 50,000 words, the suggestions never fall below their floor. Take any stuck
     sense whose definition is fully linked, and whose distinct stuck words fit in `limit`, with none in
-    `skip`. The list unlocks at least as many other senses as drawing just those words would.
+    `skip`. The list unlocks at least as many other senses as drawing just those words would. With
+    `max_steps`, take any sense that's out of reach, and its words that are stuck or take `max_steps` or
+    more. The list also unlocks at least as many as any one picture would.
 13. A change in how labels are compared never merges or loses a saved sense, or changes its id, text,
     definition, links or marks.
 14. A mark that names a label only lands on a sense that has that label at that moment, whoever is
     writing meanwhile.
+15. A class's reading list has exactly the senses that its children can reach within the limit, each
+    after all that it needs, and never relies on a later year's mark.
+16. A misspelt `from_year` never marks a sense for the youngest class.
 
 ## Other rules
 - An entry is one sense, and not a spelling with all of its senses.
@@ -50,7 +59,8 @@ Each says what the service does until the owner decides.
   a control character or a line break is refused.
 - U+0027, U+2018, U+2019, U+02BC, U+A78B and U+A78C are all one apostrophe when they're compared.
 - Senses that were saved when their apostrophes told them apart may share a label. No further sense may
-  take it while any of them has it, and each can be corrected to a free one.
+  take it while any of them has it, and each can be corrected, but only to a free one. So changing
+  just its case or its apostrophe gets 409 `label_taken`.
 - A label is replaced whole, so a correction that leaves out the hint removes it.
 - A hint isn't part of a definition, so its words aren't linked or counted.
 - A word's text needn't match its sense's spelling, since it may be inflected or carry punctuation.
@@ -58,15 +68,21 @@ Each says what the service does until the owner decides.
   that was meant for the old wording gets 404. An empty list of words removes the definition.
 - A contributor may rewrite the definition of a known or illustrated sense, which keeps its mark.
 - A mark that names no label goes by the id alone, whatever the sense is now called.
-- `PUT /senses/:id/known` ignores any field but `spelling` and `hint`, and any JSON that isn't an object.
-  A body that isn't JSON gets 400, since it may have been meant to name a label. On both marks, so does
-  a `spelling` or `hint` that's null.
-- A sense that's both known and illustrated has the status `known`.
+- `PUT /senses/:id/known` takes no body, or an object of its own fields. Any other body gets 400, even
+  one that's only spaces. On both marks, so does a field that's null.
+- A mark that was saved before there were school years is from year 1.
+- A mark from any year takes a reviewer to relabel or delete its sense.
+- A sense that's both known and illustrated has the status `known`, or `illustrated` in an earlier year.
+- A `year` or `max_steps` that's empty gets 400.
+- A too-deep sense isn't stuck, so its explanation has a `chain` and no obstacles.
 - In a reading list, senses that take the same number of steps are in the order they were added.
 - The largest circle comes first. Its senses, and circles of one size, are in the order they were added.
 - A sense with no definition may be suggested for a picture, if that helps others.
-- The suggestions are fewer than `limit` only if the places left couldn't break a circle, or hold all
-  the stuck words of any definition. An id in `skip` that names no sense is ignored.
+- Without `max_steps`, the suggestions are fewer than `limit` only if the places left couldn't break a
+  circle, or hold all the stuck words of any definition. An id in `skip` that names no sense is ignored.
+- With `max_steps`, each picture helps bring another sense into reach, and a list is short only if no
+  single further picture would unlock anything. It may be of any sense that isn't at 0 steps or in `skip`,
+  even one that's in reach, or that an earlier picture's `unlocks` has counted.
 - Four reports are made at a time, and three at most for one account. One that has waited 20 s for its
   turn gets 503, with the code `busy`.
 - A read that's under way when its token ends is still answered.
