@@ -62,7 +62,8 @@ Send a token as `Authorization: Bearer …`. Each role may also do all that thos
 
 With a mark, send the spelling and hint that you checked. If the sense has another label by then, the
 reply is 409 `label_changed`, and nothing changes. A spelling alone means that there's no hint, and a hint
-alone is 400. Without either, the mark lands whatever the label is, and `known` needs no body.
+alone is 400. Without either, the mark lands whatever the label is, and `known` needs no body. It's 400
+to send it any but an object of its own fields.
 
 | An admin may | To |
 |-|-|

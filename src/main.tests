@@ -557,9 +557,13 @@ test "a picture that names a label only lands on a sense with that spelling and 
 test "a body that names no label marks the sense, and one that can't be read marks nothing" {
   with_server(() => {
     sense = "/senses/{add_sense("wara")}"
-    for body in ["", " ", "\{}", "null", "[]", `{"note": "class 2"}`] {
+    for body in ["", "\{}"] {
       expect admin().put("{sense}/known", body).status() == 204 and all_statuses() == "known"
       expect admin().delete("{sense}/known").status() == 204
+    }
+
+    for body in [" ", "null", "[]", `["wara"]`, "2", `{"note": "class 2"}`, `{"speling": "dok"}`] {
+      expect admin().put("{sense}/known", body).status() == 400
     }
 
     for body in [`{"spelling": "wara"`, `{"spelling": null}`, `{"spelling": " "}`, "wara"] {
@@ -1015,7 +1019,8 @@ fn Model.act(edit self, action: Action) {
       is_new = sense.marks.add(mark)
       if not is_new { sense.marks.retain(other => other != mark) }
       path = "/senses/{sense.id}/{mark.name}"
-      expect (if is_new { admin().put(path, sketch) } else { admin().delete(path) }).status() == 204
+      body = if mark is :picture { sketch } else { "" }
+      expect (if is_new { admin().put(path, body) } else { admin().delete(path) }).status() == 204
     }
   }
 }

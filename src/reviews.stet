@@ -11,10 +11,7 @@ import ./senses { Sense }
 import ./wording { Hint, PictureSource, Spelling }
 
 pub fn add_routes(edit router: http.Router<Login>) {
-  router.with(http.Options { ignores_unknown_names: true }, group => {
-    group.change("PUT /senses/:id/known", mark_known)
-  })
-
+  router.change("PUT /senses/:id/known", mark_known)
   router.change("DELETE /senses/:id/known", unmark_known)
   router.change("PUT /senses/:id/picture", set_picture)
   router.change("DELETE /senses/:id/picture", remove_picture)
@@ -38,19 +35,17 @@ fn require_label(sense: Sense, seen: Seen) {
   }
 }
 
-// The body is optional, so it's only read as a label if it's a JSON object.
+// The body is optional, so it's only read as JSON if there is one.
 fn mark_known(
   reviewer: Reviewer,
   edit tx: Tx,
   id: Id<Senses>,
   body: http.Body,
-  doc: http.Later<json.Doc>,
   seen: http.Later<Seen>,
 ) {
   rows = access.senses_to_review(reviewer)
   sense = error.found(tx.find<Sense>(rows, id))
-  has_fields = not body.bytes.trim().is_empty() and doc.read().root().as_object() is not none
-  if has_fields { require_label(sense, seen.read()) }
+  if not body.bytes.is_empty() { require_label(sense, seen.read()) }
   tx.must_change("update {rows} set is_known = true where id = {id}")
 }
 
