@@ -20,8 +20,8 @@ Postgres 14 or later has to be installed. This serves http://127.0.0.1:8080 on a
 
 To ship it, build it with `stet release`, and set `ADMIN_TOKEN` and `DATABASE_URL`. It creates its own
 tables. `HOST` and `PORT` say where it listens, and `HOSTS` lists the names that it answers to. Stop
-any older copies before you upgrade, since one from before the apostrophes were made one letter can't add
-senses to the upgraded database, or start on it.
+any older copies before you upgrade, since one from before there were school years can't mark senses as
+known in the upgraded database, or start on it.
 
 Once it says that it's ready, try a circle in Tok Pisin. Fire is "hot smoke", and smoke is "of fire":
 
@@ -43,7 +43,7 @@ Send a token as `Authorization: Bearer …`. Each role may also do all that thos
 | A contributor may | To |
 |-|-|
 | `POST /senses` `{spelling, hint?}` | Add a sense. Senses that share a spelling need different hints, such as an example of each |
-| `GET /senses?spelling=`, `GET /senses/:id` | List the senses, or those of one spelling, or show one |
+| `GET /senses?spelling=`, `GET /senses/:id` | List the senses, or those of one spelling, or show one. Each has `is_known`, and a `from_year` that's null if it isn't known |
 | `PUT /senses/:id` `{spelling, hint?}` | Correct a sense's label. It takes a reviewer if the sense is marked, or another definition uses it |
 | `DELETE /senses/:id` | Delete a sense that no other definition uses. It takes a reviewer if the sense is marked |
 | `PUT /senses/:id/definition` `{words: [{text, sense_id?}]}` | Write a definition. `GET` shows it, with an id for each word |
@@ -57,7 +57,7 @@ Send a token as `Authorization: Bearer …`. Each role may also do all that thos
 
 | A reviewer may | To |
 |-|-|
-| `PUT /senses/:id/known` `{spelling?, hint?}` | Mark a sense that children know. `DELETE` takes the mark off |
+| `PUT /senses/:id/known` `{from_year?, spelling?, hint?}` | Mark a sense that children know, from a school year of 1 to 8. Without one, a known sense keeps its year, and any other gets 1. `DELETE` takes the mark off |
 | `PUT /senses/:id/picture` `{picture, spelling?, hint?}` | Mark a sense as illustrated, and say where its picture is. `DELETE` takes the mark off |
 
 With a mark, send the spelling and hint that you checked. If the sense has another label by then, the

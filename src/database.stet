@@ -80,5 +80,13 @@ pub Migrations is db.Schema {
           for each row when (old.twin = 0) execute function promote_twin()
         """,
     ).block_rollback(),  // An older build would look for keys of the old kind.
+    db.step(
+      "add_from_year",
+      """
+        alter table sense add from_year int check (from_year between 1 and 8);
+        update sense set from_year = 1 where is_known;
+        alter table sense add constraint known_from_a_year check (is_known = (from_year is not null))
+        """,
+    ).block_rollback(),  // An older build would count every mark for the youngest class.
   ]
 }

@@ -641,6 +641,77 @@ test "a mark is refused if a correction is saved between its check and its write
   })
 }
 
+fn year_shown(id: Int) -> Text { admin().get("/senses/{id}").json_at("from_year") }
+
+test "a mark keeps its year until a reviewer gives another, or takes the mark off" {
+  with_server(() => {
+    (ann, ruth) = (add_person("ann", :contributor), add_person("ruth", :reviewer))
+    added = post_sense(ann, "gavman")
+    id = added.int_at("id")
+    mark = "/senses/{id}/known"
+    expect added.json_at("from_year") == "null"
+    expect ann.put(mark, `{"from_year": 4}`).status() == 403
+    expect ruth.put(mark, `{"from_year": 4}`).status() == 204
+    expect found_by("gavman") == [Listed { id, spelling: "gavman", is_known: true }]
+    expect year_shown(id) == "4" and search("gavman").int_at("items.0.from_year") == 4
+    expect ann.delete("/senses/{id}").status() == 403
+    expect ann.put("/senses/{id}", label("wara")).status() == 403
+
+    for body in ["", "\{}", `{"spelling": "gavman"}`] {
+      expect ruth.put(mark, body).status() == 204 and year_shown(id) == "4"
+    }
+
+    refused = ruth.put(mark, `{"from_year": 2, "spelling": "wara"}`)
+    expect refused.status() == 409 and refused.text_at("code") == "label_changed"
+    for year in ["0", "9", "null", "2.5", `"2"`, "true"] {
+      expect ruth.put(mark, "\{\"from_year\": {year}}").status() == 400
+    }
+
+    for body in [`{"form_year": 2}`, "[2]"] { expect ruth.put(mark, body).status() == 400 }
+    expect year_shown(id) == "4"
+
+    expect ruth.put(mark, `{"from_year": 6}`).status() == 204 and year_shown(id) == "6"
+    expect ruth.delete(mark).status() == 204 and year_shown(id) == "null"
+    expect ruth.put(mark, `{"form_year": 2}`).status() == 400 and year_shown(id) == "null"
+    expect ruth.put(mark, "").status() == 204 and year_shown(id) == "1"
+  })
+}
+
+fn mark_from_year(id: Int, year: Int) {
+  body = json.object().int("from_year", year).finish()
+  expect admin().put("/senses/{id}/known", body).status() == 204
+}
+
+test "a mark with no year doesn't undo the year that another reviewer gives at the same time" {
+  with_server(() => {
+    id = add_sense("gavman")
+    _ = simulate(only: [], () => tasks.map_index(2, person => {
+      if person == 0 { mark_known(id) } else { mark_from_year(id, 4) }
+    }))
+
+    expect year_shown(id) == "4"
+  })
+}
+
+// The migrations from before marks had years.
+fn steps_before_years() -> [db.Step] { database.Migrations.steps[..7] }
+
+// Wara is known, and each sense after it takes one more step, apart from tudak, which is stuck.
+const saved_weather: Sql = """
+  insert into sense (spelling, spelling_key, hint, hint_key, is_known)
+  select word, word, '', '', word = 'wara'
+  from unnest(array['wara', 'ren', 'klaut', 'win', 'sel', 'kanu', 'tudak']) word;
+  insert into word (entry_id, position, text, sense_id) values
+    (2, 0, 'wara', 1), (3, 0, 'ren', 2), (4, 0, 'klaut', 3), (4, 1, 'wara', 1), (5, 0, 'win', 4),
+    (6, 0, 'sel', 5), (6, 1, 'ren', 2)
+  """
+
+test "a mark that was saved before there were years is from year 1" {
+  test_db.run(main, steps_before_years(), inserts: [saved_weather], () => {
+    expect year_shown(1) == "1" and year_shown(2) == "null"
+  })
+}
+
 // ## Corrections
 
 test "a contributor corrects a label, until others rely on the sense" {

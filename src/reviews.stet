@@ -7,7 +7,7 @@ import server/http
 import server/row_ids { Id }
 import server/verbs { Verbs }
 import ./access { Login, Reviewer, Senses }
-import ./senses { Sense }
+import ./senses { Sense, Year }
 import ./wording { Hint, PictureSource, Spelling }
 
 pub fn add_routes(edit router: http.Router<Login>) {
@@ -17,23 +17,23 @@ pub fn add_routes(edit router: http.Router<Login>) {
   router.change("DELETE /senses/:id/picture", remove_picture)
 }
 
-// The label that a reviewer saw, if they say. A spelling by itself means that there was no hint.
-data Seen { spelling: Spelling? = none, hint: Hint? = none }
-Seen is Json { null_is_none = false }
-
-// The transaction is serializable, so the label is still this one when the mark is saved.
-fn require_label(sense: Sense, seen: Seen) {
-  spelling = seen.spelling else {
-    if seen.hint is none { return }
+// Checks the label that a reviewer saw, if they say. A spelling by itself means that there was no
+// hint. The transaction is serializable, so the label is still this one when the mark is saved.
+fn require_label(sense: Sense, seen_spelling: Spelling?, seen_hint: Hint?) {
+  spelling = seen_spelling else {
+    if seen_hint is none { return }
     fail error.bad_request("A hint needs a spelling beside it.")
   }
 
   is_same = wording.key(spelling) == wording.key(sense.spelling)
-    and wording.key(seen.hint else "") == wording.key(sense.hint)
+    and wording.key(seen_hint else "") == wording.key(sense.hint)
   if not is_same {
     fail error.conflict("That sense now has another spelling or hint.", code: "label_changed")
   }
 }
+
+data NewMark { from_year: Year? = none, spelling: Spelling? = none, hint: Hint? = none }
+NewMark is Json { null_is_none = false }
 
 // The body is optional, so it's only read as JSON if there is one.
 fn mark_known(
@@ -41,16 +41,19 @@ fn mark_known(
   edit tx: Tx,
   id: Id<Senses>,
   body: http.Body,
-  seen: http.Later<Seen>,
+  sent: http.Later<NewMark>,
 ) {
   rows = access.senses_to_review(reviewer)
   sense = error.found(tx.find<Sense>(rows, id))
-  if not body.bytes.is_empty() { require_label(sense, seen.read()) }
-  tx.must_change("update {rows} set is_known = true where id = {id}")
+  new = if body.bytes.is_empty() { NewMark {} } else { sent.read() }
+  require_label(sense, new.spelling, new.hint)
+  from_year = new.from_year else sense.from_year else 1
+  tx.must_change("update {rows} set is_known = true, from_year = {from_year} where id = {id}")
 }
 
 fn unmark_known(reviewer: Reviewer, edit tx: Tx, id: Id<Senses>) {
-  tx.must_change("update {access.senses_to_review(reviewer)} set is_known = false where id = {id}")
+  rows = access.senses_to_review(reviewer)
+  tx.must_change("update {rows} set is_known = false, from_year = null where id = {id}")
 }
 
 data NewPicture { picture: PictureSource, spelling: Spelling? = none, hint: Hint? = none }
@@ -59,7 +62,7 @@ NewPicture is Json { null_is_none = false }
 fn set_picture(reviewer: Reviewer, edit tx: Tx, id: Id<Senses>, new: NewPicture) {
   rows = access.senses_to_review(reviewer)
   sense = error.found(tx.find<Sense>(rows, id))
-  require_label(sense, Seen { spelling: new.spelling, hint: new.hint })
+  require_label(sense, new.spelling, new.hint)
   tx.must_change("update {rows} set picture = {new.picture} where id = {id}")
 }
 

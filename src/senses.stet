@@ -19,10 +19,23 @@ pub fn add_routes(edit router: http.Router<Login>) {
   router.change("DELETE /senses/:id", delete_sense)
 }
 
-pub data Sense is Row { id: Id<Senses>, spelling: Text, hint: Text, is_known: Bool, picture: Text? }
+// A year of school.
+pub type Year = Int where 1 <= it <= 8
+
+// `from_year` is the first year whose children know the sense. A constraint keeps it none exactly
+// when the sense isn't known.
+pub data Sense is Row {
+  id: Id<Senses>,
+  spelling: Text,
+  hint: Text,
+  is_known: Bool,
+  picture: Text?,
+  from_year: Year?,
+}
+
 pub Sense is Json { writes_null = true }
 
-// Whether a child can understand it without its definition.
+// Whether a reviewer has marked it, for any year.
 pub fn Sense.is_marked(self) -> Bool { @is_known or @picture is not none }
 
 data NewLabel is Json { spelling: Spelling, hint: Hint = "" }

@@ -56,7 +56,8 @@ def wait_until_up(server):
 
 
 def make_up_dictionary():
-    """As in a real one, a few common words do most of the defining, and children know most of those."""
+    """As in a real one, a few common words do most of the defining, and children know most of those.
+    Returns the definitions, and the year from which each known sense is known."""
     rng = random.Random(1)
     definitions = {
         sense: [
@@ -66,15 +67,15 @@ def make_up_dictionary():
         for sense in range(1, SENSES + 1)
     }
     known = {sense for sense in definitions if rng.random() < (0.8 if sense < 500 else 0.1)}
-    return definitions, known
+    return definitions, {sense: rng.choice([1, 1, 1, rng.randint(1, 8)]) for sense in sorted(known)}
 
 
 def store(definitions, known):
     """Fills the tables directly, since a request for each row would take minutes."""
     lines = ["truncate sense, word restart identity;"]
-    lines.append("copy sense (spelling, spelling_key, hint, hint_key, is_known) from stdin csv;")
+    lines.append("copy sense (spelling, spelling_key, hint, hint_key, is_known, from_year) from stdin csv;")
     for sense in definitions:
-        lines.append(f"w{sense // 3},w{sense // 3},{sense},{sense},{sense in known}")
+        lines.append(f"w{sense // 3},w{sense // 3},{sense},{sense},{sense in known},{known.get(sense, '')}")
     lines += ["\\.", "copy word (entry_id, position, text, sense_id) from stdin csv;"]
     for sense, words in definitions.items():
         lines += [f"{sense},{at},w,{word or ''}" for at, word in enumerate(words)]
@@ -125,7 +126,7 @@ def check_reports(definitions, known):
     suggested = report("/picture-suggestions?limit=50")
     assert suggested["pictures"] and suggested["stuck_now"] == SENSES - len(steps)
     drawn = {picture["sense"]["id"] for picture in suggested["pictures"]}
-    assert suggested["stuck_after"] == SENSES - len(model_steps(definitions, known | drawn))
+    assert suggested["stuck_after"] == SENSES - len(model_steps(definitions, known.keys() | drawn))
     for sense in drawn:
         call("PUT", f"/senses/{sense}/picture", {"picture": f"{sense}.png"})
     assert report("/understanding")["stuck"] == suggested["stuck_after"]
@@ -165,7 +166,8 @@ def check_one_moment():
     call("PUT", f"/senses/{fire}/known")
     call("PUT", f"/senses/{fire}/definition", {"words": [{"text": "smok", "sense_id": smoke}]})
     swap = f"""
-        update sense set is_known = not is_known where id in ({fire}, {smoke});
+        update sense set is_known = not is_known, from_year = case when not is_known then 1 end
+        where id in ({fire}, {smoke});
         update word set entry_id = sense_id, sense_id = entry_id where entry_id in ({fire}, {smoke})"""
     for table in ["word", "sense"]:
         senses = read_during_write("/understanding", table, swap)["senses"]
@@ -201,7 +203,7 @@ def check_floor():
     definitions |= {sense: common + [sense] for sense in range(40, 4981)}
     definitions |= {sense: (best * 3)[:29] for sense in range(4981, 5001)}
     assert len(definitions) == 5_000 and sum(map(len, definitions.values())) == 50_000
-    store(definitions, set())
+    store(definitions, {})
     pictures = report("/picture-suggestions?limit=10")["pictures"]
     assert sum(picture["unlocks"] for picture in pictures) >= 20
 
