@@ -55,6 +55,10 @@ Send a token as `Authorization: Bearer …`. Each role may also do all that thos
 | `GET /picture-suggestions?limit=&skip=` | Get up to `limit` senses to draw (10 by default, 50 at most). Each `unlocks` that many others, once those before it are drawn. Repeat `skip=ID` for senses that can't be drawn |
 | `GET /reading-list`, `GET /senses/:id/reading-list` | Get every understandable entry in reading order, or just those that one sense needs. That's 409 for a stuck sense |
 
+Those last six routes are the *reports*, and each can answer for one class. With `year`, 1 to 8, a known
+mark from a later year counts for nothing, so its sense is judged by its picture or its definition.
+Pictures count in every year. Without `year`, every mark counts.
+
 | A reviewer may | To |
 |-|-|
 | `PUT /senses/:id/known` `{from_year?, spelling?, hint?}` | Mark a sense that children know, from a school year of 1 to 8. Without one, a known sense keeps its year, and any other gets 1. `DELETE` takes the mark off |

@@ -2,10 +2,11 @@
 // can be out of date.
 import sql { Row }
 import server/db { Tx }
+import server/http
 import server/row_ids { Id }
 import ./access { Reader, Senses }
 import ./lexicon { Definition, Lexicon }
-import ./senses { Sense }
+import ./senses { Sense, Year }
 import ./understanding { Understanding }
 
 // `links` has an item for each word of the sense's definition.
@@ -20,18 +21,28 @@ pub fn load_entries(caller: Reader, edit tx: Tx) -> List<Entry> {
     """)
 }
 
+// The children that a report is for. Every mark counts for the last year.
+pub data Class { year: Year = 8 }
+pub Class is http.Query
+
 // A sense's number in `understanding` is its place among the entries.
 pub type Dictionary {
   pub readonly entries: Frozen<List<Entry>>,
+  pub readonly class: Class,
   pub readonly understanding: Understanding,
 }
   claim @understanding.steps.size == @entries.size
   claim every number, entry in @entries {
-    @understanding.is_given[number] == (entry.sense.is_known or entry.sense.picture is not none)
+    @understanding.is_given[number] == needs_no_definition(entry.sense, @class.year)
   }
   claim every number, entry in @entries {
     follows_links(@understanding.lexicon.definitions[number], entry.links, @entries)
   }
+
+// A picture counts in every year, and a mark from a later year counts for nothing.
+pub spec fn needs_no_definition(sense: Sense, year: Int) -> Bool {
+  sense.picture is not none or (sense.from_year is some(first) and year >= first)
+}
 
 // Each word stands for the very sense that it was linked to, and an unlinked word for none.
 pub spec fn follows_links(words: [Size?], links: [Id<Senses>?], entries: [Entry]) -> Bool {
@@ -43,8 +54,8 @@ pub spec fn follows_links(words: [Size?], links: [Id<Senses>?], entries: [Entry]
   }
 }
 
-pub fn Dictionary.new(take entries: Frozen<List<Entry>>) -> Dictionary {
-  claim result.entries == old entries
+pub fn Dictionary.new(take entries: Frozen<List<Entry>>, class: Class) -> Dictionary {
+  claim result.entries == old entries and result.class == class
 
   var numbers = Map<Id<Senses>, Size>()
   for number, entry in entries {
@@ -63,8 +74,13 @@ pub fn Dictionary.new(take entries: Frozen<List<Entry>>) -> Dictionary {
     definitions.push(numbered(entry.links, numbers))
   }
 
-  is_given = entries.map(entry => entry.sense.is_marked())
-  Dictionary { entries, understanding: Understanding(Frozen.of(Lexicon(definitions)), is_given) }
+  is_given =
+    entries.map(entry => entry.sense.is_known_in(class.year) or entry.sense.picture is not none)
+  Dictionary {
+    entries,
+    class,
+    understanding: Understanding(Frozen.of(Lexicon(definitions)), is_given),
+  }
 }
 
 fn numbered(links: [Id<Senses>?], numbers: Map<Id<Senses>, Size>) -> Definition {

@@ -709,6 +709,7 @@ const saved_weather: Sql = """
 test "a mark that was saved before there were years is from year 1" {
   test_db.run(main, steps_before_years(), inserts: [saved_weather], () => {
     expect year_shown(1) == "1" and year_shown(2) == "null"
+    expect spellings_at("/reading-list?year=1") == "wara ren klaut win sel kanu"
   })
 }
 
@@ -1035,12 +1036,83 @@ test "an account that asks for many slow reports leaves a turn for someone else"
   })
 }
 
+// ## Reports for one class
+
+fn spellings_at(path: Str, field: Str = "senses") -> Text {
+  senses_at(path, field).map(sense => sense.spelling).join(" ")
+}
+
+fn refusal_at(path: Str) -> (Int, Text) {
+  reply = admin().get(path)
+  (reply.status(), reply.text_at("code"))
+}
+
+test "a mark from a later year counts for nothing, and a picture counts in every year" {
+  with_server(() => {
+    (fire, smoke) = (add_sense("paia"), add_sense("smok"))
+    (hot, ash) = (add_sense("hat"), add_sense("sit"))
+    define(fire, [hot, smoke])
+    define(smoke, [fire])
+    define(ash, [smoke])
+    mark_from_year(hot, 1)
+    mark_from_year(smoke, 3)
+
+    expect spellings_at("/reading-list?year=2") == "hat"
+    for path in ["/circles", "/senses/{ash}/understanding"] {
+      expect spellings_at("{path}?year=2", "circles.0.senses") == "paia smok"
+    }
+
+    expect refusal_at("/senses/{ash}/reading-list?year=2") == (409, "stuck")
+    for query in ["?year=3", ""] {
+      expect admin().get("/circles{query}").int_at("circles.size") == 0
+      expect spellings_at("/reading-list{query}") == "smok hat paia sit"
+    }
+
+    (picture, unlocks) = pictures_in(admin().get("/picture-suggestions?year=2&limit=1"))
+    expect (picture == "paia" or picture == "smok") and unlocks == [2]
+
+    illustrate(smoke)
+    expect admin().get("/understanding?year=2").text_at("senses.1.status") == "illustrated"
+    expect admin().get("/understanding?year=3").text_at("senses.1.status") == "known"
+  })
+}
+
+test "without a year, even a mark from the last one counts" {
+  with_server(() => {
+    mark_from_year(add_sense("gavman"), 8)
+    expect spellings_at("/reading-list") == "gavman" and spellings_at("/reading-list?year=7") == ""
+    define(1, [1])
+    expect admin().get("/circles").int_at("circles.size") == 0
+  })
+}
+
+const report_paths: List<Text> = [
+  "/understanding",
+  "/senses/1/understanding",
+  "/reading-list",
+  "/senses/1/reading-list",
+  "/circles",
+  "/picture-suggestions",
+]
+
+test "every report refuses a year that isn't a whole number in its range" {
+  test_db.run(main, steps_before_years(), inserts: [saved_weather], () => {
+    for path in report_paths {
+      for year in ["1", "8"] { expect admin().get("{path}?year={year}").status() == 200 }
+      for year in ["0", "9", "-1", "x", "1.5", ""] {
+        expect admin().get("{path}?year={year}").status() == 400
+      }
+    }
+  })
+}
+
 // ## The whole server against a plain model
 
 // Actions name a sense by its place among those that are left, so that they seldom miss.
 type Place = Int where 0 <= it < 6
 type Places = List<Place?> where it.size <= 3
 type Mark = known | picture
+type SchoolYear = Int where 1 <= it <= 8
 
 type Action =
   | add
@@ -1048,11 +1120,14 @@ type Action =
   | define(Place, Places)
   | link_first_word(Place, Place?)
   | toggle(Place, Mark)
+  | mark_from_year(Place, SchoolYear)
 
 type Actions = List<Action> where it.size <= 8
 
-data ModelSense { id: Int, links: List<Int?> = [], marks: Set<Mark> = Set() }
-type Model { senses: List<ModelSense> = [], deleted: List<Int> = [] }
+data ModelSense { id: Int, links: List<Int?> = [], marks: Set<Mark> = Set(), from_year: Int = 1 }
+
+// `year` is what the reports are asked for.
+type Model { senses: List<ModelSense> = [], deleted: List<Int> = [], year: SchoolYear? = none }
 
 fn Model.id_at(self, place: Place) -> Int { @senses[place % @senses.size].id }
 
@@ -1089,12 +1164,32 @@ fn Model.act(edit self, action: Action) {
       edit sense = @senses[place % @senses.size]
       is_new = sense.marks.add(mark)
       if not is_new { sense.marks.retain(other => other != mark) }
+      if mark is :known { sense.from_year = 1 }
       path = "/senses/{sense.id}/{mark.name}"
       body = if mark is :picture { sketch } else { "" }
       expect (if is_new { admin().put(path, body) } else { admin().delete(path) }).status() == 204
     }
+    :mark_from_year(place, year) => {
+      edit sense = @senses[place % @senses.size]
+      _ = sense.marks.add(:known)
+      sense.from_year = year
+      mark_from_year(sense.id, year)
+    }
   }
 }
+
+fn Model.report(self, path: Str, parameter: Str? = none) -> Reply {
+  var query = List<Text>()
+  if parameter is some(text) { query.push(text) }
+  if @year is some(year) { query.push("year={year}") }
+  admin().get(if query.is_empty() { "{path}" } else { "{path}?{query.join("&")}" })
+}
+
+fn Model.knows(self, sense: ModelSense) -> Bool {
+  sense.marks.has(:known) and not (@year is some(year) and sense.from_year > year)
+}
+
+fn Model.is_given(self, sense: ModelSense) -> Bool { @knows(sense) or sense.marks.has(:picture) }
 
 fn Model.definitions(self) -> List<List<Size?>> {
   ids = @senses.map(sense => sense.id)
@@ -1103,7 +1198,7 @@ fn Model.definitions(self) -> List<List<Size?>> {
 
 // The steps of each sense, once the senses with these ids are drawn too.
 fn Model.steps(self, drawn: [Int] = []) -> List<Size?> {
-  is_given = @senses.map(sense => not sense.marks.is_empty() or drawn.has(sense.id))
+  is_given = @senses.map(sense => @is_given(sense) or drawn.has(sense.id))
   samples.days_to_learn(@definitions(), is_given)
 }
 
@@ -1116,7 +1211,7 @@ fn Model.shown(self, places: [Size]) -> List<ShownSense> {
     (sense, steps) = (@senses[place], @steps()[place])
     status = match steps {
       none => "stuck"
-      some(0) => if sense.marks.has(:known) { "known" } else { "illustrated" }
+      some(0) => if @knows(sense) { "known" } else { "illustrated" }
       some(_) => "explained"
     }
 
@@ -1141,35 +1236,34 @@ fn Model.expect_whole_reports(self) {
   (places, steps) = (@places(), @steps())
   readable =
     places.filter(place => steps[place] is not none).sorted_by(place => steps[place] else 0)
-  overview = admin().get("/understanding")
+  overview = @report("/understanding")
   expect senses_in(overview, "senses") == @shown(places)
   expect overview.int_at("understandable") == readable.size
   expect overview.int_at("stuck") == @stuck_count()
-  expect senses_at("/reading-list", "senses") == @shown(readable)
+  expect senses_in(@report("/reading-list"), "senses") == @shown(readable)
 
   for include_broken in [false, true] {
-    is_included = @senses.map(sense => include_broken or sense.marks.is_empty())
+    is_included = @senses.map(sense => include_broken or not @is_given(sense))
     groups = samples.circles_among(places, samples.leads_to(@definitions(), is_included))
-    @expect_circles(admin().get("/circles?include_broken={include_broken}"), groups)
+    @expect_circles(@report("/circles", "include_broken={include_broken}"), groups)
   }
 }
 
 fn Model.expect_reports_on(self, goal: Size) {
   (definitions, steps) = (@definitions(), @steps())
-  leads = samples.leads_to(definitions, @senses.map(sense => sense.marks.is_empty()))
-  opened = @places().filter(
-    place => @senses[place].marks.is_empty() and (place == goal or leads.has((goal, place)))
-  )
+  leads = samples.leads_to(definitions, @senses.map(sense => not @is_given(sense)))
+  opened = @places()
+    .filter(place => not @is_given(@senses[place]) and (place == goal or leads.has((goal, place))))
 
   stuck = opened.filter(place => steps[place] is none)
-  why = admin().get("/senses/{@senses[goal].id}/understanding")
+  why = @report("/senses/{@senses[goal].id}/understanding")
   expect [json.decode<ShownSense>(why.json_at("sense"))] == @shown([goal])
   expect senses_in(why, "undefined") == @shown(stuck.filter(at => definitions[at].is_empty()))
   expect senses_in(why, "with_unlinked_words")
     == @shown(stuck.filter(at => definitions[at].has(none)))
   @expect_circles(why, samples.circles_among(stuck, leads))
 
-  list = admin().get("/senses/{@senses[goal].id}/reading-list")
+  list = @report("/senses/{@senses[goal].id}/reading-list")
   if steps[goal] is none {
     expect list.status() == 409
   } else {
@@ -1179,7 +1273,7 @@ fn Model.expect_reports_on(self, goal: Size) {
 }
 
 fn Model.expect_suggestions(self, skipped: Int) {
-  reply = admin().get("/picture-suggestions?skip={skipped}")
+  reply = @report("/picture-suggestions", "skip={skipped}")
   var drawn = List<Int>()
   for at in 0..reply.int_at("pictures.size") {
     stuck_before = @stuck_count(drawn)
@@ -1220,6 +1314,7 @@ fn made_up_start(seed: u64) -> List<Action> {
   for place in 0..6 {
     actions.push(:define(place, List.filled_by(rng.below(3), _ => some(Place(rng.below(6))))))
     if rng.below(3) == 0 { actions.push(:toggle(place, Mark.all[rng.below(2)])) }
+    if rng.below(6) == 0 { actions.push(:mark_from_year(place, 1 + rng.below(8))) }
   }
 
   actions
@@ -1228,6 +1323,7 @@ fn made_up_start(seed: u64) -> List<Action> {
 test "every report agrees with a plain model, before and after any edits" (
   seed: u64,
   edits: Actions,
+  year: SchoolYear?,
 ) {
   set_time_limit(5m)
   with_server(() => {
@@ -1235,6 +1331,8 @@ test "every report agrees with a plain model, before and after any edits" (
     for action in made_up_start(seed) { model.act(action) }
     model.expect_reports()
     for action in edits { model.act(action) }
+    model.expect_reports()
+    model.year = year
     model.expect_reports()
   })
 }

@@ -8,10 +8,11 @@ import server/slots
 import server/verbs { Verbs }
 import ./access { Login, Reader, Senses }
 import ./circles { Circle }
-import ./dictionary { Dictionary }
+import ./dictionary { Class, Dictionary }
 import ./obstacles
 import ./pictures
 import ./reading
+import ./senses { Year }
 
 pub fn add_routes(edit router: http.Router<Login>) {
   router.with(http.Options { cpu: 10s, memory: 1 << 30 }, group => {
@@ -29,11 +30,12 @@ pub fn add_routes(edit router: http.Router<Login>) {
 fn report<R: Owned>(
   caller: Reader,
   request: Request,
+  class: Class,
   make: fn(Frozen<Dictionary>) -> R fails error.Error,
 ) -> R {
   slots.run_when_free("reports", () => 4, 20s, max_per_tenant: 3, () => {
     entries = Frozen.of(db.snapshot(tx => dictionary.load_entries(caller, edit tx)))
-    make(request.compute(() => Frozen.of(Dictionary(entries))))
+    make(request.compute(() => Frozen.of(Dictionary(entries, class))))
   }) else fail error.unavailable("Too many reports are waiting.", code: "busy")
 }
 
@@ -46,7 +48,8 @@ SenseView is Json { writes_null = true }
 fn view(book: Dictionary, number: Size) -> SenseView {
   sense = book.entries[number].sense
   steps = book.understanding.steps[number]
-  status = status_of(sense.is_known, sense.picture is not none, steps is not none)
+  is_known = sense.is_known_in(book.class.year)
+  status = status_of(is_known, sense.picture is not none, steps is not none)
   SenseView { id: sense.id, spelling: sense.spelling, hint: sense.hint, status, steps }
 }
 
@@ -63,8 +66,8 @@ table status_of(is_known: Bool, has_picture: Bool, has_steps: Bool) -> Status {
 
 data Overview is Json { understandable: Int, stuck: Int, senses: List<SenseView> }
 
-fn show_understanding(caller: Reader, request: Request) -> Overview {
-  report(caller, request, book => {
+fn show_understanding(caller: Reader, request: Request, class: Class) -> Overview {
+  report(caller, request, class, book => {
     senses = List.filled_by(book.entries.size, number => view(book, number))
     stuck = book.understanding.stuck_count()
     Overview { understandable: senses.size - stuck, stuck, senses }
@@ -73,18 +76,23 @@ fn show_understanding(caller: Reader, request: Request) -> Overview {
 
 data ReadingList is Json { senses: List<SenseView> }
 
-fn show_reading_list(caller: Reader, request: Request) -> ReadingList {
-  report(caller, request, book => {
+fn show_reading_list(caller: Reader, request: Request, class: Class) -> ReadingList {
+  report(caller, request, class, book => {
     ReadingList { senses: views(book, reading.whole_list(book.understanding)) }
   })
 }
 
-fn show_reading_list_for(caller: Reader, request: Request, id: Id<Senses>) -> ReadingList {
+fn show_reading_list_for(
+  caller: Reader,
+  request: Request,
+  id: Id<Senses>,
+  class: Class,
+) -> ReadingList {
   claim if succeeds {
     any sense in result.senses { sense.id == id }
   }
 
-  report(caller, request, book => {
+  report(caller, request, class, book => {
     list = reading.list_for(book.understanding, error.found(book.number_of(id)))
       else fail error.conflict("That sense can't be understood yet.", code: "stuck")
     ReadingList { senses: views(book, list) }
@@ -98,11 +106,11 @@ fn circle_view(book: Dictionary, circle: Circle) -> CircleView {
 }
 
 // A circle is broken once one of its senses is known or illustrated.
-data CircleFilter is http.Query { include_broken: Bool = false }
+data CircleFilter is http.Query { include_broken: Bool = false, year: Year = Class {}.year }
 data CircleList is Json { circles: List<CircleView> }
 
 fn show_circles(caller: Reader, request: Request, filter: CircleFilter) -> CircleList {
-  report(caller, request, book => {
+  report(caller, request, Class { year: filter.year }, book => {
     is_included = book.understanding.is_given.map(is_given => filter.include_broken or not is_given)
     found = request.compute(() => circles.find(book.understanding.lexicon, is_included))
     CircleList { circles: found.map(circle => circle_view(book, circle)) }
@@ -116,10 +124,10 @@ data Explanation is Json {
   circles: List<CircleView>,
 }
 
-fn explain(caller: Reader, request: Request, id: Id<Senses>) -> Explanation {
+fn explain(caller: Reader, request: Request, id: Id<Senses>, class: Class) -> Explanation {
   claim if succeeds { result.sense.id == id }
 
-  report(caller, request, book => {
+  report(caller, request, class, book => {
     number = error.found(book.number_of(id))
     found = request.compute(() => obstacles.find(book.understanding, number))
     Explanation {
@@ -139,13 +147,18 @@ data PictureRequest is http.Query { limit: PictureCount = 10, skip: List<Id<Sens
 data PictureView is Json { sense: SenseView, unlocks: Int }
 data Suggestions is Json { stuck_now: Int, stuck_after: Int, pictures: List<PictureView> }
 
-fn suggest_pictures(caller: Reader, request: Request, wanted: PictureRequest) -> Suggestions {
+fn suggest_pictures(
+  caller: Reader,
+  request: Request,
+  class: Class,
+  wanted: PictureRequest,
+) -> Suggestions {
   claim if succeeds { result.pictures.size <= wanted.limit }
   claim if succeeds {
     every picture in result.pictures { not wanted.skip.has(picture.sense.id) }
   }
 
-  report(caller, request, book => {
+  report(caller, request, class, book => {
     (chosen, stuck_after) = request.compute(() => {
       list = pictures.suggest(book.understanding, wanted.limit, book.numbers_of(wanted.skip))
       (list, pictures.stuck_after(book.understanding, list))

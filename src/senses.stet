@@ -38,6 +38,8 @@ pub Sense is Json { writes_null = true }
 // Whether a reviewer has marked it, for any year.
 pub fn Sense.is_marked(self) -> Bool { @is_known or @picture is not none }
 
+pub fn Sense.is_known_in(self, year: Year) -> Bool { @from_year is some(first) and first <= year }
+
 data NewLabel is Json { spelling: Spelling, hint: Hint = "" }
 
 fn label_taken() -> error.Error {
