@@ -49,15 +49,19 @@ Send a token as `Authorization: Bearer …`. Each role may also do all that thos
 | `PUT /senses/:id/definition` `{words: [{text, sense_id?}]}` | Write a definition. `GET` shows it, with an id for each word |
 | `PUT /words/:id/link` `{sense_id}` | Link a word to its sense. `DELETE` unlinks it |
 | `GET /unlinked-words`, `GET /senses/:id/uses` | List the words that have no sense yet, or those that are linked to this one |
-| `GET /understanding` | See every sense's `steps`, and its `status`: `known`, `illustrated`, `explained` or `stuck` |
+| `GET /understanding` | See every sense's `steps`, and its `status`: `known`, `illustrated`, `explained`, `too_deep` or `stuck` |
 | `GET /senses/:id/understanding` | See why a sense is stuck: the `undefined` senses, those `with_unlinked_words` and the `circles` beneath it |
 | `GET /circles?include_broken=` | See the circles that no known or illustrated sense breaks, or with `true`, all of them. Circles that share a sense are one group of `senses`, with an `example` of a way round |
 | `GET /picture-suggestions?limit=&skip=` | Get up to `limit` senses to draw (10 by default, 50 at most). Each `unlocks` that many others, once those before it are drawn. Repeat `skip=ID` for senses that can't be drawn |
-| `GET /reading-list`, `GET /senses/:id/reading-list` | Get every understandable entry in reading order, or just those that one sense needs. That's 409 for a stuck sense |
+| `GET /reading-list`, `GET /senses/:id/reading-list` | Get every entry that's in reach, in reading order, or just those that one sense needs. That's 409 for a sense that's `stuck` or `too_deep` |
 
 Those last six routes are the *reports*, and each can answer for one class. With `year`, 1 to 8, a known
 mark from a later year counts for nothing, so its sense is judged by its picture or its definition.
 Pictures count in every year. Without `year`, every mark counts.
+
+Every report but `/circles` also takes `max_steps`, 1 to 10. A sense is *in reach* if it takes no more
+steps than that. One that takes more has the status `too_deep`, and still shows its true `steps`.
+`/understanding` counts those as `too_deep`, and as `understandable` too, since they aren't stuck.
 
 | A reviewer may | To |
 |-|-|

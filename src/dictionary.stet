@@ -7,7 +7,7 @@ import server/row_ids { Id }
 import ./access { Reader, Senses }
 import ./lexicon { Definition, Lexicon }
 import ./senses { Sense, Year }
-import ./understanding { Understanding }
+import ./understanding { MaxSteps, Understanding }
 
 // `links` has an item for each word of the sense's definition.
 pub data Entry is Row { sense: Sense, links: List<Id<Senses>?> }
@@ -22,8 +22,8 @@ pub fn load_entries(caller: Reader, edit tx: Tx) -> List<Entry> {
 }
 
 // The children that a report is for. Every mark counts for the last year.
-pub data Class { year: Year = 8 }
-pub Class is http.Query
+pub data Class { year: Year = 8, max_steps: MaxSteps? = none }
+pub Class is http.Query { null_is_none = false }
 
 // A sense's number in `understanding` is its place among the entries.
 pub type Dictionary {

@@ -780,7 +780,8 @@ fn all_steps() -> List<Int?> {
 
 test "understanding follows the marks and the links as they change" {
   with_server(() => {
-    expect admin().get("/understanding").body == `{"understandable":0,"stuck":0,"senses":[]}`
+    expect admin().get("/understanding").body
+      == `{"understandable":0,"stuck":0,"too_deep":0,"senses":[]}`
     (pen, fence) = (add_sense("banis pik"), add_sense("banis"))
     (wood, pig) = (add_sense("diwai"), add_sense("pik"))
     define(pen, [fence, pig])
@@ -1086,6 +1087,64 @@ test "without a year, even a mark from the last one counts" {
   })
 }
 
+// Adds senses that are each defined with the spellings given, and returns their ids by spelling.
+fn add_defined(entries: [(Str, Str)]) -> Map<Text, Int> {
+  var ids = Map<Text, Int>()
+  for (spelling, words) in entries {
+    ids[spelling] = add_sense(spelling)
+    define(ids[spelling], words.words().map(word => some(ids[word])))
+  }
+
+  ids
+}
+
+// The same dictionary as `saved_weather`.
+fn add_weather() -> Map<Text, Int> {
+  ids = add_defined([
+    ("wara", ""),
+    ("ren", "wara"),
+    ("klaut", "ren"),
+    ("win", "klaut wara"),
+    ("sel", "win"),
+    ("kanu", "sel ren"),
+    ("tudak", ""),
+  ])
+
+  mark_known(ids["wara"])
+  ids
+}
+
+test "a sense that takes more steps than the limit is too deep, and isn't stuck" {
+  with_server(() => {
+    ids = add_weather()
+    overview = admin().get("/understanding?max_steps=3")
+    expect overview.contains(`"understandable":6,"stuck":1,"too_deep":2`)
+    senses = senses_in(overview, "senses")
+    expect senses.map(sense => sense.steps) == [0, 1, 2, 3, 4, 5, none]
+    expect senses.map(sense => sense.status).join(" ")
+      == "known explained explained explained too_deep too_deep stuck"
+    expect admin().get("/understanding").int_at("too_deep") == 0
+
+    expect spellings_at("/reading-list?max_steps=3") == "wara ren klaut win"
+    expect refusal_at("/senses/{ids["kanu"]}/reading-list?max_steps=3") == (409, "too_deep")
+    expect refusal_at("/senses/{ids["tudak"]}/reading-list?max_steps=3") == (409, "stuck")
+  })
+}
+
+test "a mark shortens the way to other senses, from its own year on" {
+  with_server(() => {
+    ids = add_weather()
+    mark_from_year(ids["win"], 4)
+    kanu = "/senses/{ids["kanu"]}"
+    expect spellings_at("/reading-list?year=4&max_steps=2") == "wara win ren sel klaut kanu"
+    expect spellings_at("{kanu}/reading-list?year=4&max_steps=2") == "wara win ren sel kanu"
+
+    expect spellings_at("/reading-list?year=3&max_steps=2") == "wara ren klaut"
+    expect senses_at("/understanding?year=3&max_steps=2", "senses")[3]
+      == ShownSense { id: ids["win"], spelling: "win", status: "too_deep", steps: 3 }
+  })
+}
+
 const report_paths: List<Text> = [
   "/understanding",
   "/senses/1/understanding",
@@ -1095,12 +1154,21 @@ const report_paths: List<Text> = [
   "/picture-suggestions",
 ]
 
-test "every report refuses a year that isn't a whole number in its range" {
+test "every report refuses a year or a limit on steps that isn't a whole number in its range" {
   test_db.run(main, steps_before_years(), inserts: [saved_weather], () => {
     for path in report_paths {
       for year in ["1", "8"] { expect admin().get("{path}?year={year}").status() == 200 }
       for year in ["0", "9", "-1", "x", "1.5", ""] {
         expect admin().get("{path}?year={year}").status() == 400
+      }
+
+      for most in ["1", "10"] {
+        expect admin().get("{path}?max_steps={most}").status() == 200
+      }
+
+      for most in ["0", "11", "-1", "x", "1.5", ""] {
+        expect admin().get("{path}?max_steps={most}").status()
+          == if path == "/circles" { 200 } else { 400 }
       }
     }
   })
@@ -1112,6 +1180,7 @@ test "every report refuses a year that isn't a whole number in its range" {
 type Place = Int where 0 <= it < 6
 type Places = List<Place?> where it.size <= 3
 type Mark = known | picture
+type FewSteps = Int where 1 <= it <= 3
 type SchoolYear = Int where 1 <= it <= 8
 
 type Action =
@@ -1126,8 +1195,13 @@ type Actions = List<Action> where it.size <= 8
 
 data ModelSense { id: Int, links: List<Int?> = [], marks: Set<Mark> = Set(), from_year: Int = 1 }
 
-// `year` is what the reports are asked for.
-type Model { senses: List<ModelSense> = [], deleted: List<Int> = [], year: SchoolYear? = none }
+// `year` and `max_steps` are what the reports are asked for.
+type Model {
+  senses: List<ModelSense> = [],
+  deleted: List<Int> = [],
+  year: SchoolYear? = none,
+  max_steps: Int? = none,
+}
 
 fn Model.id_at(self, place: Place) -> Int { @senses[place % @senses.size].id }
 
@@ -1182,6 +1256,7 @@ fn Model.report(self, path: Str, parameter: Str? = none) -> Reply {
   var query = List<Text>()
   if parameter is some(text) { query.push(text) }
   if @year is some(year) { query.push("year={year}") }
+  if @max_steps is some(most) { query.push("max_steps={most}") }
   admin().get(if query.is_empty() { "{path}" } else { "{path}?{query.join("&")}" })
 }
 
@@ -1204,6 +1279,14 @@ fn Model.steps(self, drawn: [Int] = []) -> List<Size?> {
 
 fn Model.stuck_count(self, drawn: [Int] = []) -> Int { @steps(drawn).count(steps => steps is none) }
 
+fn Model.is_in_reach(self, steps: Size?) -> Bool {
+  steps is some(count) and count <= (@max_steps else count)
+}
+
+fn Model.too_deep_count(self, drawn: [Int] = []) -> Int {
+  @steps(drawn).count(steps => steps is not none and not @is_in_reach(steps))
+}
+
 fn Model.places(self) -> List<Size> { List.filled_by(@senses.size, place => Size(place)) }
 
 fn Model.shown(self, places: [Size]) -> List<ShownSense> {
@@ -1212,7 +1295,7 @@ fn Model.shown(self, places: [Size]) -> List<ShownSense> {
     status = match steps {
       none => "stuck"
       some(0) => if @knows(sense) { "known" } else { "illustrated" }
-      some(_) => "explained"
+      some(_) => if @is_in_reach(steps) { "explained" } else { "too_deep" }
     }
 
     ShownSense { id: sense.id, spelling: "sip", status, steps }
@@ -1235,10 +1318,11 @@ fn Model.expect_circles(self, reply: Reply, groups: [List<Size>]) {
 fn Model.expect_whole_reports(self) {
   (places, steps) = (@places(), @steps())
   readable =
-    places.filter(place => steps[place] is not none).sorted_by(place => steps[place] else 0)
+    places.filter(place => @is_in_reach(steps[place])).sorted_by(place => steps[place] else 0)
   overview = @report("/understanding")
   expect senses_in(overview, "senses") == @shown(places)
-  expect overview.int_at("understandable") == readable.size
+  expect overview.int_at("understandable") == readable.size + @too_deep_count()
+  expect overview.int_at("too_deep") == @too_deep_count()
   expect overview.int_at("stuck") == @stuck_count()
   expect senses_in(@report("/reading-list"), "senses") == @shown(readable)
 
@@ -1264,8 +1348,9 @@ fn Model.expect_reports_on(self, goal: Size) {
   @expect_circles(why, samples.circles_among(stuck, leads))
 
   list = @report("/senses/{@senses[goal].id}/reading-list")
-  if steps[goal] is none {
+  if not @is_in_reach(steps[goal]) {
     expect list.status() == 409
+    expect list.text_at("code") == if steps[goal] is none { "stuck" } else { "too_deep" }
   } else {
     needed = @places().filter(at => at == goal or opened.any(user => definitions[user].has(at)))
     expect senses_in(list, "senses") == @shown(needed.sorted_by(at => steps[at] else 0))
@@ -1324,6 +1409,7 @@ test "every report agrees with a plain model, before and after any edits" (
   seed: u64,
   edits: Actions,
   year: SchoolYear?,
+  max_steps: FewSteps?,
 ) {
   set_time_limit(5m)
   with_server(() => {
@@ -1333,6 +1419,7 @@ test "every report agrees with a plain model, before and after any edits" (
     for action in edits { model.act(action) }
     model.expect_reports()
     model.year = year
+    model.max_steps = max_steps
     model.expect_reports()
   })
 }

@@ -1,5 +1,5 @@
 // Reading lists, which put every entry after all the entries needed to understand it.
-import ./understanding { Understanding }
+import ./understanding { MaxSteps, Understanding, can_reach }
 
 // A child who reads from the top never meets a word that hasn't come yet, or reads an entry twice.
 pub spec fn can_be_read_in_order(found: Understanding, list: [Size]) -> Bool {
@@ -21,18 +21,29 @@ pub spec fn needs(found: Understanding, sense: Size, other: Size) -> Bool {
     and found.lexicon.definitions[sense].has(some(other))
 }
 
-// Returns every sense that can be understood.
-pub fn whole_list(found: Understanding) -> List<Size> {
+// Returns every sense that's in reach.
+pub fn whole_list(found: Understanding, max_steps: MaxSteps? = none) -> List<Size> {
   claim can_be_read_in_order(found, result)
-  claim every sense in 0..found.steps.size { result.has(sense) == (found.steps[sense] is not none) }
+  claim every sense in 0..found.steps.size {
+    result.has(sense) == can_reach(found.lexicon.definitions, found.is_given, sense, max_steps)
+  } by {
+    understanding.reach_is_exact(found, sense, max_steps)
+  }
 
-  easiest_first(found, found.steps.map(steps => steps is not none))
+  easiest_first(
+    found,
+    List.filled_by(found.steps.size, sense => found.is_in_reach(sense, max_steps)),
+  )
 }
 
-// Returns `goal` and all that's needed to understand it, or none if it's stuck.
-pub fn list_for(found: Understanding, goal: Size) -> List<Size>? {
+// Returns `goal` and all that's needed to understand it, or none if it's out of reach.
+pub fn list_for(found: Understanding, goal: Size, max_steps: MaxSteps? = none) -> List<Size>? {
   require goal < found.steps.size
-  claim (result is none) == (found.steps[goal] is none)
+  claim (result is not none) == found.is_in_reach(goal, max_steps)
+  claim if result is some(list) {
+    every sense in list { found.is_in_reach(sense, max_steps) }
+  }
+
   claim if result is some(list) { list.has(goal) and can_be_read_in_order(found, list) }
   claim if result is some(list) {
     every sense in list {
@@ -40,7 +51,7 @@ pub fn list_for(found: Understanding, goal: Size) -> List<Size>? {
     }
   }
 
-  if found.is_stuck(goal) { return none }
+  if not found.is_in_reach(goal, max_steps) { return none }
   easiest_first(found, needed_for(found, goal))
 }
 

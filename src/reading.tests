@@ -1,4 +1,4 @@
-import ./samples { made_up, understand }
+import ./samples { days_to_learn, made_up, understand }
 
 test "the easiest senses come first, and stuck ones are left out" {
   expect whole_list(understand([[3, 2], [1], [3], [], []], [4, 3])) == [3, 4, 2, 0]
@@ -30,5 +30,19 @@ test "a child who follows a list knows each word before she meets it" (seed: u64
     list = list_for(found, goal) else panic("it's in the whole list")
     expect_readable(found, list)
     expect list.last() == goal
+  }
+}
+
+test "a limit leaves just the senses that a child learns in that many days" (
+  seed: u64,
+  most: MaxSteps,
+) {
+  found = made_up(seed)
+  whole = whole_list(found, most)
+  expect_readable(found, whole)
+  for sense, day in days_to_learn(found.lexicon.definitions, found.is_given) {
+    expect whole.has(sense) == (day is some(n) and n <= most)
+    expect list_for(found, sense, most)
+      == if whole.has(sense) { list_for(found, sense) } else { none }
   }
 }

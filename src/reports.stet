@@ -13,6 +13,7 @@ import ./obstacles
 import ./pictures
 import ./reading
 import ./senses { Year }
+import ./understanding
 
 pub fn add_routes(edit router: http.Router<Login>) {
   router.with(http.Options { cpu: 10s, memory: 1 << 30 }, group => {
@@ -39,7 +40,7 @@ fn report<R: Owned>(
   }) else fail error.unavailable("Too many reports are waiting.", code: "busy")
 }
 
-type Status = known | illustrated | explained | stuck
+type Status = known | illustrated | explained | too_deep | stuck
 
 // How every report shows a sense.
 data SenseView { id: Id<Senses>, spelling: Text, hint: Text, status: Status, steps: Int? }
@@ -49,7 +50,8 @@ fn view(book: Dictionary, number: Size) -> SenseView {
   sense = book.entries[number].sense
   steps = book.understanding.steps[number]
   is_known = sense.is_known_in(book.class.year)
-  status = status_of(is_known, sense.picture is not none, steps is not none)
+  is_too_deep = understanding.is_too_deep(steps, book.class.max_steps)
+  status = status_of(is_known, sense.picture is not none, is_too_deep, steps is not none)
   SenseView { id: sense.id, spelling: sense.spelling, hint: sense.hint, status, steps }
 }
 
@@ -57,20 +59,23 @@ fn views(book: Dictionary, numbers: [Size]) -> List<SenseView> {
   numbers.map(number => view(book, number))
 }
 
-table status_of(is_known: Bool, has_picture: Bool, has_steps: Bool) -> Status {
-  true | _    | _    => :known
-  _    | true | _    => :illustrated
-  _    | _    | true => :explained
-  _    | _    | _    => :stuck
+table status_of(is_known: Bool, has_picture: Bool, is_too_deep: Bool, has_steps: Bool) -> Status {
+  true | _    | _    | _    => :known
+  _    | true | _    | _    => :illustrated
+  _    | _    | true | _    => :too_deep
+  _    | _    | _    | true => :explained
+  _    | _    | _    | _    => :stuck
 }
 
-data Overview is Json { understandable: Int, stuck: Int, senses: List<SenseView> }
+// `understandable` includes the senses that are too deep.
+data Overview is Json { understandable: Int, stuck: Int, too_deep: Int, senses: List<SenseView> }
 
 fn show_understanding(caller: Reader, request: Request, class: Class) -> Overview {
   report(caller, request, class, book => {
     senses = List.filled_by(book.entries.size, number => view(book, number))
     stuck = book.understanding.stuck_count()
-    Overview { understandable: senses.size - stuck, stuck, senses }
+    too_deep = book.understanding.too_deep_count(class.max_steps)
+    Overview { understandable: senses.size - stuck, stuck, too_deep, senses }
   })
 }
 
@@ -78,7 +83,7 @@ data ReadingList is Json { senses: List<SenseView> }
 
 fn show_reading_list(caller: Reader, request: Request, class: Class) -> ReadingList {
   report(caller, request, class, book => {
-    ReadingList { senses: views(book, reading.whole_list(book.understanding)) }
+    ReadingList { senses: views(book, reading.whole_list(book.understanding, class.max_steps)) }
   })
 }
 
@@ -93,8 +98,13 @@ fn show_reading_list_for(
   }
 
   report(caller, request, class, book => {
-    list = reading.list_for(book.understanding, error.found(book.number_of(id)))
-      else fail error.conflict("That sense can't be understood yet.", code: "stuck")
+    goal = error.found(book.number_of(id))
+    if book.understanding.is_stuck(goal) {
+      fail error.conflict("That sense can't be understood yet.", code: "stuck")
+    }
+
+    list = reading.list_for(book.understanding, goal, class.max_steps)
+      else fail error.conflict("That sense takes too many steps.", code: "too_deep")
     ReadingList { senses: views(book, list) }
   })
 }

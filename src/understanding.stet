@@ -131,6 +131,24 @@ pub fn Understanding.stuck_flags(self) -> List<Bool> { @steps.map(count => count
 
 pub fn Understanding.stuck_count(self) -> Size { @steps.count(count => count is none) }
 
+// ## A limit on steps
+
+pub type MaxSteps = Int where 1 <= it <= 10
+
+// With no limit, every sense that can be understood is in reach.
+pub fn Understanding.is_in_reach(self, sense: Size, max_steps: MaxSteps?) -> Bool {
+  @steps[sense] is not none and not is_too_deep(@steps[sense], max_steps)
+}
+
+// A stuck sense has no steps, so it's never too deep.
+pub fn is_too_deep(steps: Size?, max_steps: MaxSteps?) -> Bool {
+  steps is some(count) and max_steps is some(most) and count > most
+}
+
+pub fn Understanding.too_deep_count(self, max_steps: MaxSteps?) -> Size {
+  @steps.count(count => is_too_deep(count, max_steps))
+}
+
 // ## What the steps mean
 
 // The spec's rule, with a count: whether a child can learn a sense by opening definitions no more
@@ -180,6 +198,29 @@ pub proof fn has_steps_if_learnable(found: Understanding, sense: Int) {
     } by {
       steps_are_exact(found, sense, depth)
     }
+  }
+}
+
+// Whether a child can learn a sense within the limit, if there is one.
+pub spec fn can_reach(
+  definitions: [Definition],
+  is_given: [Bool],
+  sense: Int,
+  max_steps: MaxSteps?,
+) -> Bool {
+  if max_steps is some(most) { return can_learn(definitions, is_given, sense, most) }
+  any depth: Size { can_learn(definitions, is_given, sense, depth) }
+}
+
+pub proof fn reach_is_exact(found: Understanding, sense: Size, max_steps: MaxSteps?) {
+  require sense < found.steps.size
+  claim found.is_in_reach(sense, max_steps)
+    == can_reach(found.lexicon.definitions, found.is_given, sense, max_steps)
+
+  if max_steps is some(most) {
+    steps_are_exact(found, sense, most)
+  } else {
+    has_steps_if_learnable(found, sense)
   }
 }
 
