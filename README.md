@@ -50,7 +50,7 @@ Send a token as `Authorization: Bearer …`. Each role may also do all that thos
 | `PUT /words/:id/link` `{sense_id}` | Link a word to its sense. `DELETE` unlinks it |
 | `GET /unlinked-words`, `GET /senses/:id/uses` | List the words that have no sense yet, or those that are linked to this one |
 | `GET /understanding` | See every sense's `steps`, and its `status`: `known`, `illustrated`, `explained`, `too_deep` or `stuck` |
-| `GET /senses/:id/understanding` | See why a sense is stuck: the `undefined` senses, those `with_unlinked_words` and the `circles` beneath it |
+| `GET /senses/:id/understanding` | See why a sense is stuck: the `undefined` senses, those `with_unlinked_words` and the `circles` beneath it. For any other sense, `chain` shows which definitions to simplify: the sense, its hardest word, that one's hardest word, and so on down to 0 steps. A tie goes to the word that's first in the definition |
 | `GET /circles?include_broken=` | See the circles that no known or illustrated sense breaks, or with `true`, all of them. Circles that share a sense are one group of `senses`, with an `example` of a way round |
 | `GET /picture-suggestions?limit=&skip=` | Get up to `limit` senses to draw (10 by default, 50 at most). Each `unlocks` that many others, once those before it are drawn. Repeat `skip=ID` for senses that can't be drawn |
 | `GET /reading-list`, `GET /senses/:id/reading-list` | Get every entry that's in reach, in reading order, or just those that one sense needs. That's 409 for a sense that's `stuck` or `too_deep` |

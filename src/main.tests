@@ -1131,6 +1131,17 @@ test "a sense that takes more steps than the limit is too deep, and isn't stuck"
   })
 }
 
+test "a chain shows the hardest word of each definition, with or without a limit" {
+  with_server(() => {
+    ids = add_weather()
+    for query in ["", "?max_steps=3"] {
+      expect ["kanu", "wara", "tudak"].map(
+        word => spellings_at("/senses/{ids[word]}/understanding{query}", "chain")
+      ) == ["kanu sel win klaut ren wara", "wara", ""]
+    }
+  })
+}
+
 test "a mark shortens the way to other senses, from its own year on" {
   with_server(() => {
     ids = add_weather()
@@ -1138,6 +1149,7 @@ test "a mark shortens the way to other senses, from its own year on" {
     kanu = "/senses/{ids["kanu"]}"
     expect spellings_at("/reading-list?year=4&max_steps=2") == "wara win ren sel klaut kanu"
     expect spellings_at("{kanu}/reading-list?year=4&max_steps=2") == "wara win ren sel kanu"
+    expect spellings_at("{kanu}/understanding?year=4&max_steps=2", "chain") == "kanu sel win"
 
     expect spellings_at("/reading-list?year=3&max_steps=2") == "wara ren klaut"
     expect senses_at("/understanding?year=3&max_steps=2", "senses")[3]
@@ -1333,6 +1345,15 @@ fn Model.expect_whole_reports(self) {
   }
 }
 
+fn Model.chain(self, place: Size) -> List<Size> {
+  steps = @steps()
+  if steps[place] is none { return [] }
+  if steps[place] == 0 { return [place] }
+  hardest_first =
+    @definitions()[place].filter_map(word => word).sorted_by(at => -(steps[at] else 0))
+  [place] + @chain(hardest_first[0])
+}
+
 fn Model.expect_reports_on(self, goal: Size) {
   (definitions, steps) = (@definitions(), @steps())
   leads = samples.leads_to(definitions, @senses.map(sense => not @is_given(sense)))
@@ -1346,6 +1367,7 @@ fn Model.expect_reports_on(self, goal: Size) {
   expect senses_in(why, "with_unlinked_words")
     == @shown(stuck.filter(at => definitions[at].has(none)))
   @expect_circles(why, samples.circles_among(stuck, leads))
+  expect senses_in(why, "chain") == @shown(@chain(goal))
 
   list = @report("/senses/{@senses[goal].id}/reading-list")
   if not @is_in_reach(steps[goal]) {

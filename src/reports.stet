@@ -7,6 +7,7 @@ import server/row_ids { Id }
 import server/slots
 import server/verbs { Verbs }
 import ./access { Login, Reader, Senses }
+import ./chains
 import ./circles { Circle }
 import ./dictionary { Class, Dictionary }
 import ./obstacles
@@ -132,6 +133,7 @@ data Explanation is Json {
   undefined: List<SenseView>,
   with_unlinked_words: List<SenseView>,
   circles: List<CircleView>,
+  chain: List<SenseView>,
 }
 
 fn explain(caller: Reader, request: Request, id: Id<Senses>, class: Class) -> Explanation {
@@ -145,6 +147,7 @@ fn explain(caller: Reader, request: Request, id: Id<Senses>, class: Class) -> Ex
       undefined: views(book, found.undefined),
       with_unlinked_words: views(book, found.with_unlinked_words),
       circles: found.circles.map(circle => circle_view(book, circle)),
+      chain: views(book, chains.find(book.understanding, number)),
     }
   })
 }
