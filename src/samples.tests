@@ -48,6 +48,26 @@ pub fn made_up_with_groups(seed: u64) -> Understanding {
   )
 }
 
+// Makes up a dictionary of 2 to 24 senses. Most words are of the few senses before their own, so
+// that many senses take several steps.
+pub fn made_up_deep(seed: u64) -> Understanding {
+  var rng = random.new(seed), definitions = List<Definition>(), given: List<Size> = [0]
+  size = 2 + rng.below(23)
+  for sense in 0..size {
+    definitions.push(List.filled_by(if rng.below(12) == 0 { 0 } else { 1 + rng.below(3) }, _ => {
+      match rng.below(40) {
+        0 => none
+        1..=3 => some(Size(rng.below(size)))
+        else => some(Size(max(sense - 1 - rng.below(3), 0)))
+      }
+    }))
+
+    if rng.below(12) == 0 { given.push(sense) }
+  }
+
+  understand(definitions, given)
+}
+
 // A child reads the whole dictionary once a day, and learns each sense whose words she knew that
 // morning. Returns the day on which she learns each sense.
 pub fn days_to_learn(definitions: [Definition], is_given: [Bool]) -> List<Size?> {
@@ -105,4 +125,25 @@ pub fn freed_by(found: Understanding, pictures: [Size]) -> List<Size> {
   }
 
   freed
+}
+
+pub fn days_with(found: Understanding, pictures: [Size]) -> List<Size?> {
+  is_given = List.filled_by(found.steps.size, sense => found.is_given[sense] or pictures.has(sense))
+  days_to_learn(found.lexicon.definitions, is_given)
+}
+
+// Returns the other senses that the child only learns within `days` once the `new` pictures are
+// drawn too.
+pub fn brought_into_reach(
+  found: Understanding,
+  drawn: [Size],
+  new: [Size],
+  days: Int,
+) -> List<Size> {
+  (before, after) = (days_with(found, drawn), days_with(found, copy drawn + new))
+  List.filled_by(found.steps.size, sense => Size(sense)).filter(sense => {
+    not new.has(sense)
+      and (after[sense] is some(day) and day <= days)
+      and not (before[sense] is some(earlier) and earlier <= days)
+  })
 }

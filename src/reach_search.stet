@@ -1,0 +1,120 @@
+// Tries out pictures under a limit on steps. Unlike picture_search.stet, it has to follow a picture
+// through the senses that are already understood, since taking a step off those may be what helps.
+// It only proposes, and pictures.stet works out what a list of pictures really unlocks.
+import ./lexicon { Lexicon }
+import ./understanding { MaxSteps, Understanding }
+
+// How many of a definition's distinct words take each number of steps. A word *blocks* it if it's
+// stuck or takes `max_steps` or more, and all of those are counted at `max_steps`.
+type WordCounts = [u16; 11]
+
+pub type ReachSearch {
+  lexicon: Frozen<Lexicon>,
+  max_steps: MaxSteps,
+
+  // This is `max_steps + 1` for every sense that's out of reach.
+  steps: List<Int>,
+
+  // This is none if no picture of another sense can help, since the sense is given or has an
+  // unlinked word.
+  word_counts: List<WordCounts?>,
+
+  // The senses that `draw` has yet to lower to each number of steps. They're empty between calls.
+  due: List<List<Size>>,
+}
+
+pub fn ReachSearch.new(found: Understanding, max_steps: MaxSteps) -> ReachSearch {
+  steps =
+    found.steps.map(count => if count is some(n) and n <= max_steps { n } else { max_steps + 1 })
+  var word_counts: List<WordCounts?> = List.filled_by(steps.size, sense => {
+    if found.is_given[sense] or found.lexicon.definitions[sense].has(none) { return none }
+    some([0; 11])
+  })
+
+  for sense, users in found.lexicon.users {
+    for user in users {
+      if edit word_counts[user] is some(counts) { counts[min(steps[sense], max_steps)] += 1 }
+    }
+  }
+
+  due = List.filled(max_steps + 1, List<Size>())
+  ReachSearch { lexicon: found.lexicon, max_steps, steps, word_counts, due }
+}
+
+data Change { sense: Size, before: Int, after: Int }
+
+// `unlocked` counts the senses that came into reach, apart from those that were drawn.
+pub type Effect { changes: List<Change> = [], pub readonly unlocked: Int = 0 }
+
+// Works outward a step at a time, so each sense is only lowered once.
+pub fn ReachSearch.draw(edit self, senses: [Size]) -> Effect {
+  var effect = Effect {}
+  @due[0].extend(senses)
+  for after in 0..=@max_steps {
+    while @due[after].pop() is some(sense) {
+      before = @steps[sense]
+      if before <= after { continue }
+      @steps[sense] = after
+      effect.changes.push(Change { sense, before, after })
+      if after > 0 and before > @max_steps { effect.unlocked += 1 }
+      if after < @max_steps { @tell_users(sense, min(before, @max_steps), after) }
+    }
+  }
+
+  effect
+}
+
+fn ReachSearch.tell_users(edit self, word: Size, before: Int, after: Int) {
+  for user in @lexicon.users[word] {
+    edit counts = @word_counts[user] else continue
+    counts[before] -= 1
+    counts[after] += 1
+    if counts[before] > 0 { continue }
+
+    var hardest: Int = @max_steps
+    while counts[hardest] == 0 { hardest -= 1 }
+    if hardest + 1 < @steps[user] { @due[hardest + 1].push(user) }
+  }
+}
+
+// Only the latest effect that's still in force can be undone.
+pub fn ReachSearch.undo(edit self, effect: Effect) {
+  for change in effect.changes {
+    @steps[change.sense] = change.before
+    if change.after == @max_steps { continue }
+    for user in @lexicon.users[change.sense] {
+      edit counts = @word_counts[user] else continue
+      counts[change.after] -= 1
+      counts[min(change.before, @max_steps)] += 1
+    }
+  }
+}
+
+// Returns what these pictures would do, and leaves the search as it was.
+pub fn ReachSearch.try_out(edit self, senses: [Size]) -> Effect {
+  effect = @draw(senses)
+  @undo(effect)
+  effect
+}
+
+// Returns the picture that unlocks most, or none if none unlocks anything. A picture can only lower
+// a sense from among the first `max_steps` words of a longest path down from it. So trying them all
+// follows each link no more than that many times.
+pub fn ReachSearch.best_picture(edit self, skipped: Set<Size>) -> Size? {
+  claim if result is some(sense) { not skipped.has(sense) }
+
+  var best: Size? = none, best_score = (0, 0)
+  for sense in 0..@steps.size {
+    if @steps[sense] == 0 or skipped.has(sense) { continue }
+    effect = @try_out([sense])
+
+    // On a tie, it's better to bring the sense that's drawn into reach too.
+    score = (effect.unlocked, Int(@steps[sense] > @max_steps))
+    if score.0 > 0 and score > best_score {
+      best = sense
+      best_score = score
+    }
+  }
+
+  best
+}
