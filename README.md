@@ -83,6 +83,10 @@ A list of senses, words or accounts comes as `{items, next}`, up to 500 at a tim
 the same `Idempotency-Key` header is only done once, unless it makes a token. A spelling, a hint or a
 word may have 100 characters, and a definition 100 words. `GET /healthz` needs no token.
 
+The suggestions come with `stuck_now` and `too_deep_now`, and with `stuck_after` and `too_deep_after` for
+once they're all drawn. With `max_steps`, `unlocks` counts the other senses that a picture brings into
+reach. A picture may then be of a sense that's already understood, and none just breaks a circle.
+
 The suggestions needn't be the best list, but they have a floor. They unlock at least as many senses as
 drawing the stuck words of any one stuck, fully linked definition would, if those fit in `limit` and none
 is in `skip`. That holds up to 5,000 senses and 50,000 words of definitions. In a larger dictionary,

@@ -1157,6 +1157,48 @@ test "a mark shortens the way to other senses, from its own year on" {
   })
 }
 
+// How many senses are stuck now and after the pictures, and then how many are too deep.
+fn counts_in(reply: Reply) -> List<Int> {
+  ["stuck_now", "stuck_after", "too_deep_now", "too_deep_after"].map(field => reply.int_at(field))
+}
+
+test "with a limit on steps, a picture may be of a sense that's already understood" {
+  with_server(() => {
+    ids = add_weather()
+    unlimited = admin().get("/picture-suggestions")
+    expect pictures_in(unlimited) == ("", []) and counts_in(unlimited) == [1, 1, 0, 0]
+
+    path = "/picture-suggestions?max_steps=3&limit=1"
+    (picture, unlocks) = pictures_in(admin().get(path))
+    expect (picture == "klaut" or picture == "win") and unlocks == [2]
+    expect counts_in(admin().get(path)) == [1, 1, 2, 0]
+    expect pictures_in(admin().get("{path}&skip={ids["klaut"]}")) == ("win", [2])
+  })
+}
+
+test "a picture only unlocks the senses that it brings within the limit" {
+  with_server(() => {
+    ids = add_defined([
+      ("x", ""),
+      ("y", ""),
+      ("x1", "x"),
+      ("x2", "x1"),
+      ("x3", "x2"),
+      ("x4", "x3"),
+      ("x5", "x4"),
+      ("x6", "x5"),
+    ])
+    for n in 0..4 { define(add_sense("tok", "{n}"), [ids["y"]]) }
+    path = "/picture-suggestions?limit=1"
+    expect pictures_in(admin().get(path)) == ("x", [6])
+
+    two = admin().get("{path}&max_steps=2")
+    expect pictures_in(two) == ("y", [4]) and counts_in(two) == [12, 7, 0, 0]
+    five = admin().get("{path}&max_steps=5&skip={ids["x1"]}")
+    expect pictures_in(five) == ("x", [5]) and counts_in(five) == [12, 5, 0, 1]
+  })
+}
+
 const report_paths: List<Text> = [
   "/understanding",
   "/senses/1/understanding",
@@ -1379,24 +1421,34 @@ fn Model.expect_reports_on(self, goal: Size) {
   }
 }
 
+// How many other senses a picture brings into reach, once those in `drawn` have theirs.
+fn Model.unlocked_by(self, id: Int, drawn: [Int] = []) -> Int {
+  (before, after) = (@steps(drawn), @steps(copy drawn + [id]))
+  @places()
+    .count(at => @senses[at].id != id and @is_in_reach(after[at]) and not @is_in_reach(before[at]))
+}
+
 fn Model.expect_suggestions(self, skipped: Int) {
   reply = @report("/picture-suggestions", "skip={skipped}")
-  var drawn = List<Int>()
+  var drawn = List<Int>(), total = 0
   for at in 0..reply.int_at("pictures.size") {
-    stuck_before = @stuck_count(drawn)
-    drawn.push(reply.int_at("pictures.{at}.sense.id"))
-    expect reply.int_at("pictures.{at}.unlocks") == stuck_before - @stuck_count(drawn) - 1
+    (id, unlocks) = (reply.int_at("pictures.{at}.sense.id"), reply.int_at("pictures.{at}.unlocks"))
+    expect unlocks == @unlocked_by(id, drawn)
+    if @max_steps is none {
+      expect unlocks == @stuck_count(drawn) - @stuck_count(copy drawn + [id]) - 1
+    }
+
+    drawn.push(id)
+    total += unlocks
   }
 
   expect not drawn.has(skipped)
-  expect reply.int_at("stuck_now") == @stuck_count()
-  expect reply.int_at("stuck_after") == @stuck_count(drawn)
+  expect counts_in(reply)
+    == [@stuck_count(), @stuck_count(drawn), @too_deep_count(), @too_deep_count(drawn)]
 
   // No other sense was skipped, since none would do better alone.
   for sense in @senses {
-    if sense.id != skipped {
-      expect @stuck_count(drawn) + drawn.size <= @stuck_count([sense.id]) + 1
-    }
+    if sense.id != skipped { expect total >= @unlocked_by(sense.id) }
   }
 }
 

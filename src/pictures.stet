@@ -1,19 +1,25 @@
 // Suggests a short list of senses to illustrate. Finding the best list is NP-hard, so this builds
 // two lists a picture at a time, and keeps the better one. If the words of one definition would
-// unlock more than that, it builds a list that starts with those instead.
+// unlock more than that, it builds a list that starts with those instead. Under a limit on steps,
+// reach_pictures.stet chooses the list.
 import ./circles
 import ./picture_search { Aim, Search }
-import ./understanding { Understanding, can_learn }
+import ./reach_pictures
+import ./understanding { MaxSteps, Understanding, can_reach }
 
-// `unlocks` counts the other senses that this picture makes understandable, once the pictures
+// `unlocks` counts the other senses that this picture brings into reach, once the pictures
 // before it are drawn.
 pub data Picture { sense: Size, unlocks: Int }
 
-// Whether a child can learn a sense, by the spec's rule, once the `drawn` senses have pictures.
-pub spec fn can_learn_with(found: Understanding, drawn: [Size], sense: Int) -> Bool {
-  any depth: Size {
-    can_learn(found.lexicon.definitions, given_with(found, drawn), sense, depth)
-  }
+// Whether a child can learn a sense, by the spec's rule and within any limit, once the `drawn`
+// senses have pictures.
+pub spec fn can_learn_with(
+  found: Understanding,
+  drawn: [Size],
+  sense: Int,
+  max_steps: MaxSteps?,
+) -> Bool {
+  can_reach(found.lexicon.definitions, given_with(found, drawn), sense, max_steps)
 }
 
 spec fn given_with(found: Understanding, drawn: [Size]) -> [Bool] {
@@ -22,23 +28,32 @@ spec fn given_with(found: Understanding, drawn: [Size]) -> [Bool] {
 
 // How many other senses a child can learn with the picture at `at`, and can't with just those
 // before it.
-pub spec fn unlocked_by(found: Understanding, drawn: [Size], at: Int) -> Int {
+pub spec fn unlocked_by(found: Understanding, drawn: [Size], at: Int, max_steps: MaxSteps?) -> Int {
   require 0 <= at < drawn.size
 
   range_list(0, found.steps.size).count(sense => {
     sense != drawn[at]
-      and can_learn_with(found, drawn[..at + 1], sense)
-      and not can_learn_with(found, drawn[..at], sense)
+      and can_learn_with(found, drawn[..at + 1], sense, max_steps)
+      and not can_learn_with(found, drawn[..at], sense, max_steps)
   })
 }
 
-pub fn suggest(found: Understanding, limit: Size, skipped: Set<Size>) -> List<Picture> {
+pub fn suggest(
+  found: Understanding,
+  limit: Size,
+  skipped: Set<Size>,
+  max_steps: MaxSteps? = none,
+) -> List<Picture> {
   claim result.size <= limit
   claim every picture in result { not skipped.has(picture.sense) }
 
   // Each picture unlocks just as many senses as it promises.
   claim every at, picture in result {
-    picture.unlocks == unlocked_by(found, result.map(each => each.sense), at)
+    picture.unlocks == unlocked_by(found, result.map(each => each.sense), at, max_steps)
+  }
+
+  if max_steps is some(most) {
+    return counted(found, reach_pictures.choose(found, most, limit, skipped), max_steps)
   }
 
   quick = counted(found, choose(found, [], :most_unlocked, limit, skipped))
@@ -54,10 +69,22 @@ pub fn suggest(found: Understanding, limit: Size, skipped: Set<Size>) -> List<Pi
 // Returns how many senses will still be stuck once all of the pictures are drawn.
 pub fn stuck_after(found: Understanding, pictures: [Picture]) -> Size {
   claim result == range_list(0, found.steps.size).count(sense => {
-    not can_learn_with(found, pictures.map(picture => picture.sense), sense)
+    not can_learn_with(found, pictures.map(picture => picture.sense), sense, none)
   })
 
   with_pictures(found, pictures.map(picture => picture.sense)).stuck_count()
+}
+
+// Returns how many senses will be understandable but out of reach once all of the pictures are
+// drawn.
+pub fn too_deep_after(found: Understanding, pictures: [Picture], max_steps: MaxSteps?) -> Size {
+  claim result == range_list(0, found.steps.size).count(sense => {
+    can_learn_with(found, pictures.map(picture => picture.sense), sense, none)
+      and not can_learn_with(found, pictures.map(picture => picture.sense), sense, max_steps)
+  })
+
+  if max_steps is none { return 0 }
+  with_pictures(found, pictures.map(picture => picture.sense)).too_deep_count(max_steps)
 }
 
 fn total_unlocked(pictures: [Picture]) -> Int { pictures.sum(picture => picture.unlocks) }
@@ -120,34 +147,45 @@ fn is_on_a_circle(found: Understanding, sense: Size) -> Bool {
 }
 
 // The counts come from the same code that will judge the dictionary once the pictures are drawn.
-fn counted(found: Understanding, chosen: [Size]) -> List<Picture> {
+fn counted(found: Understanding, chosen: [Size], max_steps: MaxSteps? = none) -> List<Picture> {
   claim result.map(picture => picture.sense) == chosen
-  claim every at, picture in result { picture.unlocks == unlocked_by(found, chosen, at) }
+  claim every at, picture in result { picture.unlocks == unlocked_by(found, chosen, at, max_steps) }
 
   var pictures = List<Picture>(), before = with_pictures(found, [])
   for at, sense in chosen {
-    invariant every other, steps in before.steps {
-      (steps is not none) == can_learn_with(found, chosen[..at], other)
+    invariant every other in 0..before.steps.size {
+      before.is_in_reach(other, max_steps) == can_learn_with(found, chosen[..at], other, max_steps)
     }
 
     after = with_pictures(found, chosen[..at + 1])
-    pictures.push(Picture { sense, unlocks: count_freed(before, after, sense) })
+    pictures.push(Picture { sense, unlocks: count_freed(before, after, sense, max_steps) })
     before = after
   }
 
   pictures
 }
 
-// Counts the senses that were stuck and no longer are, apart from the one that was drawn.
-fn count_freed(before: Understanding, after: Understanding, drawn: Size) -> Int {
+// Counts the senses that have come into reach, apart from the one that was drawn.
+fn count_freed(
+  before: Understanding,
+  after: Understanding,
+  drawn: Size,
+  max_steps: MaxSteps?,
+) -> Int {
   require before.steps.size == after.steps.size
   claim result == range_list(0, after.steps.size).count(sense => {
-    sense != drawn and after.steps[sense] is not none and before.steps[sense] is none
+    sense != drawn
+      and after.is_in_reach(sense, max_steps)
+      and not before.is_in_reach(sense, max_steps)
   })
 
   var count = 0
   for sense in 0..after.steps.size {
-    if sense != drawn and before.is_stuck(sense) and not after.is_stuck(sense) { count += 1 }
+    if sense != drawn
+        and after.is_in_reach(sense, max_steps)
+        and not before.is_in_reach(sense, max_steps) {
+      count += 1
+    }
   }
 
   count
@@ -155,10 +193,12 @@ fn count_freed(before: Understanding, after: Understanding, drawn: Size) -> Int 
 
 fn with_pictures(found: Understanding, senses: [Size]) -> Understanding {
   claim result.steps.size == found.steps.size
-  claim every sense, steps in result.steps {
-    (steps is not none) == can_learn_with(found, senses, sense)
+  claim every sense in 0..result.steps.size {
+    every max_steps: MaxSteps? {
+      result.is_in_reach(sense, max_steps) == can_learn_with(found, senses, sense, max_steps)
+    }
   } by {
-    understanding.has_steps_if_learnable(result, sense)
+    understanding.reach_is_exact(result, sense, max_steps)
   }
 
   var is_given = copy found.is_given

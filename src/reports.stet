@@ -158,7 +158,14 @@ type PictureCount = Int where 1 <= it <= 50
 data PictureRequest is http.Query { limit: PictureCount = 10, skip: List<Id<Senses>> = [] }
 
 data PictureView is Json { sense: SenseView, unlocks: Int }
-data Suggestions is Json { stuck_now: Int, stuck_after: Int, pictures: List<PictureView> }
+
+data Suggestions is Json {
+  stuck_now: Int,
+  stuck_after: Int,
+  too_deep_now: Int,
+  too_deep_after: Int,
+  pictures: List<PictureView>,
+}
 
 fn suggest_pictures(
   caller: Reader,
@@ -172,14 +179,21 @@ fn suggest_pictures(
   }
 
   report(caller, request, class, book => {
-    (chosen, stuck_after) = request.compute(() => {
-      list = pictures.suggest(book.understanding, wanted.limit, book.numbers_of(wanted.skip))
-      (list, pictures.stuck_after(book.understanding, list))
+    (chosen, stuck_after, too_deep_after) = request.compute(() => {
+      found = book.understanding
+      list = pictures.suggest(found, wanted.limit, book.numbers_of(wanted.skip), class.max_steps)
+      (
+        list,
+        pictures.stuck_after(found, list),
+        pictures.too_deep_after(found, list, class.max_steps),
+      )
     })
 
     Suggestions {
       stuck_now: book.understanding.stuck_count(),
       stuck_after,
+      too_deep_now: book.understanding.too_deep_count(class.max_steps),
+      too_deep_after,
       pictures: chosen.map(picture => PictureView {
         sense: view(book, picture.sense),
         unlocks: picture.unlocks,

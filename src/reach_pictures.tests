@@ -1,0 +1,66 @@
+import ./samples { brought_into_reach, made_up, made_up_deep, made_up_with_groups, understand }
+
+test "no picture just breaks a circle" {
+  expect choose(understand([[0], [], [1]]), 5, 9, Set()) == [1]
+}
+
+test "a picture that ends up helping only itself gives up its place" {
+  expect choose(understand([[], [0], [1]]), 1, 9, Set()) == [1]
+}
+
+test "a circle of three needs two pictures to be within one step" {
+  expect choose(understand([[2], [0], [1]]), 1, 9, Set()).size == 2
+}
+
+// Low limits are the ones that matter in so small a dictionary.
+type FewSteps = Int where 1 <= it <= 4
+
+fn any_kind(seed: u64) -> Understanding {
+  match each(0..3) {
+    0 => made_up(seed)
+    1 => made_up_with_groups(seed)
+    else => made_up_deep(seed)
+  }
+}
+
+// Whether another sense needs the picture at `at`, at some point as the list is drawn.
+fn helps(found: Understanding, drawn: [Size], at: Int, most: Int) -> Bool {
+  for end in at + 1..=drawn.size {
+    others = copy drawn[..at] + drawn[at + 1..end]
+    if not brought_into_reach(found, others, [drawn[at]], most).is_empty() { return true }
+  }
+
+  false
+}
+
+test "each picture helps, and a list is short only if no further one would unlock anything" (
+  seed: u64,
+  most: FewSteps,
+  skip: u8,
+) {
+  (found, skipped) = (any_kind(seed), Size(skip % 24))
+  for limit in [1, 2, 4, 50] {
+    drawn = choose(found, most, limit, Set.of([skipped]))
+    expect drawn.size <= limit and not drawn.has(skipped)
+    for at in 0..drawn.size { expect helps(found, drawn, at, most) }
+    if drawn.size == limit { continue }
+    for sense in 0..found.steps.size {
+      expect sense == skipped or brought_into_reach(found, drawn, [sense], most).is_empty()
+    }
+  }
+}
+
+test "a list brings at least as many into reach as any one picture would" (
+  seed: u64,
+  most: FewSteps,
+  skip: u8,
+) {
+  (found, skipped) = (any_kind(seed), Size(skip % 24))
+  for limit in 1..=4 {
+    drawn = choose(found, most, limit, Set.of([skipped]))
+    unlocked = brought_into_reach(found, [], drawn, most).size
+    for sense in 0..found.steps.size {
+      expect sense == skipped or unlocked >= brought_into_reach(found, [], [sense], most).size
+    }
+  }
+}
