@@ -89,9 +89,10 @@ reach. A picture may then be of a sense that's already understood, and none just
 
 The suggestions needn't be the best list, but they have a floor. They unlock at least as many senses as
 drawing the stuck words of any one stuck, fully linked definition would, if those fit in `limit` and none
-is in `skip`. That holds up to 5,000 senses and 50,000 words of definitions. In a larger dictionary,
-the definitions are tried in the order that their senses were added, until 20 million links have been
-followed, so a later one may be missed.
+is in `skip`. With `max_steps`, that goes for any fully linked definition of a sense that's out of reach,
+and its words that are stuck or take `max_steps` or more. The floor holds up to 5,000 senses and
+50,000 words of definitions. In a larger dictionary, the definitions are tried in the order that their
+senses were added, until 20 million links have been followed, so a later one may be missed.
 
 With 20,000 senses, a report takes about 0.2 s, and 50 suggestions 1 s. With 100,000 senses and a
 million words they take 1 s and 7 to 15 s, in about 100 MB for each report that's being made. Reports

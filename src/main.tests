@@ -1199,6 +1199,18 @@ test "a picture only unlocks the senses that it brings within the limit" {
   })
 }
 
+test "two words that are in reach are drawn together, if they keep many others out of it" {
+  with_server(() => {
+    ids = add_defined([("k", ""), ("a", "k"), ("b", "k"), ("f", ""), ("g", "f")])
+    mark_known(ids["k"])
+    for n in 0..5 { define(add_sense("tok", "{n}"), [ids["a"], ids["b"]]) }
+    path = "/picture-suggestions?limit=2&max_steps=1"
+    reply = admin().get(path)
+    expect pictures_in(reply) == ("a b", [0, 5]) and counts_in(reply) == [2, 2, 5, 0]
+    expect pictures_in(admin().get("{path}&skip={ids["a"]}")) == ("f", [1])
+  })
+}
+
 const report_paths: List<Text> = [
   "/understanding",
   "/senses/1/understanding",

@@ -157,11 +157,11 @@ fn Search.best_on_a_circle(self, skipped: Set<Size>) -> Size? {
 
 // Trying one definition may follow every link. So past this size, the search stops once it has
 // followed `max_links_followed` in all.
-fn is_large(lexicon: Lexicon) -> Bool {
+pub fn is_large(lexicon: Lexicon) -> Bool {
   lexicon.size() > 5_000 or lexicon.definitions.sum(words => words.size) > 50_000
 }
 
-const max_links_followed = 20_000_000
+pub const max_links_followed = 20_000_000
 
 // Tries drawing all the stuck words of each definition, and leaves the search as it was. Returns
 // the pictures that unlock most, or none if no definition's unlock more than `to_beat`.

@@ -1,4 +1,6 @@
-// Chooses the pictures for a class that has a limit on steps.
+// Chooses the pictures for a class that has a limit on steps. It builds a list a picture at a time.
+// If the words of one definition would unlock more, it builds a list that starts with those
+// instead.
 import ./reach_search { Effect, ReachSearch }
 import ./understanding { MaxSteps, Understanding }
 
@@ -12,7 +14,9 @@ pub fn choose(
   claim every sense in result { not skipped.has(sense) }
 
   var search = ReachSearch(found, max_steps)
-  finish(edit search, [], limit, skipped)
+  quick = finish(edit search, [], limit, skipped)
+  words = search.best_words(limit, skipped, search.try_out(quick).unlocked) else return quick
+  finish(edit search, words, limit, skipped)
 }
 
 // Dropping and filling could go on forever. In a circle of three, with a limit of one step, each

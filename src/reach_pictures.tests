@@ -64,3 +64,23 @@ test "a list brings at least as many into reach as any one picture would" (
     }
   }
 }
+
+test "a list brings at least as many into reach as the words that block any one definition would" (
+  seed: u64,
+  most: FewSteps,
+  skip: u8,
+) {
+  (found, skipped) = (any_kind(seed), Size(skip % 24))
+  days = samples.days_with(found, [])
+  for limit in 1..=5 {
+    unlocked =
+      brought_into_reach(found, [], choose(found, most, limit, Set.of([skipped])), most).size
+    for sense, words in found.lexicon.definitions {
+      if words.has(none) or (days[sense] is some(own) and own <= most) { continue }
+      blocking =
+        Set.of(words.filter_map(word => word)).keys().filter(used => (days[used] else most) >= most)
+      if blocking.size > limit or blocking.has(skipped) { continue }
+      expect unlocked >= brought_into_reach(found, [], blocking, most).size
+    }
+  }
+}

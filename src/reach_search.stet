@@ -2,6 +2,7 @@
 // through the senses that are already understood, since taking a step off those may be what helps.
 // It only proposes, and pictures.stet works out what a list of pictures really unlocks.
 import ./lexicon { Lexicon }
+import ./picture_search { is_large, max_links_followed }
 import ./understanding { MaxSteps, Understanding }
 
 // How many of a definition's distinct words take each number of steps. A word *blocks* it if it's
@@ -21,6 +22,7 @@ pub type ReachSearch {
 
   // The senses that `draw` has yet to lower to each number of steps. They're empty between calls.
   due: List<List<Size>>,
+  links_followed: Int = 0,
 }
 
 pub fn ReachSearch.new(found: Understanding, max_steps: MaxSteps) -> ReachSearch {
@@ -65,6 +67,7 @@ pub fn ReachSearch.draw(edit self, senses: [Size]) -> Effect {
 }
 
 fn ReachSearch.tell_users(edit self, word: Size, before: Int, after: Int) {
+  @links_followed += @lexicon.users[word].size
   for user in @lexicon.users[word] {
     edit counts = @word_counts[user] else continue
     counts[before] -= 1
@@ -117,4 +120,45 @@ pub fn ReachSearch.best_picture(edit self, skipped: Set<Size>) -> Size? {
   }
 
   best
+}
+
+// Tries drawing all the words that block each definition. Returns the pictures that unlock most, or
+// none if no definition's unlock more than `to_beat`.
+pub fn ReachSearch.best_words(
+  edit self,
+  room: Size,
+  skipped: Set<Size>,
+  to_beat: Int,
+) -> List<Size>? {
+  claim if result is some(senses) {
+    senses.size <= room and every sense in senses { not skipped.has(sense) }
+  }
+
+  (may_stop_short, followed_before) = (is_large(@lexicon), @links_followed)
+  var best: List<Size>? = none, most_unlocked = to_beat
+  for entry in 0..@steps.size {
+    if may_stop_short and @links_followed - followed_before > max_links_followed { break }
+    if @word_counts[entry] is none { continue }
+    words = @blocking_words(entry)
+
+    // A word by itself can't beat `best_picture`.
+    if not (2 <= words.size <= room) or words.any(word => skipped.has(word)) { continue }
+    effect = @try_out(words)
+    if effect.unlocked > most_unlocked {
+      best = words
+      most_unlocked = effect.unlocked
+    }
+  }
+
+  best
+}
+
+// Each is listed once.
+fn ReachSearch.blocking_words(self, entry: Size) -> List<Size> {
+  var words = List<Size>()
+  for word in @lexicon.definitions[entry] {
+    if word is some(used) and @steps[used] >= @max_steps { words.push_unique(used) }
+  }
+
+  words
 }
