@@ -39,7 +39,7 @@ pub fn Search.new(found: Understanding) -> Search {
 pub data Effect { freed: List<Size>, progress: Int }
 
 // The credit for a definition's last stuck word. One of two earns half of it, and so on.
-const full_credit = 1_000_000
+pub const full_credit = 1_000_000
 
 pub fn Search.draw(edit self, sense: Size) -> Effect {
   require @is_stuck[sense]

@@ -1,6 +1,7 @@
-// Chooses the pictures for a class that has a limit on steps. It builds a list a picture at a time.
-// If the words of one definition would unlock more, it builds a list that starts with those
-// instead.
+// Chooses the pictures for a class that has a limit on steps. It builds a list for each aim, and
+// keeps the better one. If the words of one definition would unlock more than that, it builds a
+// list that starts with those instead.
+import ./picture_search { Aim }
 import ./reach_search { Effect, ReachSearch }
 import ./understanding { MaxSteps, Understanding }
 
@@ -15,7 +16,15 @@ pub fn choose(
 
   var search = ReachSearch(found, max_steps)
   quick = finish(edit search, [], limit, skipped)
-  words = search.best_words(limit, skipped, search.try_out(quick).unlocked) else return quick
+  hopeful = filled(edit search, [], :most_progress, limit, skipped)
+  patient = finish(edit search, hopeful, limit, skipped)
+  better = if search.try_out(patient).unlocked > search.try_out(quick).unlocked {
+    patient
+  } else {
+    quick
+  }
+
+  words = search.best_words(limit, skipped, search.try_out(better).unlocked) else return better
   finish(edit search, words, limit, skipped)
 }
 
@@ -34,7 +43,7 @@ fn finish(edit search: ReachSearch, start: [Size], limit: Size, skipped: Set<Siz
   for _ in 0..max_passes {
     drop_needless(edit search, edit chosen)
     kept = chosen.size
-    chosen = filled(edit search, chosen, limit, skipped)
+    chosen = filled(edit search, chosen, :most_unlocked, limit, skipped)
     if chosen.size == kept { break }
   }
 
@@ -42,14 +51,20 @@ fn finish(edit search: ReachSearch, start: [Size], limit: Size, skipped: Set<Siz
 }
 
 // Adds the best picture for as long as there is one, and leaves the search as it was.
-fn filled(edit search: ReachSearch, start: [Size], limit: Size, skipped: Set<Size>) -> List<Size> {
+fn filled(
+  edit search: ReachSearch,
+  start: [Size],
+  aim: Aim,
+  limit: Size,
+  skipped: Set<Size>,
+) -> List<Size> {
   proved require start.size <= limit and every sense in start { not skipped.has(sense) }
   claim result.size <= limit
   claim every sense in result { not skipped.has(sense) }
 
   var chosen = copy start, effects: List<Effect> = [search.draw(start)]
   while chosen.size < limit {
-    sense = search.best_picture(skipped) else break
+    sense = search.best_picture(aim, limit - chosen.size, skipped) else break
     effects.push(search.draw([sense]))
     chosen.push(sense)
   }

@@ -1,3 +1,4 @@
+import ./lexicon { Definition }
 import ./samples { brought_into_reach, made_up, made_up_deep, made_up_with_groups, understand }
 
 test "no picture just breaks a circle" {
@@ -10,6 +11,17 @@ test "a picture that ends up helping only itself gives up its place" {
 
 test "a circle of three needs two pictures to be within one step" {
   expect choose(understand([[2], [0], [1]]), 1, 9, Set()).size == 2
+}
+
+test "a list takes several pairs of words that only help together, if they can be drawn" {
+  // 0 and 1 hold back more than the other pairs do, and so do the five words from 6 on.
+  var definitions = List.filled(11, Definition())
+  definitions.grow_by(9, [0, 1])
+  definitions.grow_by(2, [2, 3])
+  definitions.grow_by(3, [4, 5])
+  definitions.grow_by(99, [6, 7, 8, 9, 10])
+  expect choose(understand(definitions), 2, 4, Set()).sorted() == [0, 1, 4, 5]
+  expect choose(understand(definitions), 2, 4, Set.of([0])).sorted() == [2, 3, 4, 5]
 }
 
 // Low limits are the ones that matter in so small a dictionary.

@@ -2,7 +2,7 @@
 // through the senses that are already understood, since taking a step off those may be what helps.
 // It only proposes, and pictures.stet works out what a list of pictures really unlocks.
 import ./lexicon { Lexicon }
-import ./picture_search { is_large, max_links_followed }
+import ./picture_search { Aim, full_credit, is_large, max_links_followed }
 import ./understanding { MaxSteps, Understanding }
 
 // How many of a definition's distinct words take each number of steps. A word *blocks* it if it's
@@ -100,26 +100,56 @@ pub fn ReachSearch.try_out(edit self, senses: [Size]) -> Effect {
   effect
 }
 
-// Returns the picture that unlocks most, or none if none unlocks anything. A picture can only lower
-// a sense from among the first `max_steps` words of a longest path down from it. So trying them all
-// follows each link no more than that many times.
-pub fn ReachSearch.best_picture(edit self, skipped: Set<Size>) -> Size? {
+// Returns the picture that serves the aim best, or none if none serves it. For `most_unlocked`, it
+// has to unlock something by itself. `room` is how many pictures the list can still take.
+//
+// A picture can only lower a sense from among the first `max_steps` words of a longest path down
+// from it. So trying them all follows each link no more than that many times.
+pub fn ReachSearch.best_picture(edit self, aim: Aim, room: Size, skipped: Set<Size>) -> Size? {
   claim if result is some(sense) { not skipped.has(sense) }
 
+  credits = if aim is :most_progress { some(@credits(room, skipped)) } else { none }
   var best: Size? = none, best_score = (0, 0)
   for sense in 0..@steps.size {
     if @steps[sense] == 0 or skipped.has(sense) { continue }
     effect = @try_out([sense])
+    var gain = effect.unlocked * full_credit
+    if credits is some(earned) {
+      gain += effect.changes.sum(change => if change.after < @max_steps {
+        earned[change.sense]
+      } else {
+        0
+      })
+    }
 
     // On a tie, it's better to bring the sense that's drawn into reach too.
-    score = (effect.unlocked, Int(@steps[sense] > @max_steps))
-    if score.0 > 0 and score > best_score {
+    score = (gain, Int(@steps[sense] > @max_steps))
+    if gain > 0 and score > best_score {
       best = sense
       best_score = score
     }
   }
 
   best
+}
+
+// Returns the credit for each word that stops blocking, from the definitions that others will still
+// block. Only those count whose blocking words could all be drawn.
+fn ReachSearch.credits(self, room: Size, skipped: Set<Size>) -> List<Int> {
+  var shares = List.filled_by(@steps.size, user => {
+    counts = @word_counts[user] else return 0
+    count = Int(counts[@max_steps])
+    if @steps[user] > @max_steps and 2 <= count <= room { full_credit / count.pow(2) } else { 0 }
+  })
+
+  for sense, users in @lexicon.users {
+    if @steps[sense] < @max_steps or not skipped.has(sense) { continue }
+    for user in users { shares[user] = 0 }
+  }
+
+  List.filled_by(@steps.size, sense => {
+    if @steps[sense] < @max_steps { 0 } else { @lexicon.users[sense].sum(user => shares[user]) }
+  })
 }
 
 // Tries drawing all the words that block each definition. Returns the pictures that unlock most, or

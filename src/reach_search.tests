@@ -4,13 +4,13 @@ import ./samples { brought_into_reach, made_up_deep, understand }
 test "the best picture may be of a sense that's already in reach" {
   // 2 takes two steps, and three senses are defined with it.
   var search = ReachSearch(understand([[], [0], [1], [2], [2], [2], [], [6]], [0]), 2)
-  expect search.best_picture(Set.of([1])) == 2
-  expect search.best_picture(Set.of([1, 2])) == 6
+  expect search.best_picture(:most_unlocked, 9, Set.of([1])) == 2
+  expect search.best_picture(:most_unlocked, 9, Set.of([1, 2])) == 6
 }
 
 test "a picture that only breaks a circle isn't proposed" {
   var search = ReachSearch(understand([[0]]), 3)
-  expect search.best_picture(Set()) is none
+  expect search.best_picture(:most_unlocked, 9, Set()) is none
 }
 
 test "a search keeps track of the steps as pictures are drawn and undone" (
@@ -37,7 +37,7 @@ test "a search keeps track of the steps as pictures are drawn and undone" (
 test "no picture brings more into reach than the best one" (seed: u64, most: MaxSteps, skip: u8) {
   (found, skipped) = (made_up_deep(seed), Size(skip % 24))
   var search = ReachSearch(found, most)
-  best = search.best_picture(Set.of([skipped]))
+  best = search.best_picture(:most_unlocked, 9, Set.of([skipped]))
   unlocked = best.map(sense => brought_into_reach(found, [], [sense], most).size) else 0
   expect (best is none) == (unlocked == 0)
   for sense in 0..found.steps.size {
