@@ -33,10 +33,38 @@ pub spec fn is_explained(words: [Size?], steps: [Size?]) -> Bool {
   not words.is_empty() and every word in words { steps_of(word, steps) is not none }
 }
 
+// `words_read` says how many words at the start of each definition are known to be understood, so
+// that a long one isn't read again for each of its words.
+spec fn has_read(definitions: [Definition], steps: [Size?], words_read: [Size]) -> Bool {
+  words_read.size == definitions.size and every user, words in definitions {
+    words_read[user] <= words.size
+      and every at in 0..words_read[user] { steps_of(words[at], steps) is not none }
+  }
+}
+
+// Returns the place of the first word that isn't understood, or the definition's size.
+fn read_on(words: [Size?], steps: [Size?], from: Size) -> Size {
+  proved require from <= words.size
+    and every at in 0..from { steps_of(words[at], steps) is not none }
+  claim result <= words.size and every at in 0..result { steps_of(words[at], steps) is not none }
+  claim if result < words.size { steps_of(words[result], steps) is none }
+
+  var at = from
+  while at < words.size and words[at] is some(used) and steps[used] is not none { at += 1 }
+  at
+}
+
 // Returns the stuck users of the `newest` senses whose words are now all understood.
-fn newly_explained(lexicon: Lexicon, steps: [Size?], newest: Set<Size>) -> Set<Size> {
+fn newly_explained(
+  lexicon: Lexicon,
+  steps: [Size?],
+  newest: Set<Size>,
+  edit words_read: List<Size>,
+) -> Set<Size> {
   require steps.size == lexicon.definitions.size
   proved require every sense in newest { sense < steps.size }
+  proved require has_read(lexicon.definitions, steps, words_read)
+  claim has_read(lexicon.definitions, steps, words_read)
   claim every user in result {
     user < steps.size
       and steps[user] is none
@@ -54,9 +82,9 @@ fn newly_explained(lexicon: Lexicon, steps: [Size?], newest: Set<Size>) -> Set<S
   for sense in newest {
     for user in lexicon.users[sense] {
       if steps[user] is not none { continue }
-      if lexicon.definitions[user].all(word => word is some(used) and steps[used] is not none) {
-        explained.add(user)
-      }
+      words = lexicon.definitions[user]
+      words_read[user] = read_on(words, steps, words_read[user])
+      if words_read[user] == words.size { explained.add(user) }
     }
   }
 
@@ -100,8 +128,10 @@ pub fn Understanding.new(
     if given { newest.add(sense) }
   }
 
+  var words_read = List.filled(steps.size, Size(0))
   while not newest.is_empty() {
     invariant steps.size == is_given.size
+    invariant has_read(lexicon.definitions, steps, words_read)
     invariant every sense in newest { sense < steps.size and steps[sense] == step }
     invariant every sense in 0..steps.size {
       if steps[sense] is some(n) { n < step or newest.has(sense) }
@@ -117,7 +147,7 @@ pub fn Understanding.new(
       }
     }
 
-    newest = newly_explained(lexicon, steps, newest)
+    newest = newly_explained(lexicon, steps, newest, edit words_read)
     step += 1
     record(edit steps, newest, step)
   }

@@ -20,6 +20,13 @@ test "a dictionary may be empty, or one long chain" {
   expect understand(chain, [19_999]).steps[0] == 19_999
 }
 
+test "a definition isn't read from its start again for each of its words" {
+  size = 100_000
+  var definitions: List<Definition> = List.filled_by(size, sense => [some(max(sense - 1, 0))])
+  definitions.push(List.filled_by(size, sense => some(Size(sense))))
+  expect understand(definitions, [0]).steps[size] == size
+}
+
 test "the steps agree with a child who reads the dictionary every day" (seed: u64) {
   found = made_up(seed)
   expect found.steps == days_to_learn(found.lexicon.definitions, found.is_given)
