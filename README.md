@@ -94,8 +94,13 @@ and its words that are stuck or take `max_steps` or more. The floor holds up to 
 50,000 words of definitions. In a larger dictionary, the definitions are tried in the order that their
 senses were added, until 20 million links have been followed, so a later one may be missed.
 
+Up to that size, a list with `max_steps` also unlocks at least as many as any one picture would, and is
+short only if no single further picture would unlock anything. In a larger dictionary, the search for
+further pictures stops once it has followed 500 million links, so a list may be short. Its counts are
+still exact.
+
 With 20,000 senses, a report takes about 0.2 s, and 50 suggestions 1 s. With 100,000 senses and a
-million words they take 1 s and 7 to 15 s, in about 100 MB for each report that's being made. Reports
+million words they take 1 s and 3 to 8 s, in about 100 MB for each report that's being made. Reports
 wait their turn, and a request is stopped after 30 s.
 
 ## What's proved

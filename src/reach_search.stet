@@ -22,8 +22,13 @@ pub type ReachSearch {
 
   // The senses that `draw` has yet to lower to each number of steps. They're empty between calls.
   due: List<List<Size>>,
+  may_stop_short: Bool,
   links_followed: Int = 0,
 }
+
+// In a large dictionary, `best_picture` gives up once the search has followed this many links in
+// all.
+const max_links_in_all = 500_000_000
 
 pub fn ReachSearch.new(found: Understanding, max_steps: MaxSteps) -> ReachSearch {
   steps =
@@ -40,7 +45,14 @@ pub fn ReachSearch.new(found: Understanding, max_steps: MaxSteps) -> ReachSearch
   }
 
   due = List.filled(max_steps + 1, List<Size>())
-  ReachSearch { lexicon: found.lexicon, max_steps, steps, word_counts, due }
+  ReachSearch {
+    lexicon: found.lexicon,
+    max_steps,
+    steps,
+    word_counts,
+    due,
+    may_stop_short: is_large(found.lexicon),
+  }
 }
 
 data Change { sense: Size, before: Int, after: Int }
@@ -108,6 +120,8 @@ pub fn ReachSearch.try_out(edit self, senses: [Size]) -> Effect {
 pub fn ReachSearch.best_picture(edit self, aim: Aim, room: Size, skipped: Set<Size>) -> Size? {
   claim if result is some(sense) { not skipped.has(sense) }
 
+  if @may_stop_short and @links_followed > max_links_in_all { return none }
+
   credits = if aim is :most_progress { some(@credits(room, skipped)) } else { none }
   var best: Size? = none, best_score = (0, 0)
   for sense in 0..@steps.size {
@@ -164,10 +178,10 @@ pub fn ReachSearch.best_words(
     senses.size <= room and every sense in senses { not skipped.has(sense) }
   }
 
-  (may_stop_short, followed_before) = (is_large(@lexicon), @links_followed)
+  followed_before = @links_followed
   var best: List<Size>? = none, most_unlocked = to_beat
   for entry in 0..@steps.size {
-    if may_stop_short and @links_followed - followed_before > max_links_followed { break }
+    if @may_stop_short and @links_followed - followed_before > max_links_followed { break }
     if @word_counts[entry] is none { continue }
     words = @blocking_words(entry)
 

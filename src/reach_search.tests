@@ -1,4 +1,5 @@
 import random
+import ./lexicon { Definition }
 import ./samples { brought_into_reach, made_up_deep, understand }
 
 test "the best picture may be of a sense that's already in reach" {
@@ -11,6 +12,17 @@ test "the best picture may be of a sense that's already in reach" {
 test "a picture that only breaks a circle isn't proposed" {
   var search = ReachSearch(understand([[0]]), 3)
   expect search.best_picture(:most_unlocked, 9, Set()) is none
+}
+
+test "only a search of more than 5,000 senses or 50,000 words ever gives up" {
+  (senses, words, gives_up) = each((5_000, 50_000, false), (5_001, 1, true), (2, 50_001, true))
+  var definitions = List.filled(senses, Definition())
+  definitions[1] = List.filled(words, some(Size(0)))
+  var search = ReachSearch(understand(definitions), 1)
+  expect search.best_picture(:most_unlocked, 9, Set()) == 0
+
+  search.links_followed = max_links_in_all + 1
+  expect (search.best_picture(:most_unlocked, 9, Set()) is none) == gives_up
 }
 
 test "a search keeps track of the steps as pictures are drawn and undone" (

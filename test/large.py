@@ -83,7 +83,7 @@ def store(definitions, known):
     subprocess.run(PSQL, input="\n".join(lines), text=True, check=True)
 
 
-def model_steps(definitions, given):
+def model_steps(definitions, given, max_steps=SENSES):
     steps, step = dict.fromkeys(given, 0), 0
     while True:
         step += 1
@@ -92,7 +92,7 @@ def model_steps(definitions, given):
             for sense, words in definitions.items()
             if sense not in steps and words and all(word in steps for word in words)
         ]
-        if not learned:
+        if not learned or step > max_steps:
             return steps
         steps.update(dict.fromkeys(learned, step))
 
@@ -131,6 +131,38 @@ def check_reports(definitions, known):
         call("PUT", f"/senses/{sense}/picture", {"picture": f"{sense}.png"})
     assert report("/understanding")["stuck"] == suggested["stuck_after"]
     print(f"{len(drawn)} pictures: {suggested['stuck_now']} stuck, then {suggested['stuck_after']}")
+
+
+def check_class(definitions, known, year, max_steps):
+    query = f"year={year}&max_steps={max_steps}"
+    given = {sense for sense, from_year in known.items() if from_year <= year}
+    steps = model_steps(definitions, given)
+    in_reach = {sense for sense in steps if steps[sense] <= max_steps}
+    overview = report(f"/understanding?{query}")
+    assert [sense["steps"] for sense in overview["senses"]] == list(map(steps.get, definitions))
+    assert overview["too_deep"] == len(steps) - len(in_reach) > 0
+    assert check_order(report(f"/reading-list?{query}")["senses"], definitions, given) == in_reach
+    goal = max(in_reach, key=steps.get)
+    assert goal in check_order(report(f"/senses/{goal}/reading-list?{query}")["senses"], definitions, given)
+    for circle in report(f"/circles?year={year}")["circles"]:
+        assert given.isdisjoint(sense["id"] for sense in circle["senses"])
+
+    chain = [max(steps, key=steps.get)]
+    while steps[chain[-1]] > 0:
+        chain.append(max(definitions[chain[-1]], key=steps.get))
+    assert [sense["id"] for sense in report(f"/senses/{chain[0]}/understanding?{query}")["chain"]] == chain
+
+    suggested = report(f"/picture-suggestions?limit=50&{query}")
+    assert len(suggested["pictures"]) == 50
+    for picture in suggested["pictures"]:
+        given.add(picture["sense"]["id"])
+        before, in_reach = in_reach, model_steps(definitions, given, max_steps).keys()
+        assert picture["unlocks"] == len(in_reach - before - given)
+    for picture in suggested["pictures"]:
+        call("PUT", f"/senses/{picture['sense']['id']}/picture", {"picture": "page 4"})
+    assert {sense["id"] for sense in report(f"/reading-list?{query}")["senses"]} == in_reach
+    overview = report(f"/understanding?{query}")
+    assert (overview["stuck"], overview["too_deep"]) == (suggested["stuck_after"], suggested["too_deep_after"])
 
 
 def check_largest_definition():
@@ -204,8 +236,9 @@ def check_floor():
     definitions |= {sense: (best * 3)[:29] for sense in range(4981, 5001)}
     assert len(definitions) == 5_000 and sum(map(len, definitions.values())) == 50_000
     store(definitions, {})
-    pictures = report("/picture-suggestions?limit=10")["pictures"]
-    assert sum(picture["unlocks"] for picture in pictures) >= 20
+    for query in ["", "&max_steps=1", "&max_steps=10"]:
+        pictures = report(f"/picture-suggestions?limit=10{query}")["pictures"]
+        assert sum(picture["unlocks"] for picture in pictures) >= 20
 
 
 def main():
@@ -218,6 +251,8 @@ def main():
     try:
         wait_until_up(server)
         definitions, known = make_up_dictionary()
+        store(definitions, known)
+        check_class(definitions, known, year=3, max_steps=2)
         store(definitions, known)
         check_reports(definitions, known)
         check_largest_definition()
