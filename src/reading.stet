@@ -24,6 +24,7 @@ pub spec fn needs(found: Understanding, sense: Size, other: Size) -> Bool {
 // Returns every sense that's in reach.
 pub fn whole_list(found: Understanding, max_steps: MaxSteps? = none) -> List<Size> {
   claim can_be_read_in_order(found, result)
+  claim every sense in result { found.is_in_reach(sense, max_steps) }
   claim every sense in 0..found.steps.size {
     result.has(sense) == can_reach(found.lexicon.definitions, found.is_given, sense, max_steps)
   } by {
@@ -70,6 +71,10 @@ fn needed_for(found: Understanding, goal: Size) -> List<Bool> {
   require goal < found.steps.size and found.steps[goal] is not none
   claim is_self_contained(found, result) and result[goal]
   claim every sense in 0..result.size {
+    if result[sense] { (found.steps[sense] else 0) <= (found.steps[goal] else 0) }
+  }
+
+  claim every sense in 0..result.size {
     if result[sense] and sense != goal {
       any user in 0..result.size { result[user] and needs(found, user, sense) }
     }
@@ -82,6 +87,7 @@ fn needed_for(found: Understanding, goal: Size) -> List<Bool> {
     invariant every sense in 0..is_needed.size {
       if is_needed[sense] {
         found.steps[sense] is not none
+          and (found.steps[sense] else 0) <= (found.steps[goal] else 0)
           and (sense == goal
             or any by in 0..is_needed.size { is_needed[by] and needs(found, by, sense) })
       }

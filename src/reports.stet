@@ -82,7 +82,27 @@ fn show_understanding(caller: Reader, request: Request, class: Class) -> Overvie
 
 data ReadingList is Json { senses: List<SenseView> }
 
+// A class is never given an entry that takes more steps than its limit, or that's stuck.
+spec fn suits(list: ReadingList, class: Class) -> Bool {
+  every sense in list.senses {
+    sense.steps is some(count) and count <= (class.max_steps else count)
+  }
+}
+
+// Nor is it given one on the strength of a mark for older children. Each entry has a picture, was
+// marked for this year or an earlier one, or is defined by entries that come before it.
+pub proof fn no_list_relies_on_a_later_mark(book: Dictionary, list: [Size]) {
+  require reading.can_be_read_in_order(book.understanding, list)
+  claim every at, number in list {
+    book.entries[number].sense.picture is not none
+      or (book.entries[number].sense.from_year is some(first) and first <= book.class.year)
+      or reading.is_defined_by(book.understanding.lexicon.definitions[number], list[..at])
+  }
+}
+
 fn show_reading_list(caller: Reader, request: Request, class: Class) -> ReadingList {
+  claim if succeeds { suits(result, class) }
+
   report(caller, request, class, book => {
     ReadingList { senses: views(book, reading.whole_list(book.understanding, class.max_steps)) }
   })
@@ -94,6 +114,7 @@ fn show_reading_list_for(
   id: Id<Senses>,
   class: Class,
 ) -> ReadingList {
+  claim if succeeds { suits(result, class) }
   claim if succeeds {
     any sense in result.senses { sense.id == id }
   }
