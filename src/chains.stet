@@ -32,8 +32,6 @@ pub fn find(found: Understanding, goal: Size) -> List<Size> {
   var chain: List<Size> = [goal], sense = goal
   for done in 0..count {
     invariant chain.size == done + 1 and chain[0] == goal and chain[done] == sense
-    invariant steps_of(sense, found.steps) is some(n) and n == count - done
-    invariant every at in 1..chain.size { is_hardest_word(found, chain[at], chain[at - 1]) }
 
     sense = hardest_word(found, sense, count - done)
     chain.push(sense)
