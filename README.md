@@ -104,22 +104,27 @@ million words they take 1 s and 3 to 8 s, in about 100 MB for each report that's
 wait their turn, and a request is stopped after 30 s.
 
 ## What's proved
-For any senses and links that are read from the database:
+For any senses and links that are read from the database, and any `year` and `max_steps`:
 - A sense is found understandable exactly when it's known, illustrated or defined entirely by
   understandable senses, and its steps are the fewest that will do. A circle with no known or
   illustrated sense in it never explains itself (src/understanding.stet).
+- A sense only needs no definition if it has a picture, or a mark from that year or an earlier one
+  (src/dictionary.stet). So no reading list relies on a later year's mark (src/reports.stet).
 - Each word is followed to the very sense that it was linked to, whatever its spelling, and an
   unlinked word to none (src/dictionary.stet).
 - A reading list has no entry twice, and puts each after all those that it needs. The whole list has
-  every understandable entry. A list for one sense has that sense, what it needs, and nothing else
-  (src/reading.stet).
+  exactly the entries that a child can learn within the limit. A list for one sense has that sense, what
+  it needs, and nothing else, all within the limit (src/reading.stet).
+- A chain starts at its sense, goes on to the first of the hardest words of each definition, and ends at
+  0 steps. It's empty just if the sense is stuck (src/chains.stet).
 - Every circle is real: its senses all lead to one another, it has every sense that does so, and its
   example is a way round among them. A sense that leads back to itself is in exactly one circle
   (src/circles.stet).
 - A stuck sense's obstacles are exactly the undefined senses, the senses with unlinked words and the
   circles that are met by starting at it and going through stuck senses alone (src/obstacles.stet).
-- Each suggested picture unlocks exactly as many other senses as it says, once those before it are
-  drawn, and `stuck_after` is how many are stuck once they all are (src/pictures.stet).
+- Each suggested picture brings exactly as many other senses into reach as it says, once those before it
+  are drawn. `stuck_after` and `too_deep_after` are how many are stuck and too deep once they all are
+  (src/pictures.stet).
 - An id finds that very sense, whatever gaps the ids have, and finds nothing only if there's no such
   sense (src/dictionary.stet). An explanation is of the sense in its path, a reading list for one sense
   has that sense, and the suggestions keep to `limit` and have no sense from `skip` (src/reports.stet).
@@ -128,20 +133,24 @@ These proofs are about the answers that are given. They don't show that a report
 ends with an error. Nor do they show that any picture is suggested, since an empty list would meet them.
 
 ## What's only tested
-- Saving and loading the dictionary, choosing the senses that `/circles` looks among, and turning the
-  answers above into replies. Every report of the server, on Postgres, is compared with a slow, plain
-  model after generated edits and deletions. test/large.py runs the reports on 20,000 senses.
+- Saving and loading the dictionary, passing a request's `year` and `max_steps` on, choosing the senses
+  that `/circles` looks among, and turning the answers above into replies, with their statuses and other
+  counts. Every report of the server, on Postgres, is compared with a slow, plain model after generated
+  edits and deletions, with and without a class. test/large.py runs the reports on 20,000 senses.
 - That people can write at the same time, and that a report comes from one moment while they do.
   test/large.py commits a write in the middle of a report. It needs psql, and is skipped without it.
 - That a crowd of reports doesn't keep others from looking up a sense (test/large.py), and that one
   account's reports leave a turn for another's.
 - That the largest circle comes first, and that each example is a shortest way round from its start.
-- That the suggestions are any good: each picture helps another sense or breaks a circle, and a list
-  unlocks at least as many as any one picture would. It unlocks something whenever the stuck words of one
-  definition would fit in it, and leaves no place empty that could break a circle.
-- The suggestions' floor. It's compared with a slow model on made-up dictionaries, and test/large.py
-  tries it at 5,000 senses and 50,000 words.
+- That the suggestions are any good. A list unlocks at least as many as any one picture would. Without
+  `max_steps`, each picture helps another sense or breaks a circle. The list unlocks something whenever the
+  stuck words of one definition would fit in it, and leaves no place empty that could break a circle. With
+  `max_steps`, each picture helps another sense into reach, and no place is left empty that one picture
+  could use.
+- The suggestions' floor, with and without `max_steps`. It's compared with a slow model on made-up
+  dictionaries, and test/large.py tries it at 5,000 senses and 50,000 words.
 - That the six apostrophes are one letter, and that an upgrade keeps every saved sense as it was.
+- Which year a mark gets, that a misspelt field marks nothing, and that an upgrade gives saved marks year 1.
 - That a mark which names a label only lands on a sense that has it, even as someone relabels that sense.
 - Who may do what, which tokens sign in, and that no route writes with a token that has ended. A test
   also ends a token while its write is held up in the database.
@@ -149,4 +158,4 @@ ends with an error. Nor do they show that any picture is suggested, since an emp
 ## What's checked as it runs
 The database checks on every write that a link points to a sense that exists, and that no sense
 takes a spelling and hint that another has. Only senses that were saved when their apostrophes told them
-apart can share one.
+apart can share one. It also checks that a sense has a `from_year`, of 1 to 8, exactly when it's known.
