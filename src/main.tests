@@ -1392,10 +1392,11 @@ fn Model.expect_whole_reports(self) {
   expect overview.int_at("stuck") == @stuck_count()
   expect senses_in(@report("/reading-list"), "senses") == @shown(readable)
 
+  unlimited = Model { ..copy self, max_steps: none }  // /circles doesn't take a limit.
   for include_broken in [false, true] {
     is_included = @senses.map(sense => include_broken or not @is_given(sense))
     groups = samples.circles_among(places, samples.leads_to(@definitions(), is_included))
-    @expect_circles(@report("/circles", "include_broken={include_broken}"), groups)
+    unlimited.expect_circles(@report("/circles", "include_broken={include_broken}"), groups)
   }
 }
 
