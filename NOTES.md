@@ -3,13 +3,10 @@
 ## Open questions
 Each says what the service does until the owner decides.
 
-- **Does a picture still "help bring another sense into reach" if a later one in the list covers all that
-  it did?** Only as a last resort. Such a picture normally gives up its place, but that can clash with the
-  rule on short lists. Take a circle of three one-word definitions, with `max_steps=1`. After any one
-  picture, a second would unlock the last sense, and once that's drawn the first helps only itself. The
-  list then has both, each with `unlocks` 1.
-- **Should `/circles` refuse `max_steps`?** It ignores it, whatever its value, as every route ignores a
-  parameter that it doesn't take.
+- **May a contributor merge away a sense that's known or has a picture?** No: that gets 403
+  `needs_reviewer`, as deleting it does, even if the kept sense has the same marks. The merge ticket names
+  no such limit, but the contributor would be moving a reviewer's mark to a sense of their choice, or
+  removing it, against rule 7. They may merge an unmarked spare into any sense.
 
 ## Rules that must always hold
 1. A sense is called understandable exactly when it's known, illustrated, or defined entirely by
@@ -41,6 +38,9 @@ Each says what the service does until the owner decides.
 15. A class's reading list has exactly the senses that its children can reach within the limit, each
     after all that it needs, and never relies on a later year's mark.
 16. A misspelt `from_year` never marks a sense for the youngest class.
+17. After a merge, every word that meant the spare means the kept sense, and no other word's link has
+    changed, whoever is writing meanwhile.
+18. A merge is saved whole or not at all.
 
 ## Other rules
 - An entry is one sense, and not a spelling with all of its senses.
@@ -53,7 +53,8 @@ Each says what the service does until the owner decides.
   service records where the picture is, and doesn't hold the picture.
 - Only people with an account may read the dictionary.
 - Contributors are trusted. Any of them may replace or remove any definition, or delete an unused sense
-  that has no mark. No earlier version is kept, and nothing limits how much one may add.
+  that has no mark. They may merge away any sense that has no mark, even one that's in use. No earlier
+  version is kept, and nothing limits how much one may add.
 - Spellings and hints are stored as they were typed. They're compared without regard to case,
   spacing, invisible characters or how an accent was typed. Accents and apostrophes do count. Text with
   a control character or a line break is refused.
@@ -71,9 +72,13 @@ Each says what the service does until the owner decides.
 - `PUT /senses/:id/known` takes no body, or an object of its own fields. Any other body gets 400, even
   one that's only spaces. On both marks, so does a field that's null.
 - A mark that was saved before there were school years is from year 1.
-- A mark from any year takes a reviewer to relabel or delete its sense.
+- A mark from any year takes a reviewer to relabel or delete its sense, or to merge it into another.
+- A merge is refused for the first of these that applies: a bad body, no such spare, a sense into itself,
+  no such `into`, and a marked spare with no reviewer. So an id that names no sense, merged into itself,
+  gets 404.
+- A merge can make a circle, if the definition that's kept used the spare. It isn't refused for that.
 - A sense that's both known and illustrated has the status `known`, or `illustrated` in an earlier year.
-- A `year` or `max_steps` that's empty gets 400.
+- A `year` or `max_steps` that's empty gets 400. But `/circles` ignores `max_steps`, whatever its value.
 - A too-deep sense isn't stuck, so its explanation has a `chain` and no obstacles.
 - In a reading list, senses that take the same number of steps are in the order they were added.
 - The largest circle comes first. Its senses, and circles of one size, are in the order they were added.
@@ -83,6 +88,9 @@ Each says what the service does until the owner decides.
 - With `max_steps`, each picture helps bring another sense into reach, and a list is short only if no
   single further picture would unlock anything. It may be of any sense that isn't at 0 steps or in `skip`,
   even one that's in reach, or that an earlier picture's `unlocks` has counted.
+- A picture that a later one covers stays in a list only as a last resort, where the list would otherwise
+  be too short. So a circle of three one-word definitions gets two pictures with `max_steps=1`, each with
+  `unlocks` 1.
 - Four reports are made at a time, and three at most for one account. One that has waited 20 s for its
   turn gets 503, with the code `busy`.
 - A read that's under way when its token ends is still answered.
