@@ -46,6 +46,7 @@ Send a token as `Authorization: Bearer …`. Each role may also do all that thos
 | `GET /senses?spelling=`, `GET /senses/:id` | List the senses, or those of one spelling, or show one. Each has `is_known`, and a `from_year` that's null if it isn't known |
 | `PUT /senses/:id` `{spelling, hint?}` | Correct a sense's label. It takes a reviewer if the sense is marked, or another definition uses it |
 | `DELETE /senses/:id` | Delete a sense that no other definition uses. It takes a reviewer if the sense is marked |
+| `POST /senses/:id/merge` `{into}` | Merge a spare sense into the one that's kept, and get that one back. It takes a reviewer if the spare is marked |
 | `PUT /senses/:id/definition` `{words: [{text, sense_id?}]}` | Write a definition. `GET` shows it, with an id for each word |
 | `PUT /words/:id/link` `{sense_id}` | Link a word to its sense. `DELETE` unlinks it |
 | `GET /unlinked-words`, `GET /senses/:id/uses` | List the words that have no sense yet, or those that are linked to this one |
@@ -62,6 +63,11 @@ Pictures count in every year. Without `year`, every mark counts.
 Every report but `/circles` also takes `max_steps`, 1 to 10. A sense is *in reach* if it takes no more
 steps than that. One that takes more has the status `too_deep`, and still shows its true `steps`.
 `/understanding` counts those as `too_deep`, and as `understandable` too, since they aren't stuck.
+
+A merge links every word that meant the spare to the kept sense, and deletes the spare. The kept sense
+keeps its id, spelling and hint. It takes the spare's definition, with the same word ids, if it has none,
+and likewise its picture. It's known if either was, from the earlier year if both were. It's 400 to merge a
+sense into itself, and 400 `no_such_sense` if `into` names none.
 
 | A reviewer may | To |
 |-|-|

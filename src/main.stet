@@ -13,6 +13,7 @@ import ./access { Login, Role }
 import ./accounts
 import ./database
 import ./definitions
+import ./merges
 import ./reports
 import ./reviews
 import ./senses
@@ -21,6 +22,7 @@ fn add_routes(edit router: http.Router<Login>) {
   accounts.add_routes(edit router)
   senses.add_routes(edit router)
   definitions.add_routes(edit router)
+  merges.add_routes(edit router)
   reviews.add_routes(edit router)
   reports.add_routes(edit router)
   router.health("/healthz", () => true)

@@ -764,6 +764,230 @@ test "when one person deletes a sense as another links to it, only one succeeds"
   })
 }
 
+// ## Merges
+
+fn merge(client: TestClient, spare: Int, kept: Int) -> Reply {
+  client.post("/senses/{spare}/merge", json.object().int("into", kept).finish())
+}
+
+data SavedWord is json.Json { id: Int, entry_id: Int, text: Text, sense_id: Int? }
+
+fn words_at(path: Str, field: Str = "items") -> List<SavedWord> {
+  json.decode<List<SavedWord>>(admin().get(path).json_at(field))
+}
+
+fn words_of(id: Int) -> List<SavedWord> { words_at("/senses/{id}/definition", "words") }
+
+fn define_as(id: Int, words: [(Str, Int?)]) {
+  sent = words.map(((text, sense_id)) => SentWord { text, sense_id })
+  body = json.object().put("words", sent).finish()
+  expect admin().put("/senses/{id}/definition", body).status() == 200
+}
+
+// Every column of every sense and word.
+fn saved_rows() -> List<List<Text?>> {
+  test_db.rows("select * from sense order by id") + test_db.rows("select * from word order by id")
+}
+
+test "a merge links the spare's uses to the kept sense, and deletes the spare" {
+  with_server(() => {
+    (ann, house, spare) = (add_person("ann", :contributor), add_sense("haus"), add_sense("aus"))
+    (village, town) = (add_sense("ples"), add_sense("taun"))
+    mark_known(house)
+    define_as(village, [("aus", spare)])
+    define_as(town, [("aus", spare), ("ples", village), ("haus", house)])
+    expect all_statuses() == "known stuck stuck stuck"
+    word = words_of(village)[0].id
+
+    reply = merge(ann, spare, house)
+    expect reply.status() == 200 and reply.body == ann.get("/senses/{house}").body
+    expect reply.contains(
+      `"spelling":"haus","hint":"","is_known":true,"picture":null,"from_year":1`
+    )
+    expect words_of(village)
+      == [SavedWord { id: word, entry_id: village, text: "aus", sense_id: house }]
+    expect links_of(town) == [house, village, house]
+    expect words_at("/senses/{house}/uses").size == 3
+    expect senses_at("/reading-list", "senses").map(sense => (sense.id, sense.steps))
+      == [(house, 0), (village, 1), (town, 2)]
+
+    expect ann.get("/senses/{spare}").status() == 404 and merge(ann, spare, house).status() == 404
+    expect post_sense(ann, "aus").status() == 201
+  })
+}
+
+test "a kept sense with no definition takes the spare's, with the same word ids" {
+  with_server(() => {
+    (ann, rain, spare) = (add_person("ann", :contributor), add_sense("ren"), add_sense("rein"))
+    (water, cold) = (add_sense("wara"), add_sense("kol"))
+    mark_known(water)
+    mark_known(cold)
+    define_as(spare, [("wara", water), ("kol", none)])
+    moved = words_of(spare).map(word => SavedWord { ..word, entry_id: rain })
+
+    expect merge(ann, spare, rain).status() == 200
+    expect words_of(rain) == moved and words_at("/unlinked-words") == [moved[1]]
+    expect link(ann, moved[1].id, cold).status() == 204 and all_steps() == [1, 0, 0]
+  })
+}
+
+test "a kept sense keeps its own definition, and the spare's goes" {
+  with_server(() => {
+    (ann, rain, spare) = (add_person("ann", :contributor), add_sense("ren"), add_sense("rein"))
+    (water, cloud) = (add_sense("wara"), add_sense("klaut"))
+    define_as(rain, [("wara", water)])
+    define_as(spare, [("klaut", cloud)])
+    (own, dropped) = (words_of(rain), words_of(spare)[0].id)
+
+    expect merge(ann, spare, rain).status() == 200
+    expect words_of(rain) == own and words_at("/senses/{cloud}/uses").is_empty()
+    expect link(ann, dropped, water).status() == 404
+  })
+}
+
+test "a merge makes a circle if the definition that's kept used the spare" {
+  keeps_ren = each(true, false)
+  with_server(() => {
+    (water, ren, rein) = (add_sense("wara"), add_sense("ren"), add_sense("rein"))
+    mark_known(water)
+    define_as(ren, [("rein", rein)])
+    define_as(rein, [("wara", water)])
+
+    if keeps_ren {
+      expect merge(admin(), rein, ren).status() == 200
+      expect links_of(ren) == [ren] and all_statuses() == "known stuck"
+      expect ids_at("/circles", "circles.0.senses") == [ren]
+    } else {
+      expect merge(admin(), ren, rein).status() == 200 and all_steps() == [0, 1]
+      expect admin().get("/circles").int_at("circles.size") == 0
+    }
+  })
+}
+
+fn draw_on(id: Int, page: Str) {
+  body = json.object().text("picture", page).finish()
+  expect admin().put("/senses/{id}/picture", body).status() == 204
+}
+
+test "a merge keeps the earlier year, and the kept sense's picture if it has one" {
+  with_server(() => {
+    ruth = add_person("ruth", :reviewer)
+    cases: List<(Int?, Str?, Str)> = [
+      (5, none, `"picture":"page 4","from_year":2`),
+      (none, none, `"picture":"page 4","from_year":2`),
+      (1, "page 9", `"picture":"page 9","from_year":1`),
+    ]
+
+    for (own_year, own_picture, marks) in cases {
+      (kept, spare) = (add_sense("gavman"), add_sense("gavaman"))
+      if own_year is some(year) { mark_from_year(kept, year) }
+      if own_picture is some(page) { draw_on(kept, page) }
+      mark_from_year(spare, 2)
+      draw_on(spare, "page 4")
+
+      reply = merge(ruth, spare, kept)
+      expect reply.status() == 200 and reply.body == ruth.get("/senses/{kept}").body
+      expect reply.contains(`"is_known":true`) and reply.contains(marks)
+      expect ruth.delete("/senses/{kept}").status() == 204
+    }
+  })
+}
+
+test "a contributor can't move a mark or remove one by a merge" {
+  (mark, is_kept_marked) = (each(Mark.all), each(false, true))
+  with_server(() => {
+    (ann, kept, spare) = (add_person("ann", :contributor), add_sense("gavman"), add_sense("wara"))
+    define(kept, [spare])
+    expect put_mark(spare, mark, "wara", none) == 204
+    if is_kept_marked { expect put_mark(kept, mark, "gavman", none) == 204 }
+    before = saved_rows()
+
+    refused = merge(ann, spare, kept)
+    expect refused.status() == 403 and refused.text_at("code") == "needs_reviewer"
+    expect merge(ann, spare, spare).status() == 400 and merge(ann, spare, 99).status() == 400
+    expect saved_rows() == before
+  })
+}
+
+test "a merge leaves another sense of the kept spelling alone" {
+  with_server(() => {
+    (moon, month) = (add_sense("mun", "long skai"), add_sense("mun", "long yia"))
+    (spare, light, calendar) = (add_sense("muun"), add_sense("lait"), add_sense("kalenda"))
+    define_as(light, [("muun", spare)])
+    define_as(calendar, [("mun", month)])
+
+    expect merge(admin(), spare, moon).status() == 200
+    expect links_of(light) == [moon] and links_of(calendar) == [month]
+    expect json.decode<List<ListedLabel>>(search("mun").json_at("items")) == [
+      ListedLabel { id: moon, spelling: "mun", hint: "long skai" },
+      ListedLabel { id: month, spelling: "mun", hint: "long yia" },
+    ]
+  })
+}
+
+test "a label that several saved senses share stays taken as they're merged" {
+  test_db.run(main, steps_before_one_apostrophe(), inserts: [saved_senses], () => {
+    for (spare, kept) in [(1, 2), (2, 3)] {
+      expect merge(admin(), spare, kept).status() == 200
+      expect post_sense(admin(), "ma‘a", "yai").status() == 409
+    }
+
+    expect merge(add_person("ann", :contributor), 4, 5).status() == 200
+    expect post_sense(admin(), "maa", "ya'i").status() == 409
+  })
+}
+
+test "a merge that's refused changes nothing" {
+  with_server(() => {
+    (ann, house, spare) = (add_person("ann", :contributor), add_sense("haus"), add_sense("aus"))
+    define_as(add_sense("ples"), [("aus", spare)])
+    before = saved_rows()
+
+    expect house == 1 and merge(ann, spare, spare).status() == 400
+    for body in [
+      `{}`,
+      `{"into": null}`,
+      `{"to": 1}`,
+      `{"into": 1, "to": 1}`,
+      `{"into": "1"}`,
+      `{"into": 1.5}`,
+      `{"into": [1]}`,
+      "[1]",
+      "1",
+      "",
+    ] {
+      expect ann.post("/senses/{spare}/merge", body).status() == 400
+    }
+
+    for missing in [99, 0, -1, Int.max_value()] {
+      refused = merge(ann, spare, missing)
+      expect refused.status() == 400 and refused.text_at("code") == "no_such_sense"
+      for kept in [house, missing, 98] { expect merge(ann, missing, kept).status() == 404 }
+    }
+
+    expect merge(anonymous(), spare, house).status() == 401
+    expect saved_rows() == before
+  })
+}
+
+test "a merge moves more uses than fit on a page" {
+  with_server(() => {
+    (ann, kept, spare) = (add_person("ann", :contributor), add_sense("bilong"), add_sense("blong"))
+    for n in 0..12 {
+      define_as(add_sense("tok", "{n}"), List.filled(100, ("blong", some(spare))))
+    }
+
+    expect merge(ann, spare, kept).status() == 200
+    var page = ann.get("/senses/{kept}/uses"), uses = page.int_at("items.size")
+    while page.contains(`"next":`) {
+      page = ann.get("/senses/{kept}/uses?after={page.text_at("next")}")
+      uses += page.int_at("items.size")
+    }
+
+    expect uses == 1200 and words_at("/unlinked-words").is_empty()
+  })
+}
+
 // ## Reports
 
 data ShownSense is json.Json { id: Int, spelling: Text, status: Text, steps: Int? }
@@ -1518,6 +1742,7 @@ fn set_up_people(name: Str) -> Customer {
   id = post_sense(contributor, name).int_at("id")
   word = put_definition(contributor, id, [none, none, none, id], name).int_at("words.0.id")
   _ = link(contributor, word, id)
+  expect merge(contributor, post_sense(contributor, name, "spare").int_at("id"), id).status() == 200
   for mark in Mark.all {
     marked = post_sense(contributor, name, mark.name).int_at("id")
     expect put_mark(marked, mark, name, mark.name) == 204

@@ -78,7 +78,7 @@ fn is_used(caller: Reader, edit tx: Tx, id: Id<Senses>) -> Bool {
     is not none
 }
 
-fn needs_reviewer() -> error.Error {
+pub fn needs_reviewer() -> error.Error {
   error.forbidden("Others rely on this sense, so ask a reviewer.", code: "needs_reviewer")
 }
 

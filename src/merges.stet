@@ -1,0 +1,58 @@
+// Merges a sense that was entered twice. The spare goes, and the kept sense takes its place.
+import error
+import json { Json }
+import server/db { Tx }
+import server/http
+import server/row_ids { Id }
+import server/verbs { Verbs }
+import ./access { Contributor, Login, Senses }
+import ./definitions
+import ./senses { Sense }
+
+pub fn add_routes(edit router: http.Router<Login>) {
+  router.change("POST /senses/:id/merge", merge)
+}
+
+data Merge is Json { into: Id<Senses> }
+
+// The transaction is serializable, so a word that's linked to the spare meanwhile is either moved
+// with the rest, or refused because the spare has gone.
+fn merge(caller: Contributor, edit tx: Tx, id: Id<Senses>, wanted: Merge) -> Sense {
+  spare = senses.find(caller.reader, edit tx, id)
+  if wanted.into == id {
+    fail error.bad_request("A sense can't be merged into itself.")
+  }
+
+  kept = tx.find<Sense>(access.senses(caller.reader), wanted.into)
+    else fail error.bad_request("The sense to keep doesn't exist.", code: "no_such_sense")
+
+  // The spare's marks would move to another sense or be lost, and that's for a reviewer to decide.
+  if spare.is_marked() and not caller.is_reviewer() { fail senses.needs_reviewer() }
+
+  words = access.words_to_edit(caller)
+  tx.execute("update {words} set sense_id = {kept.id} where sense_id = {spare.id}")
+  if definitions.words_of(caller.reader, edit tx, kept.id).is_empty() {
+    tx.execute("update {words} set entry_id = {kept.id} where entry_id = {spare.id}")
+  }
+
+  merged = with_marks_of(kept, spare)
+  tx.save(access.senses_to_edit(caller), kept, merged)
+
+  // A definition that wasn't moved goes with it.
+  tx.must_change("delete from {access.senses_to_edit(caller)} where id = {spare.id}")
+  merged
+}
+
+fn with_marks_of(kept: Sense, spare: Sense) -> Sense {
+  from_year = match (kept.from_year, spare.from_year) {
+    (some(one), some(other)) => some(min(one, other))
+    else => kept.from_year else spare.from_year
+  }
+
+  Sense {
+    ..kept,
+    is_known: kept.is_known or spare.is_known,
+    picture: kept.picture else spare.picture,
+    from_year,
+  }
+}
