@@ -1476,6 +1476,7 @@ type SchoolYear = Int where 1 <= it <= 8
 type Action =
   | add
   | delete(Place)
+  | merge(Place, Place)
   | define(Place, Places)
   | link_first_word(Place, Place?)
   | toggle(Place, Mark)
@@ -1506,6 +1507,7 @@ fn Model.act(edit self, action: Action) {
       expect admin().delete("/senses/{id}").status() == if is_used { 409 } else { 204 }
       if not is_used { @deleted.push(@senses.remove(place % @senses.size).id) }
     }
+    :merge(spare, kept) => @merge(spare % @senses.size, kept % @senses.size)
     :define(place, words) => {
       links = words.map(word => word.map(used => @id_at(used)))
       define(@id_at(place), links)
@@ -1539,6 +1541,30 @@ fn Model.act(edit self, action: Action) {
       sense.from_year = year
       mark_from_year(sense.id, year)
     }
+  }
+}
+
+fn Model.merge(edit self, spare_at: Int, kept_at: Int) {
+  (spare, kept_id) = (copy @senses[spare_at], @senses[kept_at].id)
+  expect merge(admin(), spare.id, kept_id).status() == if spare_at == kept_at { 400 } else { 200 }
+  if spare_at == kept_at { return }
+
+  edit kept = @senses[kept_at]
+  if kept.links.is_empty() { kept.links = spare.links }
+  if spare.marks.has(:known) and (not kept.marks.has(:known) or spare.from_year < kept.from_year) {
+    kept.from_year = spare.from_year
+  }
+
+  kept.marks.add_all(spare.marks)
+  @deleted.push(@senses.remove(spare_at).id)
+  for edit sense in @senses {
+    sense.links = sense.links.map(id => if id == spare.id { some(kept_id) } else { id })
+  }
+
+  for sense in @senses {
+    expect links_of(sense.id) == sense.links
+    expect year_shown(sense.id)
+      == if sense.marks.has(:known) { "{sense.from_year}" } else { "null" }
   }
 }
 
@@ -1732,6 +1758,21 @@ test "every report agrees with a plain model, before and after any edits" (
     model.year = year
     model.max_steps = max_steps
     model.expect_reports()
+  })
+}
+
+test "merging all of a dictionary's senses, a pair at a time, agrees with a plain model" (
+  seed: u64,
+) {
+  set_time_limit(5m)
+  with_server(() => {
+    var model = Model {}, rng = random.new(~seed)
+    for action in made_up_start(seed) { model.act(action) }
+    for _ in 0..3 { model.act(:mark_from_year(rng.below(6), 1 + rng.below(8))) }
+    while model.senses.size > 1 {
+      model.act(:merge(rng.below(6), rng.below(6)))
+      model.expect_whole_reports()
+    }
   })
 }
 
