@@ -988,6 +988,175 @@ test "a merge moves more uses than fit on a page" {
   })
 }
 
+// Adds haus, aus, ples and taun, with the ids 1 to 4. The words of ples have the ids 2 and 3.
+fn add_village() {
+  _ = add_defined([("haus", ""), ("aus", ""), ("ples", ""), ("taun", "")])
+  define(2, [4])
+  define(3, [2, 4])
+}
+
+// Each sense, with a * if it's marked, and the senses that its words are linked to.
+fn outline() -> Text {
+  senses = senses_at("/understanding", "senses")
+  spellings = Map.of(senses, sense => (sense.id, copy sense.spelling))
+  entries = senses.map(sense => {
+    words = links_of(sense.id).map(link => if link is some(id) { spellings[id] } else { "?" })
+    "{sense.spelling}{if sense.steps == 0 { "*" } else { "" }}({words.join(" ")})"
+  })
+
+  entries.join(" ")
+}
+
+const village_before: Str = "haus() aus(taun) ples(aus taun) taun()"
+const village_merged: Str = "haus(taun) ples(haus taun) taun()"
+
+// What someone else may do while a contributor merges aus into haus.
+type Rival =
+  | link_to_spare
+  | link_away
+  | unlink
+  | use_spare
+  | define_kept
+  | define_spare
+  | mark_spare
+  | delete_kept
+  | merge_back
+  | merge_spare_elsewhere
+  | merge_kept_away
+  | merge_into_spare
+
+fn Rival.send(self) -> Reply {
+  match self {
+    :link_to_spare => link(admin(), 3, 2)
+    :link_away => link(admin(), 2, 4)
+    :unlink => admin().delete("/words/2/link")
+    :use_spare => put_definition(admin(), 4, [2])
+    :define_kept => put_definition(admin(), 1, [3])
+    :define_spare => put_definition(admin(), 2, [3])
+    :mark_spare => admin().put("/senses/2/known", "")
+    :delete_kept => admin().delete("/senses/1")
+    :merge_back => merge(admin(), 1, 2)
+    :merge_spare_elsewhere => merge(admin(), 2, 4)
+    :merge_kept_away => merge(admin(), 1, 4)
+    :merge_into_spare => merge(admin(), 4, 2)
+  }
+}
+
+// The merge's status, the rival's, and the outline afterward.
+type Outcome = (Int, Int, Str)
+
+table if_first(rival: Rival) -> Outcome {
+  :link_to_spare                  => (200, 204, "haus(taun) ples(haus haus) taun()")
+  :link_away                      => (200, 204, "haus(taun) ples(taun taun) taun()")
+  :unlink                         => (200, 204, "haus(taun) ples(? taun) taun()")
+  :use_spare                      => (200, 200, "haus(taun) ples(haus taun) taun(haus)")
+  :define_kept or :define_spare   => (200, 200, "haus(ples) ples(haus taun) taun()")
+  :mark_spare                     => (403, 204, "haus() aus*(taun) ples(aus taun) taun()")
+  :delete_kept                    => (400, 204, "aus(taun) ples(aus taun) taun()")
+  :merge_back or :merge_kept_away => (400, 200, "aus(taun) ples(aus taun) taun()")
+  :merge_spare_elsewhere          => (404, 200, "haus() ples(taun taun) taun(taun)")
+  :merge_into_spare               => (200, 200, "haus(haus) ples(haus haus)")
+}
+
+table if_second(rival: Rival) -> Outcome {
+  :link_away or :unlink or :define_kept => if_first(rival)
+  :link_to_spare or :use_spare or :merge_back or :merge_into_spare => (200, 400, village_merged)
+  :define_spare or :mark_spare or :merge_spare_elsewhere => (200, 404, village_merged)
+  :delete_kept                          => (200, 409, village_merged)
+  :merge_kept_away                      => (200, 200, "ples(taun taun) taun(taun)")
+}
+
+fn expect_one_after_the_other(rival: Rival, merge_status: Int, rival_status: Int) {
+  after = outline()
+  expect [if_first(rival), if_second(rival)].has((merge_status, rival_status, after[..]))
+}
+
+test "a merge and another write end as if one had come first, in whatever order they run" {
+  set_time_limit(5m)
+  rival = each(Rival.all)
+  with_server(() => {
+    ann = add_person("ann", :contributor)
+    add_village()
+    statuses = simulate(only: [], () => tasks.map_index(2, person => {
+      if person == 0 { merge(ann, 2, 1).status() } else { rival.send().status() }
+    }))
+
+    expect_one_after_the_other(rival, statuses[0], statuses[1])
+  })
+}
+
+type MergeStage = moving_links | deleting_spare
+
+// Keeps a merge of aus from getting past this stage, for 1.5 s.
+fn hold_merge_at(stage: MergeStage) -> MonotonicTime {
+  match stage {
+    :moving_links => hold_lock("select id from word where id = 2 for share", 1500ms)
+    :deleting_spare => hold_lock("select id from sense where id = 2 for key share", 1500ms)
+  }
+}
+
+fn waiting_for_rows() -> Int {
+  test_db.rows("""
+    select pid from pg_stat_activity
+    where datname = current_database() and cardinality(pg_blocking_pids(pid)) > 0
+    """).size
+}
+
+test "a write that comes in the middle of a merge ends as if it had come before or after" {
+  set_time_limit(5m)
+  (rival, stage) = (each(Rival.all), each(MergeStage.all))
+  with_server(() => {
+    ann = add_person("ann", :contributor)
+    add_village()
+    (_, merge_status, rival_status) = tasks.all(
+      () => hold_merge_at(stage),
+      () => {
+        wait(500ms)
+        merge(ann, 2, 1).status()
+      },
+      () => {
+        wait(1s)
+        expect waiting_for_rows() == 1 and outline() == village_before
+        rival.send().status()
+      },
+    )
+
+    expect_one_after_the_other(rival, merge_status, rival_status)
+  })
+}
+
+test "a merge saves nothing if the database refuses its last write" {
+  pin_spare: Sql = """
+    insert into sense (spelling, spelling_key, hint, hint_key) values ('aus', 'aus', '', '');
+    create table pin (sense_id bigint references sense);
+    insert into pin values (1)
+    """
+
+  test_db.run(main, database.Migrations.steps, inserts: [pin_spare], () => {
+    (spare, house, village) = (1, add_sense("haus"), add_sense("ples"))
+    define(spare, [village])
+    define(village, [spare])
+    mark_known(spare)
+    before = saved_rows()
+    expect merge(admin(), spare, house).status() == 409 and saved_rows() == before
+  })
+}
+
+test "whatever fails, a merge is saved whole or not at all, and a retry gets its reply" {
+  set_time_limit(5m)
+  with_server(() => {
+    add_village()
+    mark_known(2)
+    ruth = add_person("ruth", :reviewer).with_header("idempotency-key", "k")
+    (before, merged) = (outline(), "haus*(taun) ples(haus taun) taun()")
+    reply = simulate(() => merge(ruth, 2, 1))
+    after = outline()
+    expect after == merged or (after == before and reply.end is not :status(200))
+
+    expect merge(ruth, 2, 1).text_at("spelling") == "haus" and outline() == merged
+  })
+}
+
 // ## Reports
 
 data ShownSense is json.Json { id: Int, spelling: Text, status: Text, steps: Int? }
