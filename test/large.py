@@ -1,5 +1,5 @@
 #!/usr/bin/env python3
-"""Runs every report of the built server on a large dictionary, and checks it against a plain model.
+"""Runs the built server's reports and merges on a large dictionary, and checks them against a plain model.
 
 To try another size, pass the number of senses and the most words in a definition.
 """
@@ -10,6 +10,7 @@ import shutil
 import subprocess
 import sys
 import time
+import urllib.error
 import urllib.request
 from concurrent.futures import ThreadPoolExecutor
 
@@ -241,6 +242,64 @@ def check_floor():
         assert sum(picture["unlocks"] for picture in pictures) >= 20
 
 
+def saved_words():
+    """Each word's id, with its entry, place, text and link."""
+    query = "select id, entry_id, position, text, sense_id from word"
+    lines = subprocess.run(PSQL, input=query, text=True, check=True, capture_output=True).stdout.splitlines()
+    return {id: tuple(rest) for id, *rest in (line.split("|") for line in lines)}
+
+
+def check_merge(definitions):
+    """Merges the commonest sense into the next, while people rewrite and relink the words that use it."""
+    spare, kept, other = 1, 2, 3
+    users = [sense for sense, words in definitions.items() if spare in words and sense > other]
+    random.Random(1).shuffle(users)
+    call("PUT", f"/senses/{kept}/definition", {"words": [{"text": "w", "sense_id": spare}]})
+    words = saved_words()
+    word_ids = {}
+    for id, (entry, *_) in words.items():
+        word_ids.setdefault(int(entry), []).append(id)
+
+    def rewrite(entry):
+        new = [{"text": "new", "sense_id": sense} for sense in (spare, other)]
+        saved = json.loads(call("PUT", f"/senses/{entry}/definition", {"words": new}))["words"]
+        for id in word_ids[entry]:
+            del words[id]
+        for at, word in enumerate(saved):
+            words[str(word["id"])] = (str(entry), str(at), "new", str(word["sense_id"]))
+
+    def relink(entry):
+        id = word_ids[entry][0]
+        sense = other if words[id][3] == str(spare) else spare
+        call("PUT", f"/words/{id}/link", {"sense_id": sense})
+        words[id] = (*words[id][:3], str(sense))
+
+    def merge():
+        time.sleep(0.2)
+        started = time.monotonic()
+        call("POST", f"/senses/{spare}/merge", {"into": kept})
+        print(f"{time.monotonic() - started:6.2f} s  a merge of a sense that {len(users)} definitions use")
+
+    def keep_writing(write, entries):
+        while not merging.done():
+            try:
+                write(entries.pop())
+            except urllib.error.HTTPError as refusal:
+                assert json.load(refusal).get("code") == "no_such_sense", refusal
+            time.sleep(0.02)
+
+    with ThreadPoolExecutor(5) as pool:
+        merging = pool.submit(merge)
+        list(pool.map(keep_writing, [rewrite, relink] * 2, [users[n::4] for n in range(4)]))
+        merging.result()
+
+    assert saved_words() == {
+        id: (entry, at, text, str(kept) if link == str(spare) else link)
+        for id, (entry, at, text, link) in words.items()
+        if entry != str(spare)
+    }
+
+
 def main():
     if not shutil.which("psql"):
         with open(os.environ["SKIP_FILE"], "w") as reason:
@@ -260,6 +319,8 @@ def main():
         for path in REPORTS:
             check_crowd(path.format(known=min(known)))
         check_floor()
+        store(definitions, known)
+        check_merge(definitions)
     finally:
         server.terminate()
         server.wait()
