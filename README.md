@@ -109,6 +109,10 @@ With 20,000 senses, a report takes about 0.2 s, and 50 suggestions 1 s. With 100
 million words they take 1 s and 3 to 8 s, in about 100 MB for each report that's being made. Reports
 wait their turn, and a request is stopped after 30 s.
 
+Merging the commonest sense takes about 1 s with a million words, and 6 s with five million. Others' writes
+can make a merge start again, and they wait for it for 2 s at most. So one that takes longer may get 503
+while people keep writing. Nothing has changed then, and it can be sent again when they pause.
+
 ## What's proved
 For any senses and links that are read from the database, and any `year` and `max_steps`:
 - A sense is found understandable exactly when it's known, illustrated or defined entirely by
@@ -135,6 +139,10 @@ For any senses and links that are read from the database, and any `year` and `ma
   sense (src/dictionary.stet). An explanation is of the sense in its path, a reading list for one sense
   has that sense, and the suggestions keep to `limit` and have no sense from `skip` (src/reports.stet).
 
+For any two senses, the one that a merge works out has the kept sense's id, spelling and hint, and its
+picture, or else the spare's. It's known in exactly the years that either was (src/merges.stet). Saving it
+is only tested.
+
 These proofs are about the answers that are given. They don't show that a report finishes, or never
 ends with an error. Nor do they show that any picture is suggested, since an empty list would meet them.
 
@@ -158,6 +166,11 @@ ends with an error. Nor do they show that any picture is suggested, since an emp
 - That the six apostrophes are one letter, and that an upgrade keeps every saved sense as it was.
 - Which year a mark gets, that a misspelt field marks nothing, and that an upgrade gives saved marks year 1.
 - That a mark which names a label only lands on a sense that has it, even as someone relabels that sense.
+- That a merge moves every link to the spare and no other, keeps the right definition, and takes a reviewer
+  if the spare is marked. It's compared with the slow model, and raced against twelve other writes.
+  test/large.py checks every word after merging the commonest of 20,000 senses while four people write.
+- That a merge is saved whole or not at all, through simulated crashes and lost connections, and when the
+  database refuses its last write.
 - Who may do what, which tokens sign in, and that no route writes with a token that has ended. A test
   also ends a token while its write is held up in the database.
 

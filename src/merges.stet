@@ -7,7 +7,7 @@ import server/row_ids { Id }
 import server/verbs { Verbs }
 import ./access { Contributor, Login, Senses }
 import ./definitions
-import ./senses { Sense }
+import ./senses { Sense, Year }
 
 pub fn add_routes(edit router: http.Router<Login>) {
   router.change("POST /senses/:id/merge", merge)
@@ -44,6 +44,15 @@ fn merge(caller: Contributor, edit tx: Tx, id: Id<Senses>, wanted: Merge) -> Sen
 }
 
 fn with_marks_of(kept: Sense, spare: Sense) -> Sense {
+  claim result.id == kept.id and result.spelling == kept.spelling and result.hint == kept.hint
+  claim result.is_known == (kept.is_known or spare.is_known)
+  claim result.picture == if kept.picture is none { spare.picture } else { kept.picture }
+
+  // No class loses a word that it knew, or is taken to know one that no reviewer marked for it.
+  claim every year: Year {
+    result.is_known_in(year) == (kept.is_known_in(year) or spare.is_known_in(year))
+  }
+
   from_year = match (kept.from_year, spare.from_year) {
     (some(one), some(other)) => some(min(one, other))
     else => kept.from_year else spare.from_year
