@@ -118,7 +118,7 @@ For any senses and links that are read from the database, and any `year` and `ma
 - A sense is found understandable exactly when it's known, illustrated or defined entirely by
   understandable senses, and its steps are the fewest that will do. A circle with no known or
   illustrated sense in it never explains itself (src/understanding.stet).
-- A sense only needs no definition if it has a picture, or a mark from that year or an earlier one
+- A sense takes 0 steps exactly when it has a picture, or is known from that year or an earlier one
   (src/dictionary.stet). So no reading list relies on a later year's mark (src/reports.stet).
 - Each word is followed to the very sense that it was linked to, whatever its spelling, and an
   unlinked word to none (src/dictionary.stet).
@@ -126,25 +126,32 @@ For any senses and links that are read from the database, and any `year` and `ma
   exactly the entries that a child can learn within the limit. A list for one sense has that sense, what
   it needs, and nothing else, all within the limit (src/reading.stet).
 - A chain starts at its sense, goes on to the first of the hardest words of each definition, and ends at
-  0 steps. It's empty just if the sense is stuck (src/chains.stet).
-- Every circle is real: its senses all lead to one another, it has every sense that does so, and its
-  example is a way round among them. A sense that leads back to itself is in exactly one circle
-  (src/circles.stet).
+  0 steps. A stuck sense has no chain, and every other sense has one (src/chains.stet).
+- Every circle is real: its senses all lead to one another, and its example is a way round. Among the
+  senses that are searched, each that leads back to itself is in exactly one circle, with all the others on
+  its ways round (src/circles.stet). `/circles` leaves known and illustrated senses out of the search
+  unless `include_broken` is true, and that part is only tested.
 - A stuck sense's obstacles are exactly the undefined senses, the senses with unlinked words and the
   circles that are met by starting at it and going through stuck senses alone (src/obstacles.stet).
 - Each suggested picture brings exactly as many other senses into reach as it says, once those before it
   are drawn. `stuck_after` and `too_deep_after` are how many are stuck and too deep once they all are
   (src/pictures.stet).
-- An id finds that very sense, whatever gaps the ids have, and finds nothing only if there's no such
-  sense (src/dictionary.stet). An explanation is of the sense in its path, a reading list for one sense
-  has that sense, and the suggestions keep to `limit` and have no sense from `skip` (src/reports.stet).
+- In a report, an id finds that very sense, whatever has been deleted, and finds nothing only if there's
+  no such sense (src/dictionary.stet).
 
-For any two senses, the one that a merge works out has the kept sense's id, spelling and hint, and its
-picture, or else the spare's. It's known in exactly the years that either was (src/merges.stet). Saving it
-is only tested.
+Those rules are proved for the answers as they're worked out. Putting an answer into the reply is only
+tested, apart from these (src/reports.stet):
+- A reading list shows no sense that's stuck or too deep, and a list for one sense has that sense.
+- An explanation's `sense` is the one that was asked about.
+- The suggestions keep to `limit`, and have no sense from `skip`.
 
-These proofs are about the answers that are given. They don't show that a report finishes, or never
-ends with an error. Nor do they show that any picture is suggested, since an empty list would meet them.
+The proofs don't show that a report finishes, or never ends with an error. Nor do they show that any
+picture is suggested, since an empty list would meet them.
+
+For a merge, only the label and the marks are proved (src/merges.stet). The merged sense has the kept
+sense's id, spelling and hint. It has the kept sense's picture, or the spare's if there was none, and it's
+known in exactly the years that either was. Loading the two senses, moving the links and the definition,
+and saving it all are only tested.
 
 ## What's only tested
 - Saving and loading the dictionary, passing a request's `year` and `max_steps` on, choosing the senses
