@@ -43,3 +43,52 @@ Each of these was seen, and could hurt a user. None is against SPEC.md, README.m
 
 With 100,000 senses and a million words, 50 suggestions took 10 to 13 s under `stet run`, where README.md
 says 3 to 8 s. Of twelve such requests at once, four got 503 `busy`.
+
+## 2027-01-09, at 3ea5088: one small bug
+
+### What was tried
+This looked where the review above didn't. All of it went through the running server, on Postgres.
+- Upgrading databases that three older builds had filled (d148d24, e2c1857 and 060b385), with three new
+  copies starting at once. Every sense, word, mark and token was kept, and a retry from before the upgrade
+  got its first reply. Senses that came to share a label could be merged, and the label stayed taken.
+- Two copies on one database, with sixteen people entering 5,000 senses and linking 50,000 words. No write
+  was refused or lost. An ended token and an `Idempotency-Key` held across the copies.
+- Restoring a backup, a database that's out of reach for a while, and changing `ADMIN_TOKEN`.
+- Each rule on suggestions in README.md and NOTES.md, against a separate model, on 111,300 queries with
+  15 to 200 senses and a `limit` of up to 50. Only the rule below was broken.
+- Timing the suggestions on 500 random dictionaries of up to 20,000 senses. None took over 0.7 s.
+- About 960 Latin letters in each case and accent form, the longest labels and definitions in bytes, paging,
+  account names, and chunked, compressed and wrongly encoded bodies.
+
+### Bugs
+1. **With `max_steps`, a covered picture can stay in a list when it isn't a last resort.**
+   - Input: add paia, smok, hat, ren, klaut and wara, in that order, with no marks. Define paia as "hat", hat
+     as "smok", smok as "paia", ren as "wara", wara as "klaut", and klaut as "smok ren", all linked. Ask for
+     `GET /picture-suggestions?max_steps=1`.
+   - Right answer: a list with no picture that it could do without, such as hat, paia and wara. NOTES.md says
+     that a picture which a later one covers stays "only as a last resort, where the list would otherwise be
+     too short", and the merge ticket confirms that it's a last resort. Those three aren't too short, since
+     no single further picture would unlock anything. With them drawn, `?max_steps=1&limit=1` gives none.
+   - What it did: it gave hat, klaut, paia and wara, each with `unlocks` 1. Klaut only unlocks wara, which the
+     list then draws. Without klaut's picture, the class's reading list loses only klaut itself.
+   - The harm is one picture that helps no other sense, and the counts are still right. It happens in 360 of
+     the 720 orders of adding those six. It was seen in 16 of about 22,000 random dictionaries of 4 to 11
+     senses, and in none of 2,596 queries on lifelike ones.
+
+### For the owner to decide
+Each of these was seen, and could hurt a user. The seven above are still open.
+1. **Restoring a backup brings ended tokens back.** Make a backup, end a reviewer's token, and restore. That
+   token got 401 before the restore, and marks a sense as known after it. Ids are given out again too, so
+   one that was noted down can come to mean another sense. README.md offers a backup as the only way to undo
+   a mistake, and warns of neither. Should a restore end every token, or README.md say to end them again?
+2. **The suggestions can run out of time at a size where README.md says 1 s.** It takes a made-up shape, so
+   it isn't counted as a bug. Make a ladder of senses, each defined by the next two, with the last two
+   undefined. Define one more sense by each pair of neighbours, and one by the first rung alone. Beside it,
+   have 47 undefined senses that are each the whole definition of five others. With 20,000 senses in all,
+   `limit=50` got 504 after 30 s. With 5,000 it took 9 s, or 21 s with eight known words added to the
+   ladder's definitions. Should the search stop early, and give the list that it has?
+3. **`/healthz` says `ok` while the database is out of reach,** and lookups and reports get 503. So a monitor
+   wouldn't notice. Should it check the database?
+4. **A delete ignores a label that's sent with it.** `DELETE /senses/:id` and `DELETE /senses/:id/known` with
+   `{"spelling": "other"}` are 204, whatever the sense is called. Someone who's used to naming the label on a
+   mark may think that it's checked here too. Should such a body be checked, or refused?
