@@ -1633,6 +1633,52 @@ test "every report refuses a year or a limit on steps that isn't a whole number 
   })
 }
 
+// ## Names in a query
+
+fn expect_unknown_name(reply: Reply, name: Str) {
+  expect reply.status() == 400
+  expect reply.text_at("code") == "unknown_name" and reply.text_at("field") == name
+}
+
+test "a misspelt query gets no report, and marks nothing" {
+  with_server(() => {
+    (house, government) = (add_sense("haus"), add_sense("gavman"))
+    mark_from_year(house, 5)
+    expect spellings_at("/reading-list?year=1") == ""
+    for (query, name) in [
+      ("Year=1", "Year"),
+      ("yaer=1", "yaer"),
+      ("from_year=1", "from_year"),
+      ("year=1&max-steps=2", "max-steps"),
+    ] {
+      expect_unknown_name(admin().get("/reading-list?{query}"), name)
+      expect anonymous().get("/reading-list?{query}").status() == 401
+    }
+
+    expect_unknown_name(admin().put("/senses/{government}/known?from_year=5", ""), "from_year")
+    expect year_shown(government) == "null"
+  })
+}
+
+test "a route takes the names that it reads, and not those of another" {
+  with_server(() => {
+    (house, government) = (add_sense("haus"), add_sense("gavman"))
+    mark_from_year(house, 5)
+    expect_unknown_name(admin().get("/senses?speling=haus"), "speling")
+    expect_unknown_name(admin().get("/picture-suggestions?skip[]=1"), "skip[]")
+    expect_unknown_name(admin().get("/reading-list?limit=1"), "limit")
+    expect_unknown_name(admin().get("/circles?yaer=1"), "yaer")
+    expect_unknown_name(admin().delete("/senses/{government}?spelling=gavman"), "spelling")
+    expect found_by("gavman").size == 1
+
+    for path in ["/senses?spelling=haus&limit=1", "/circles?max_steps=x", "/healthz?x=1"] {
+      expect admin().get(path).status() == 200
+    }
+
+    expect spellings_at("/reading-list?&year=5&") == "haus"
+  })
+}
+
 // ## The whole server against a plain model
 
 // Actions name a sense by its place among those that are left, so that they seldom miss.
