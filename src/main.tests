@@ -1679,6 +1679,83 @@ test "a route takes the names that it reads, and not those of another" {
   })
 }
 
+// Every name that some route takes in its query or its body, and some that none does.
+const likely_names: Str = """
+  year max_steps include_broken limit skip after spelling hint from_year into id
+  Year LIMIT yaer max-steps skip[] ?year yiä
+  """
+
+// This finds each route by itself, including any that's added later. No name may have a line break
+// as its value, so a route that reads the name has to object to that.
+test "no route ignores a name in its query, and one that's refused for it changes nothing" {
+  with_server(() => {
+    add_village()
+    before = (saved_rows(), test_db.rows("select * from account"))
+    for (method, pattern) in scenarios.served_routes() {
+      if pattern == "/healthz" { continue }
+      for name in likely_names.words() {
+        if pattern == "/circles" and name == "max_steps" { continue }
+        path = "{scenarios.fill_in_path(pattern, ["1"])[0]}?{name.percent_encode()}=%0A"
+        reply = admin().call(method, path, "")
+        expect reply.status() == 400 and reply.text_at("field") == name
+        expect anonymous().call(method, path, "").status() == 401
+      }
+    }
+
+    expect (saved_rows(), test_db.rows("select * from account")) == before
+  })
+}
+
+// A name, some of whose letters may be percent-encoded.
+fn encoded(name: Str, escaped_letters: u8) -> Text {
+  var text = ""
+  for at, byte in name.bytes {
+    if ((escaped_letters >> (at % 8)) & 1) == 1 {
+      text.add("%{Int(byte).hex(2)}")
+    } else {
+      text.add("{Char(byte)}".percent_encode())
+    }
+  }
+
+  text
+}
+
+type Slip = none_made | capital | left_out | doubled | space_after
+
+fn misspelt(name: Str, slip: Slip, at: Size) -> Text {
+  match slip {
+    :none_made => name
+    :capital => name[..at] + name[at..].upper_ascii()
+    :left_out => name[..at] + name[at + 1..]
+    :doubled => name[..at + 1] + name[at..]
+    :space_after => name[..at + 1] + " " + name[at + 1..]
+  }
+}
+
+test "a report is for the class that was asked for, however that's typed, or else is refused" (
+  slip: Slip,
+  at: u8,
+  escaped_letters: u8,
+) {
+  set_time_limit(5m)
+  with_server(() => {
+    ids = add_weather()
+    mark_from_year(ids["win"], 4)
+    for (name, other) in [("year", "max_steps"), ("max_steps", "year")] {
+      typed = misspelt(name, slip, at % name.size)
+      for path in report_paths {
+        reply = admin().get("{path}?{other}=1&{encoded(typed, escaped_letters)}=1")
+        if typed == name {
+          expect reply.status() == 200
+          expect reply.body == admin().get("{path}?year=1&max_steps=1").body
+        } else {
+          expect_unknown_name(reply, typed)
+        }
+      }
+    }
+  })
+}
+
 // ## The whole server against a plain model
 
 // Actions name a sense by its place among those that are left, so that they seldom miss.
