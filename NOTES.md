@@ -41,6 +41,8 @@ Each says what the service does until the owner decides.
 17. After a merge, every word that meant the spare means the kept sense, and no other word's link has
     changed, whoever is writing meanwhile.
 18. A merge is saved whole or not at all.
+19. A request that's refused for its query changes nothing, and a misspelt `year` or `max_steps` never
+    gets a report.
 
 ## Other rules
 - An entry is one sense, and not a spelling with all of its senses.
@@ -78,6 +80,9 @@ Each says what the service does until the owner decides.
   gets 404.
 - A merge can make a circle, if the definition that's kept used the spare. It isn't refused for that.
 - A sense that's both known and illustrated has the status `known`, or `illustrated` in an earlier year.
+- `unknown_name` comes after 404 or 405 for a route that doesn't exist, 401, and 403 for the wrong role,
+  and before any other refusal. Its `field` is the first unknown name, decoded. An empty name, as in
+  `?=1`, is refused with no `field`.
 - A `year` or `max_steps` that's empty gets 400. But `/circles` ignores `max_steps`, whatever its value.
 - A too-deep sense isn't stuck, so its explanation has a `chain` and no obstacles.
 - In a reading list, senses that take the same number of steps are in the order they were added.

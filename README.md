@@ -89,6 +89,9 @@ A list of senses, words or accounts comes as `{items, next}`, up to 500 at a tim
 the same `Idempotency-Key` header is only done once, unless it makes a token. A spelling, a hint or a
 word may have 100 characters, and a definition 100 words. `GET /healthz` needs no token.
 
+A name in a query that its route doesn't take gets 400 `unknown_name`, with that name as `field`. Case
+counts. Only `/healthz` ignores its query, and `/circles` ignores `max_steps`.
+
 The suggestions come with `stuck_now` and `too_deep_now`, and with `stuck_after` and `too_deep_after` for
 once they're all drawn. With `max_steps`, `unlocks` counts the other senses that a picture brings into
 reach. A picture may then be of a sense that's already understood, and none just breaks a circle.
@@ -170,6 +173,7 @@ and saving it all are only tested.
   could use.
 - The suggestions' floor, with and without `max_steps`. It's compared with a slow model on made-up
   dictionaries, and test/large.py tries it at 5,000 senses and 50,000 words.
+- That every route either reads a name in its query or refuses it, and changes nothing if it refuses.
 - That the six apostrophes are one letter, and that an upgrade keeps every saved sense as it was.
 - Which year a mark gets, that a misspelt field marks nothing, and that an upgrade gives saved marks year 1.
 - That a mark which names a label only lands on a sense that has it, even as someone relabels that sense.

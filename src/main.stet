@@ -14,6 +14,7 @@ import ./accounts
 import ./database
 import ./definitions
 import ./merges
+import ./queries
 import ./reports
 import ./reviews
 import ./senses
@@ -59,6 +60,7 @@ fn main() {
         request => access.sign_in(request, admin_token),
         http.json_errors,
         add_routes,
+        order: queries.KnownNamesOnly {},
       )
     }
   })
