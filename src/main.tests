@@ -845,22 +845,55 @@ test "a kept sense keeps its own definition, and the spare's goes" {
   })
 }
 
-test "a merge makes a circle if the definition that's kept used the spare" {
+fn expect_conflict(reply: Reply, code: Str) {
+  expect reply.status() == 409 and reply.text_at("code") == code
+}
+
+test "a merge is refused if it would throw away the definition that the kept sense relies on" {
   keeps_ren = each(true, false)
   with_server(() => {
+    (ann, ruth) = (add_person("ann", :contributor), add_person("ruth", :reviewer))
     (water, ren, rein) = (add_sense("wara"), add_sense("ren"), add_sense("rein"))
     mark_known(water)
-    define_as(ren, [("rein", rein)])
-    define_as(rein, [("wara", water)])
+    define(ren, [rein])
+    define(rein, [water])
+    define(add_sense("haus"), [ren])
+
+    for person in [ann, ruth] {
+      refused = merge(person, rein, ren)
+      expect_conflict(refused, "definition_uses_spare")
+      expect refused.contains("Remove one of the two definitions first.")
+      expect spellings_at("/reading-list") == "wara rein ren haus"
+    }
 
     if keeps_ren {
-      expect merge(admin(), rein, ren).status() == 200
-      expect links_of(ren) == [ren] and all_statuses() == "known stuck"
-      expect ids_at("/circles", "circles.0.senses") == [ren]
+      define(ren, [])
+      expect merge(ann, rein, ren).status() == 200
+      expect spellings_at("/reading-list") == "wara ren haus"
     } else {
-      expect merge(admin(), ren, rein).status() == 200 and all_steps() == [0, 1]
-      expect admin().get("/circles").int_at("circles.size") == 0
+      expect merge(ann, ren, rein).status() == 200
+      expect spellings_at("/reading-list") == "wara rein haus"
     }
+
+    expect all_steps() == [0, 1, 2] and admin().get("/circles").int_at("circles.size") == 0
+  })
+}
+
+test "a merge makes a circle if the kept sense used a spare that has no definition" {
+  with_server(() => {
+    (see, water) = (add_sense("lukim"), add_sense("wara"))
+    (ren, rein) = (add_sense("ren"), add_sense("rein"))
+    define(ren, [see, rein])
+    define(rein, [water])
+    expect_conflict(merge(admin(), rein, ren), "definition_uses_spare")
+
+    define(rein, [ren])
+    expect_conflict(merge(admin(), rein, ren), "definition_uses_spare")
+    expect_conflict(merge(admin(), ren, rein), "definition_uses_spare")
+
+    define(rein, [])
+    expect merge(admin(), rein, ren).status() == 200 and links_of(ren) == [see, ren]
+    expect ids_at("/circles", "circles.0.senses") == [ren]
   })
 }
 
