@@ -1040,7 +1040,6 @@ fn outline() -> Text {
   entries.join(" ")
 }
 
-const village_before: Str = "haus() aus(taun) ples(aus taun) taun()"
 const village_merged: Str = "haus(taun) ples(haus taun) taun()"
 
 // What someone else may do while a contributor merges aus into haus.
@@ -1058,6 +1057,27 @@ type Rival =
   | merge_kept_away
   | merge_into_spare
 
+  // After any of these, haus uses aus, and aus has a definition that the merge would throw away.
+  | define_kept_with_spare
+  | link_kept_to_spare
+  | define_used_spare
+  | merge_user_into_kept
+  | merge_used_into_spare
+
+// Adds the village, and any definitions that this rival starts from.
+fn Rival.set_up(self) {
+  add_village()
+  match self {
+    :link_kept_to_spare => define(1, [4, none])
+    :define_used_spare => {
+      define(1, [2])
+      define(2, [])
+    }
+    :merge_used_into_spare => define(1, [3])
+    else => {}
+  }
+}
+
 fn Rival.send(self) -> Reply {
   match self {
     :link_to_spare => link(admin(), 3, 2)
@@ -1072,6 +1092,11 @@ fn Rival.send(self) -> Reply {
     :merge_spare_elsewhere => merge(admin(), 2, 4)
     :merge_kept_away => merge(admin(), 1, 4)
     :merge_into_spare => merge(admin(), 4, 2)
+    :define_kept_with_spare => put_definition(admin(), 1, [2])
+    :link_kept_to_spare => link(admin(), 5, 2)
+    :define_used_spare => put_definition(admin(), 2, [4])
+    :merge_user_into_kept => merge(admin(), 3, 1)
+    :merge_used_into_spare => merge(admin(), 3, 2)
   }
 }
 
@@ -1089,6 +1114,11 @@ table if_first(rival: Rival) -> Outcome {
   :merge_back or :merge_kept_away => (400, 200, "aus(taun) ples(aus taun) taun()")
   :merge_spare_elsewhere          => (404, 200, "haus() ples(taun taun) taun(taun)")
   :merge_into_spare               => (200, 200, "haus(haus) ples(haus haus)")
+  :define_kept_with_spare         => (409, 200, "haus(aus) aus(taun) ples(aus taun) taun()")
+  :link_kept_to_spare             => (409, 204, "haus(taun aus) aus(taun) ples(aus taun) taun()")
+  :define_used_spare              => (409, 200, "haus(aus) aus(taun) ples(aus taun) taun()")
+  :merge_user_into_kept           => (409, 200, "haus(aus taun) aus(taun) taun()")
+  :merge_used_into_spare          => (409, 200, "haus(aus) aus(taun) taun()")
 }
 
 table if_second(rival: Rival) -> Outcome {
@@ -1097,6 +1127,11 @@ table if_second(rival: Rival) -> Outcome {
   :define_spare or :mark_spare or :merge_spare_elsewhere => (200, 404, village_merged)
   :delete_kept                          => (200, 409, village_merged)
   :merge_kept_away                      => (200, 200, "ples(taun taun) taun(taun)")
+  :define_kept_with_spare               => (200, 400, village_merged)
+  :link_kept_to_spare                   => (200, 400, "haus(taun ?) ples(haus taun) taun()")
+  :define_used_spare                    => (200, 404, "haus(haus) ples(haus taun) taun()")
+  :merge_user_into_kept                 => (200, 200, "haus(taun) taun()")
+  :merge_used_into_spare                => (200, 400, "haus(ples) ples(haus taun) taun()")
 }
 
 fn expect_one_after_the_other(rival: Rival, merge_status: Int, rival_status: Int) {
@@ -1109,7 +1144,7 @@ test "a merge and another write end as if one had come first, in whatever order 
   rival = each(Rival.all)
   with_server(() => {
     ann = add_person("ann", :contributor)
-    add_village()
+    rival.set_up()
     statuses = simulate(only: [], () => tasks.map_index(2, person => {
       if person == 0 { merge(ann, 2, 1).status() } else { rival.send().status() }
     }))
@@ -1140,7 +1175,8 @@ test "a write that comes in the middle of a merge ends as if it had come before 
   (rival, stage) = (each(Rival.all), each(MergeStage.all))
   with_server(() => {
     ann = add_person("ann", :contributor)
-    add_village()
+    rival.set_up()
+    before = outline()
     (_, merge_status, rival_status) = tasks.all(
       () => hold_merge_at(stage),
       () => {
@@ -1149,7 +1185,7 @@ test "a write that comes in the middle of a merge ends as if it had come before 
       },
       () => {
         wait(1s)
-        expect waiting_for_rows() == 1 and outline() == village_before
+        expect waiting_for_rows() == 1 and outline() == before
         rival.send().status()
       },
     )
@@ -1887,9 +1923,22 @@ fn Model.act(edit self, action: Action) {
 
 fn Model.merge(edit self, spare_at: Int, kept_at: Int) {
   (spare, kept_id) = (copy @senses[spare_at], @senses[kept_at].id)
-  expect merge(admin(), spare.id, kept_id).status() == if spare_at == kept_at { 400 } else { 200 }
-  if spare_at == kept_at { return }
+  reply = merge(admin(), spare.id, kept_id)
+  if spare_at == kept_at {
+    expect reply.status() == 400
+    return
+  }
 
+  if not spare.links.is_empty() and @senses[kept_at].links.has(spare.id) {
+    expect_conflict(reply, "definition_uses_spare")
+    for sense in @senses { expect links_of(sense.id) == sense.links }
+
+    // Do as the message says.
+    @act(:define(if spare_at < kept_at { Place(spare_at) } else { Place(kept_at) }, []))
+    return @merge(spare_at, kept_at)
+  }
+
+  expect reply.status() == 200
   edit kept = @senses[kept_at]
   if kept.links.is_empty() { kept.links = spare.links }
   if spare.marks.has(:known) and (not kept.marks.has(:known) or spare.from_year < kept.from_year) {
