@@ -1,12 +1,7 @@
 # Notes
 
 ## Open questions
-Each says what the service does until the owner decides.
-
-- **May a contributor merge away a sense that's known or has a picture?** No: that gets 403
-  `needs_reviewer`, as deleting it does, even if the kept sense has the same marks. The merge ticket names
-  no such limit, but the contributor would be moving a reviewer's mark to a sense of their choice, or
-  removing it, against rule 7. They may merge an unmarked spare into any sense.
+None.
 
 ## Rules that must always hold
 1. A sense is called understandable exactly when it's known, illustrated, or defined entirely by
@@ -43,6 +38,8 @@ Each says what the service does until the owner decides.
 18. A merge is saved whole or not at all.
 19. A request that's refused for its query changes nothing, and a misspelt `year` or `max_steps` never
     gets a report.
+20. A merge never throws away the spare's definition while the kept sense's definition uses the spare,
+    whoever is writing meanwhile.
 
 ## Other rules
 - An entry is one sense, and not a spelling with all of its senses.
@@ -74,11 +71,12 @@ Each says what the service does until the owner decides.
 - `PUT /senses/:id/known` takes no body, or an object of its own fields. Any other body gets 400, even
   one that's only spaces. On both marks, so does a field that's null.
 - A mark that was saved before there were school years is from year 1.
-- A mark from any year takes a reviewer to relabel or delete its sense, or to merge it into another.
+- A mark from any year takes a reviewer to relabel or delete its sense, or to merge it into another, even
+  one that has the same marks.
 - A merge is refused for the first of these that applies: a bad body, no such spare, a sense into itself,
-  no such `into`, and a marked spare with no reviewer. So an id that names no sense, merged into itself,
-  gets 404.
-- A merge can make a circle, if the definition that's kept used the spare. It isn't refused for that.
+  no such `into`, a marked spare with no reviewer, and `definition_uses_spare`. So an id that names no
+  sense, merged into itself, gets 404.
+- `definition_uses_spare` goes by the two definitions alone, even if either sense is marked.
 - A sense that's both known and illustrated has the status `known`, or `illustrated` in an earlier year.
 - `unknown_name` comes after 404 or 405 for a route that doesn't exist, 401, and 403 for the wrong role,
   and before any other refusal. Its `field` is the first unknown name, decoded. An empty name, as in

@@ -69,6 +69,10 @@ keeps its id, spelling and hint. It takes the spare's definition, with the same 
 and likewise its picture. It's known if either was, from the earlier year if both were. It's 400 to merge a
 sense into itself, and 400 `no_such_sense` if `into` names none.
 
+If the spare has a definition, and a word of the kept sense's definition is linked to the spare, the merge
+gets 409 `definition_uses_spare`. Remove one of the two definitions first. That check looks no deeper than
+the kept sense's own words, so other merges can still make a circle, or leave senses stuck.
+
 | A reviewer may | To |
 |-|-|
 | `PUT /senses/:id/known` `{from_year?, spelling?, hint?}` | Mark a sense that children know, from a school year of 1 to 8. Without one, a known sense keeps its year, and any other gets 1. `DELETE` takes the mark off |
@@ -178,7 +182,8 @@ and saving it all are only tested.
 - Which year a mark gets, that a misspelt field marks nothing, and that an upgrade gives saved marks year 1.
 - That a mark which names a label only lands on a sense that has it, even as someone relabels that sense.
 - That a merge moves every link to the spare and no other, keeps the right definition, and takes a reviewer
-  if the spare is marked. It's compared with the slow model, and raced against twelve other writes.
+  if the spare is marked. That it's refused if the kept sense's definition uses a spare that has one. It's
+  compared with the slow model, and raced against seventeen other writes.
   test/large.py checks every word after merging the commonest of 20,000 senses while four people write.
 - That a merge is saved whole or not at all, through simulated crashes and lost connections, and when the
   database refuses its last write.

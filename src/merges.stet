@@ -16,7 +16,8 @@ pub fn add_routes(edit router: http.Router<Login>) {
 data Merge is Json { into: Id<Senses> }
 
 // The transaction is serializable, so a word that's linked to the spare meanwhile is either moved
-// with the rest, or refused because the spare has gone.
+// with the rest, or refused because the spare has gone. Nor can either definition change between
+// its check and the merge.
 fn merge(caller: Contributor, edit tx: Tx, id: Id<Senses>, wanted: Merge) -> Sense {
   spare = senses.find(caller.reader, edit tx, id)
   if wanted.into == id {
@@ -29,9 +30,19 @@ fn merge(caller: Contributor, edit tx: Tx, id: Id<Senses>, wanted: Merge) -> Sen
   // The spare's marks would move to another sense or be lost, and that's for a reviewer to decide.
   if spare.is_marked() and not caller.is_reviewer() { fail senses.needs_reviewer() }
 
+  // The kept sense would be defined by itself, and the definition that explained it would be gone.
+  kept_words = definitions.words_of(caller.reader, edit tx, kept.id)
+  if kept_words.any(word => word.sense_id == spare.id)
+      and not definitions.words_of(caller.reader, edit tx, spare.id).is_empty() {
+    fail error.conflict(
+      "The kept sense's definition uses the spare. Remove one of the two definitions first.",
+      code: "definition_uses_spare",
+    )
+  }
+
   words = access.words_to_edit(caller)
   tx.execute("update {words} set sense_id = {kept.id} where sense_id = {spare.id}")
-  if definitions.words_of(caller.reader, edit tx, kept.id).is_empty() {
+  if kept_words.is_empty() {
     tx.execute("update {words} set entry_id = {kept.id} where entry_id = {spare.id}")
   }
 
