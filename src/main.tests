@@ -942,6 +942,58 @@ test "a contributor can't move a mark or remove one by a merge" {
   })
 }
 
+// `fields` is the JSON for the rest of the body.
+fn merge_with(client: TestClient, spare: Int, kept: Int, fields: Str) -> Reply {
+  client.post("/senses/{spare}/merge", "\{\"into\": {kept}, {fields}}")
+}
+
+test "a merge is refused if the kept sense's label has changed since the reviewer saw it" {
+  with_server(() => {
+    (ann, ruth) = (add_person("ann", :contributor), add_person("ruth", :reviewer))
+    (spare, kept) = (add_sense("gavaman"), add_sense("gavman"))
+    mark_known(spare)
+    expect ann.put("/senses/{kept}", label("palamen")).status() == 204
+
+    for seen in [`"spelling": "gavman"`, `"spelling": "palamen", "hint": "x"`] {
+      expect_conflict(merge_with(ruth, spare, kept, seen), "label_changed")
+      expect merge_with(ann, spare, kept, seen).status() == 403
+    }
+
+    for bad in [`"hint": "x"`, `"spelling": null`, `"spelling": "palamen", "hint": null`] {
+      expect merge_with(ruth, spare, kept, bad).status() == 400
+    }
+
+    expect all_statuses() == "known stuck"
+    reply = merge_with(ruth, spare, kept, `"spelling": "PALAMEN"`)
+    expect reply.status() == 200
+    expect reply.contains(
+      `"spelling":"palamen","hint":"","is_known":true,"picture":null,"from_year":1`
+    )
+  })
+}
+
+test "a merge that's wrong in several ways gets the first of its refusals" {
+  with_server(() => {
+    (ann, ruth) = (add_person("ann", :contributor), add_person("ruth", :reviewer))
+    (ren, rein) = (add_sense("ren"), add_sense("rein"))
+    define(ren, [rein])
+    define(rein, [none])
+    mark_known(rein)
+
+    wrong = `"spelling": "wara"`
+    for spare in [99, rein] {
+      expect merge_with(ann, spare, ren, `"hint": "x"`).status() == 400
+    }
+
+    expect merge_with(ann, 99, 99, wrong).status() == 404
+    expect merge_with(ann, rein, rein, wrong).status() == 400
+    expect merge_with(ann, rein, 99, wrong).text_at("code") == "no_such_sense"
+    expect merge_with(ann, rein, ren, wrong).text_at("code") == "needs_reviewer"
+    expect_conflict(merge_with(ruth, rein, ren, wrong), "label_changed")
+    expect_conflict(merge_with(ruth, rein, ren, `"spelling": "ren"`), "definition_uses_spare")
+  })
+}
+
 test "a merge leaves another sense of the kept spelling alone" {
   with_server(() => {
     (moon, month) = (add_sense("mun", "long skai"), add_sense("mun", "long yia"))
