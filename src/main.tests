@@ -994,6 +994,29 @@ test "a merge that's wrong in several ways gets the first of its refusals" {
   })
 }
 
+test "a merge goes into a sense that has the label that it names, and otherwise changes nothing" (
+  saved: Typed,
+  seen: Typed,
+  saved_has_hint: Bool,
+  seen_has_hint: Bool,
+) {
+  set_time_limit(5m)
+  with_server(() => {
+    kept = add_sense(saved.spelling(), if saved_has_hint { saved.hint() } else { "" })
+    spare = add_sense("wara")
+    mark_known(spare)
+    var body = json.object().int("into", kept).text("spelling", seen.spelling())
+    if seen_has_hint { body = body.text("hint", seen.hint()) }
+    is_same = saved_has_hint == seen_has_hint
+      and if seen_has_hint { seen.is_like(saved) } else { seen.is_spelled_like(saved) }
+
+    before = saved_rows()
+    status = admin().post("/senses/{spare}/merge", body.finish()).status()
+    expect status == if is_same { 200 } else { 409 }
+    expect (saved_rows() != before) == is_same
+  })
+}
+
 test "a merge leaves another sense of the kept spelling alone" {
   with_server(() => {
     (moon, month) = (add_sense("mun", "long skai"), add_sense("mun", "long yia"))
@@ -1243,6 +1266,64 @@ test "a write that comes in the middle of a merge ends as if it had come before 
     )
 
     expect_one_after_the_other(rival, merge_status, rival_status)
+  })
+}
+
+// What a merge gives to the kept sense. With nothing, it has no need to write to that sense at all.
+type Gift = nothing | mark | uses | definition
+
+// Adds haus and aus, with the ids 1 and 2.
+fn add_spare_with(gift: Gift) {
+  _ = add_defined([("haus", ""), ("aus", "")])
+  match gift {
+    :nothing => {}
+    :mark => mark_known(2)
+    :uses => define(add_sense("ples"), [2])
+    :definition => define(2, [none])
+  }
+}
+
+// Relabels haus, and returns whether aus was still there after that was saved.
+fn relabel_before_merge() -> Bool {
+  expect admin().put("/senses/1", label("palamen")).status() == 204
+  admin().get("/senses/2").status() == 200
+}
+
+test "a merge never goes into a new label, in whatever order it and a correction run" {
+  set_time_limit(5m)
+  (gift, head_start) = (each(Gift.all), each(0ms, 50ms))
+  with_server(() => {
+    add_spare_with(gift)
+    (reply, was_first) = simulate(
+      only: [],
+      () => tasks.all(() => {
+        wait(head_start)
+        merge_with(admin(), 2, 1, `"spelling": "haus"`)
+      }, relabel_before_merge),
+    )
+
+    expect reply.status() == if was_first { 409 } else { 200 }
+  })
+}
+
+test "a merge never goes into a label that's corrected between its check and its last write" {
+  gift = each(Gift.all)
+  with_server(() => {
+    add_spare_with(gift)
+    (_, reply, was_first) = tasks.all(
+      () => hold_merge_at(:deleting_spare),
+      () => {
+        wait(500ms)
+        merge_with(admin(), 2, 1, `"spelling": "haus"`)
+      },
+      () => {
+        wait(1s)
+        expect waiting_for_rows() == 1
+        relabel_before_merge()
+      },
+    )
+
+    expect reply.status() == if was_first { 409 } else { 200 }
   })
 }
 
