@@ -40,6 +40,8 @@ None.
     gets a report.
 20. A merge never throws away the spare's definition while the kept sense's definition uses the spare,
     whoever is writing meanwhile.
+21. A merge that names a label only goes into a sense that has that label at that moment, whoever is
+    writing meanwhile.
 
 ## Other rules
 - An entry is one sense, and not a spelling with all of its senses.
@@ -69,13 +71,13 @@ None.
 - A contributor may rewrite the definition of a known or illustrated sense, which keeps its mark.
 - A mark that names no label goes by the id alone, whatever the sense is now called.
 - `PUT /senses/:id/known` takes no body, or an object of its own fields. Any other body gets 400, even
-  one that's only spaces. On both marks, so does a field that's null.
+  one that's only spaces. On both marks and on a merge, so does a field that's null.
 - A mark that was saved before there were school years is from year 1.
 - A mark from any year takes a reviewer to relabel or delete its sense, or to merge it into another, even
   one that has the same marks.
 - A merge is refused for the first of these that applies: a bad body, no such spare, a sense into itself,
-  no such `into`, a marked spare with no reviewer, and `definition_uses_spare`. So an id that names no
-  sense, merged into itself, gets 404.
+  no such `into`, a marked spare with no reviewer, `label_changed`, and `definition_uses_spare`. So an id
+  that names no sense, merged into itself, gets 404. A hint with no spelling makes a bad body.
 - `definition_uses_spare` goes by the two definitions alone, even if either sense is marked.
 - A sense that's both known and illustrated has the status `known`, or `illustrated` in an earlier year.
 - `unknown_name` comes after 404 or 405 for a route that doesn't exist, 401, and 403 for the wrong role,

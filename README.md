@@ -46,7 +46,7 @@ Send a token as `Authorization: Bearer …`. Each role may also do all that thos
 | `GET /senses?spelling=`, `GET /senses/:id` | List the senses, or those of one spelling, or show one. Each has `is_known`, and a `from_year` that's null if it isn't known |
 | `PUT /senses/:id` `{spelling, hint?}` | Correct a sense's label. It takes a reviewer if the sense is marked, or another definition uses it |
 | `DELETE /senses/:id` | Delete a sense that no other definition uses. It takes a reviewer if the sense is marked |
-| `POST /senses/:id/merge` `{into}` | Merge a spare sense into the one that's kept, and get that one back. It takes a reviewer if the spare is marked |
+| `POST /senses/:id/merge` `{into, spelling?, hint?}` | Merge a spare sense into the one that's kept, and get that one back. It takes a reviewer if the spare is marked |
 | `PUT /senses/:id/definition` `{words: [{text, sense_id?}]}` | Write a definition. `GET` shows it, with an id for each word |
 | `PUT /words/:id/link` `{sense_id}` | Link a word to its sense. `DELETE` unlinks it |
 | `GET /unlinked-words`, `GET /senses/:id/uses` | List the words that have no sense yet, or those that are linked to this one |
@@ -72,6 +72,10 @@ sense into itself, and 400 `no_such_sense` if `into` names none.
 If the spare has a definition, and a word of the kept sense's definition is linked to the spare, the merge
 gets 409 `definition_uses_spare`. Remove one of the two definitions first. That check looks no deeper than
 the kept sense's own words, so other merges can still make a circle, or leave senses stuck.
+
+With a merge, send the kept sense's spelling and hint as you saw them. They work as they do on a mark,
+below, so the reply is 409 `label_changed` if it has another label by then. Without them, a merge goes by
+the ids.
 
 | A reviewer may | To |
 |-|-|
@@ -180,7 +184,8 @@ and saving it all are only tested.
 - That every route either reads a name in its query or refuses it, and changes nothing if it refuses.
 - That the six apostrophes are one letter, and that an upgrade keeps every saved sense as it was.
 - Which year a mark gets, that a misspelt field marks nothing, and that an upgrade gives saved marks year 1.
-- That a mark which names a label only lands on a sense that has it, even as someone relabels that sense.
+- That a mark or a merge which names a label only lands on a sense that has it, even as someone relabels
+  that sense.
 - That a merge moves every link to the spare and no other, keeps the right definition, and takes a reviewer
   if the spare is marked. That it's refused if the kept sense's definition uses a spare that has one. It's
   compared with the slow model, and raced against seventeen other writes.

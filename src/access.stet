@@ -131,6 +131,13 @@ pub fn senses_to_edit(caller: Contributor) -> sql.Writable<Senses, sql.Everyone>
 
 pub fn senses_to_review(_: Reviewer) -> sql.Writable<Senses, sql.Everyone> { Senses.rows() }
 
+// Makes any correction of this sense's label wait for the transaction, which starts again if one
+// has been saved since it began. It changes nothing, so a contributor may hold a sense that's
+// marked.
+pub fn hold_label(_: Contributor, edit tx: Tx, id: row_ids.Id<Senses>) {
+  _ = tx.one<Int>("select id from {Senses.rows()} where id = {id} for key share")
+}
+
 // The words of every definition.
 pub type Words {}
 

@@ -972,6 +972,15 @@ test "a merge is refused if the kept sense's label has changed since the reviewe
   })
 }
 
+test "a contributor may name the label of a kept sense that's marked" {
+  with_server(() => {
+    (ann, kept, spare) = (add_person("ann", :contributor), add_sense("haus"), add_sense("aus"))
+    mark_known(kept)
+    expect_conflict(merge_with(ann, spare, kept, `"spelling": "aus"`), "label_changed")
+    expect merge_with(ann, spare, kept, `"spelling": "haus"`).status() == 200
+  })
+}
+
 test "a merge that's wrong in several ways gets the first of its refusals" {
   with_server(() => {
     (ann, ruth) = (add_person("ann", :contributor), add_person("ruth", :reviewer))

@@ -8,17 +8,21 @@ import server/verbs { Verbs }
 import ./access { Contributor, Login, Senses }
 import ./definitions
 import ./senses { Sense, Year }
+import ./wording { Hint, Spelling }
 
 pub fn add_routes(edit router: http.Router<Login>) {
   router.change("POST /senses/:id/merge", merge)
 }
 
-data Merge is Json { into: Id<Senses> }
+// `spelling` and `hint` are the kept sense's, as the sender saw them.
+data Merge { into: Id<Senses>, spelling: Spelling? = none, hint: Hint? = none }
+Merge is Json { null_is_none = false }
 
 // The transaction is serializable, so a word that's linked to the spare meanwhile is either moved
 // with the rest, or refused because the spare has gone. Nor can either definition change between
 // its check and the merge.
 fn merge(caller: Contributor, edit tx: Tx, id: Id<Senses>, wanted: Merge) -> Sense {
+  seen = senses.seen_label(wanted.spelling, wanted.hint)
   spare = senses.find(caller.reader, edit tx, id)
   if wanted.into == id {
     fail error.bad_request("A sense can't be merged into itself.")
@@ -29,6 +33,10 @@ fn merge(caller: Contributor, edit tx: Tx, id: Id<Senses>, wanted: Merge) -> Sen
 
   // The spare's marks would move to another sense or be lost, and that's for a reviewer to decide.
   if spare.is_marked() and not caller.is_reviewer() { fail senses.needs_reviewer() }
+
+  // A merge may write nothing to the kept sense, and then a correction wouldn't conflict with it.
+  if seen is not none { access.hold_label(caller, edit tx, kept.id) }
+  kept.require_label(seen)
 
   // The kept sense would be defined by itself, and the definition that explained it would be gone.
   kept_words = definitions.words_of(caller.reader, edit tx, kept.id)

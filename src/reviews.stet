@@ -1,5 +1,6 @@
 // Reviewers mark the senses that need no definition: those that children know, and those that have
-// a picture.
+// a picture. A mark may name the label that the reviewer saw. The transaction is serializable, so
+// the label is still that one when the mark is saved.
 import error
 import json { Json }
 import server/db { Tx }
@@ -17,21 +18,6 @@ pub fn add_routes(edit router: http.Router<Login>) {
   router.change("DELETE /senses/:id/picture", remove_picture)
 }
 
-// Checks the label that a reviewer saw, if they say. A spelling by itself means that there was no
-// hint. The transaction is serializable, so the label is still this one when the mark is saved.
-fn require_label(sense: Sense, seen_spelling: Spelling?, seen_hint: Hint?) {
-  spelling = seen_spelling else {
-    if seen_hint is none { return }
-    fail error.bad_request("A hint needs a spelling beside it.")
-  }
-
-  is_same = wording.key(spelling) == wording.key(sense.spelling)
-    and wording.key(seen_hint else "") == wording.key(sense.hint)
-  if not is_same {
-    fail error.conflict("That sense now has another spelling or hint.", code: "label_changed")
-  }
-}
-
 data NewMark { from_year: Year? = none, spelling: Spelling? = none, hint: Hint? = none }
 NewMark is Json { null_is_none = false }
 
@@ -46,7 +32,7 @@ fn mark_known(
   rows = access.senses_to_review(reviewer)
   sense = error.found(tx.find<Sense>(rows, id))
   new = if body.bytes.is_empty() { NewMark {} } else { sent.read() }
-  require_label(sense, new.spelling, new.hint)
+  sense.require_label(senses.seen_label(new.spelling, new.hint))
   from_year = new.from_year else sense.from_year else 1
   tx.must_change("update {rows} set is_known = true, from_year = {from_year} where id = {id}")
 }
@@ -62,7 +48,7 @@ NewPicture is Json { null_is_none = false }
 fn set_picture(reviewer: Reviewer, edit tx: Tx, id: Id<Senses>, new: NewPicture) {
   rows = access.senses_to_review(reviewer)
   sense = error.found(tx.find<Sense>(rows, id))
-  require_label(sense, new.spelling, new.hint)
+  sense.require_label(senses.seen_label(new.spelling, new.hint))
   tx.must_change("update {rows} set picture = {new.picture} where id = {id}")
 }
 

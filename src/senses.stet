@@ -40,6 +40,27 @@ pub fn Sense.is_marked(self) -> Bool { @is_known or @picture is not none }
 
 pub fn Sense.is_known_in(self, year: Year) -> Bool { @from_year is some(first) and first <= year }
 
+// A sense's label, as the sender of a mark or a merge saw it.
+pub type SeenLabel { spelling: Text, hint: Text }
+
+// Returns none if they don't say. A spelling by itself means that there was no hint.
+pub fn seen_label(spelling: Spelling?, hint: Hint?) -> SeenLabel? {
+  if spelling is none and hint is not none {
+    fail error.bad_request("A hint needs a spelling beside it.")
+  }
+
+  SeenLabel { spelling: try spelling, hint: hint else "" }
+}
+
+pub fn Sense.require_label(self, seen: SeenLabel?) {
+  label = seen else return
+  is_same = wording.key(label.spelling) == wording.key(@spelling)
+    and wording.key(label.hint) == wording.key(@hint)
+  if not is_same {
+    fail error.conflict("That sense now has another spelling or hint.", code: "label_changed")
+  }
+}
+
 data NewLabel is Json { spelling: Spelling, hint: Hint = "" }
 
 fn label_taken() -> error.Error {
