@@ -242,6 +242,35 @@ def check_floor():
         assert sum(picture["unlocks"] for picture in pictures) >= 20
 
 
+def make_ladder(rungs):
+    """Each rung is defined by the next two, and one more sense by each pair. So each picture that's
+    drawn further down unlocks one more sense, and makes the one above it needless."""
+    definitions = {rung: [rung + 1, rung + 2] if rung + 2 <= rungs else [] for rung in range(1, rungs + 1)}
+    others = [[rung, rung + 1] for rung in range(1, rungs)] + [[1]]
+    for _ in range(47):
+        others += [[]] + [[rungs + len(others) + 1]] * 5
+    return definitions | dict(enumerate(others, rungs + 1))
+
+
+def suggest_in_time(query=""):
+    started = time.monotonic()
+    suggested = report(f"/picture-suggestions?limit=50{query}")
+    assert time.monotonic() - started < 10
+    return suggested
+
+
+def check_ladder():
+    definitions = make_ladder(9_859)
+    assert len(definitions) == 20_000
+    store(definitions, {})
+    suggested = suggest_in_time()
+    assert sum(picture["unlocks"] for picture in suggested["pictures"]) >= 235
+    assert suggest_in_time() == suggested
+    for picture in suggested["pictures"]:
+        call("PUT", f"/senses/{picture['sense']['id']}/picture", {"picture": "page 4"})
+    assert report("/understanding")["stuck"] == suggested["stuck_after"]
+
+
 def saved_words():
     """Each word's id, with its entry, place, text and link."""
     query = "select id, entry_id, position, text, sense_id from word"
@@ -319,6 +348,7 @@ def main():
         for path in REPORTS:
             check_crowd(path.format(known=min(known)))
         check_floor()
+        check_ladder()
         store(definitions, known)
         check_merge(definitions)
     finally:
