@@ -242,33 +242,46 @@ def check_floor():
         assert sum(picture["unlocks"] for picture in pictures) >= 20
 
 
-def make_ladder(rungs):
-    """Each rung is defined by the next two, and one more sense by each pair. So each picture that's
-    drawn further down unlocks one more sense, and makes the one above it needless."""
-    definitions = {rung: [rung + 1, rung + 2] if rung + 2 <= rungs else [] for rung in range(1, rungs + 1)}
-    others = [[rung, rung + 1] for rung in range(1, rungs)] + [[1]]
-    for _ in range(47):
-        others += [[]] + [[rungs + len(others) + 1]] * 5
-    return definitions | dict(enumerate(others, rungs + 1))
+def make_ladder(senses, width=2, known_words=0, circles=0):
+    """Each rung is defined by the next few, and one more sense by each run of neighbours. So each
+    picture that's drawn further down unlocks one more sense, and makes one above it needless. The
+    other places in a list go to senses that each unlock five, and that may be on a circle.
+    Returns the definitions, and the known senses."""
+    groups = 49 - width
+    rungs = (senses - 6 * groups - known_words + width - 2) // 2
+    known = list(range(senses - known_words + 1, senses + 1))
+    runs = [list(range(rung, rung + width)) + known for rung in range(1, rungs - width + 2)]
+    definitions = runs[1:] + [[]] * width + runs + [[1]]
+    for group in range(groups):
+        head = len(definitions) + 1
+        definitions += [[head + 1] if group < circles else []] + [[head]] * 5
+    definitions += [[]] * (senses - len(definitions))
+    return dict(enumerate(definitions, 1)), dict.fromkeys(known, 1)
 
 
-def suggest_in_time(query=""):
-    started = time.monotonic()
-    suggested = report(f"/picture-suggestions?limit=50{query}")
-    assert time.monotonic() - started < 10
-    return suggested
+def check_in_time(definitions, known, at_least):
+    """However long the search could go on, a list comes in time, and its counts are exact."""
+    for query in ["max_steps=3", ""]:
+        store(definitions, known)
+        started = time.monotonic()
+        suggested = report(f"/picture-suggestions?limit=50&{query}")
+        assert time.monotonic() - started < 10
+        assert sum(picture["unlocks"] for picture in suggested["pictures"]) >= at_least
+        assert report(f"/picture-suggestions?limit=50&{query}") == suggested
+        for picture in suggested["pictures"]:
+            call("PUT", f"/senses/{picture['sense']['id']}/picture", {"picture": "page 4"})
+        overview = report(f"/understanding?{query}")
+        assert (overview["stuck"], overview["too_deep"]) == (suggested["stuck_after"], suggested["too_deep_after"])
 
 
-def check_ladder():
-    definitions = make_ladder(9_859)
-    assert len(definitions) == 20_000
-    store(definitions, {})
-    suggested = suggest_in_time()
-    assert sum(picture["unlocks"] for picture in suggested["pictures"]) >= 235
-    assert suggest_in_time() == suggested
-    for picture in suggested["pictures"]:
-        call("PUT", f"/senses/{picture['sense']['id']}/picture", {"picture": "page 4"})
-    assert report("/understanding")["stuck"] == suggested["stuck_after"]
+def check_ladders():
+    """The search may only stop early beyond 5,000 senses, so it has to be quick on both sides of that."""
+    check_in_time(*make_ladder(20_000), at_least=235)
+    rng = random.Random(1)
+    for senses in [5_000, 5_001, rng.randint(5_002, 30_000)]:
+        width = rng.randint(2, 4)
+        ladder = make_ladder(senses, width, known_words=10 - width, circles=rng.randint(0, 45))
+        check_in_time(*ladder, at_least=5 * (49 - width))
 
 
 def saved_words():
@@ -348,7 +361,7 @@ def main():
         for path in REPORTS:
             check_crowd(path.format(known=min(known)))
         check_floor()
-        check_ladder()
+        check_ladders()
         store(definitions, known)
         check_merge(definitions)
     finally:
