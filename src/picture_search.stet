@@ -74,6 +74,50 @@ fn Search.undo(edit self, effect: Effect) {
   }
 }
 
+// A sense that an earlier one frees has no effect of its own.
+pub fn Search.draw_all(edit self, senses: [Size]) -> List<Effect> {
+  var effects = List<Effect>()
+  for sense in senses {
+    if @is_stuck[sense] { effects.push(@draw(sense)) }
+  }
+
+  effects
+}
+
+pub fn Search.undo_all(edit self, effects: [Effect]) {
+  for effect in effects { @undo(effect) }
+}
+
+// Goes through a list from its end, and keeps a picture only if leaving it out would lose another
+// sense, or leave a circle unbroken. It leaves the search as it was.
+//
+// Each half is drawn once while all of the other half is judged. Drawing the rest of the list
+// afresh for each picture is too slow, since a list may go through thousands of passes.
+pub fn Search.needed(edit self, senses: [Size]) -> List<Size> {
+  claim result.size <= senses.size
+  claim every sense in result { senses.has(sense) }
+
+  if senses.size <= 1 { return senses.filter(sense => @would_help(sense)) }
+
+  (early, late) = (senses[..senses.size / 2], senses[senses.size / 2..])
+  early_effects = @draw_all(early)
+  needed_late = @needed(late)
+  @undo_all(early_effects)
+
+  late_effects = @draw_all(needed_late)
+  needed_early = @needed(early)
+  @undo_all(late_effects)
+  needed_early + needed_late
+}
+
+// Whether a picture of this sense would free another, or break a circle.
+fn Search.would_help(self, sense: Size) -> Bool {
+  if not @is_stuck[sense] { return false }
+  @lexicon.users[sense].any(user => @is_stuck[user] and @waiting_for[user] == 1)
+    or circles.links_among(@lexicon, @is_stuck).shortest_path(sense, other => other == sense)
+      is not none
+}
+
 // Tries the stuck senses, and leaves the search as it was. `room` is how many pictures the list can
 // still take. Returns none if no picture would serve the aim or break a circle.
 pub fn Search.best_picture(edit self, aim: Aim, room: Size, skipped: Set<Size>) -> Size? {
@@ -180,11 +224,7 @@ pub fn Search.best_words(edit self, room: Size, skipped: Set<Size>, to_beat: Int
     // A word by itself can't beat `best_picture`, which doesn't walk a long chain again and again.
     if not (2 <= words.size <= room) or words.any(word => skipped.has(word)) { continue }
 
-    var effects = List<Effect>()
-    for word in words {
-      if @is_stuck[word] { effects.push(@draw(word)) }
-    }
-
+    effects = @draw_all(words)
     for effect in effects {
       @undo(effect)
       links_followed += effect.freed.sum(freed => @lexicon.users[freed].size)

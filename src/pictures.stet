@@ -2,7 +2,6 @@
 // two lists a picture at a time, and keeps the better one. If the words of one definition would
 // unlock more than that, it builds a list that starts with those instead. Under a limit on steps,
 // reach_pictures.stet chooses the list.
-import ./circles
 import ./picture_search { Aim, Search }
 import ./reach_pictures
 import ./understanding { MaxSteps, Understanding, can_reach }
@@ -61,9 +60,8 @@ pub fn suggest(
   better = if total_unlocked(patient) > total_unlocked(quick) { patient } else { quick }
 
   var search = Search(found)
-  var words = search.best_words(limit, skipped, total_unlocked(better)) else return better
-  drop_needless(found, edit words)
-  counted(found, choose(found, words, :most_unlocked, limit, skipped))
+  words = search.best_words(limit, skipped, total_unlocked(better)) else return better
+  counted(found, choose(found, search.needed(words), :most_unlocked, limit, skipped))
 }
 
 // Returns how many senses will still be stuck once all of the pictures are drawn.
@@ -101,49 +99,28 @@ fn choose(
   claim result.size <= limit
   claim every sense in result { not skipped.has(sense) }
 
-  var chosen = copy start, pass_aim = aim
+  var search = Search(found), chosen = copy start, pass_aim = aim
 
   // Some pictures turn out to be needless, and a further pass fills the places that this frees.
   // Each of those passes unlocks another sense or breaks a circle for good, so they come to an end.
   while chosen.size < limit {
-    var search = Search(with_pictures(found, chosen))
+    var effects = search.draw_all(chosen)
     kept = chosen.size
     while chosen.size < limit {
       room = limit - chosen.size
       if room == 1 { pass_aim = :most_unlocked }  // No picture will finish what this one begins.
       sense = search.best_picture(pass_aim, room, skipped) else break
-      _ = search.draw(sense)
+      effects.push(search.draw(sense))
       chosen.push(sense)
     }
 
     if chosen.size == kept { break }
-    drop_needless(found, edit chosen)
+    search.undo_all(effects)
+    chosen = search.needed(chosen)
     pass_aim = :most_unlocked
   }
 
   chosen
-}
-
-// Keeps a picture only if leaving it out would lose another sense, or leave a circle unbroken.
-fn drop_needless(found: Understanding, edit chosen: List<Size>) {
-  claim chosen.size <= old chosen.size
-  claim every sense in chosen { (old chosen).has(sense) }
-
-  var stuck_count = with_pictures(found, chosen).stuck_count()
-  for at in reverse 0..chosen.size {
-    sense = chosen.remove(at)
-    without = with_pictures(found, chosen)
-    if without.stuck_count() - stuck_count > 1 or is_on_a_circle(without, sense) {
-      chosen.insert(at, sense)
-    } else {
-      stuck_count = without.stuck_count()
-    }
-  }
-}
-
-fn is_on_a_circle(found: Understanding, sense: Size) -> Bool {
-  links = circles.links_among(found.lexicon, found.stuck_flags())
-  links.shortest_path(sense, other => other == sense) is not none
 }
 
 // The counts come from the same code that will judge the dictionary once the pictures are drawn.
