@@ -88,8 +88,9 @@ None.
 - In a reading list, senses that take the same number of steps are in the order they were added.
 - The largest circle comes first. Its senses, and circles of one size, are in the order they were added.
 - A sense with no definition may be suggested for a picture, if that helps others.
-- Without `max_steps`, the suggestions are fewer than `limit` only if the places left couldn't break a
-  circle, or hold all the stuck words of any definition. An id in `skip` that names no sense is ignored.
+- Without `max_steps`, up to 5,000 senses and 50,000 words, the suggestions are fewer than `limit` only if
+  the places left couldn't break a circle, or hold all the stuck words of any definition.
+- An id in `skip` that names no sense is ignored.
 - With `max_steps`, each picture helps bring another sense into reach, and a list is short only if no
   single further picture would unlock anything. It may be of any sense that isn't at 0 steps or in `skip`,
   even one that's in reach, or that an earlier picture's `unlocks` has counted.

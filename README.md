@@ -113,12 +113,19 @@ senses were added, until 20 million links have been followed, so a later one may
 
 Up to that size, a list with `max_steps` also unlocks at least as many as any one picture would, and is
 short only if no single further picture would unlock anything. In a larger dictionary, the search for
-further pictures stops once it has followed 500 million links, so a list may be short. Its counts are
-still exact.
+further pictures stops once it has followed 500 million links, so a list may be short.
 
-With 20,000 senses, a report takes about 0.2 s, and 50 suggestions 1 s. With 100,000 senses and a
-million words they take 1 s and 3 to 8 s, in about 100 MB for each report that's being made. Reports
-wait their turn, and a request is stopped after 30 s.
+Without `max_steps`, the search may also stop early beyond 5,000 senses or 50,000 words. It reads the whole
+dictionary to choose each picture, and again to replace one that turns out to be needless. For each list
+that it tries, it stops replacing them once that has read 50 million senses and words in all, so a list
+may be short. However a search stops, the counts are exact, and the same dictionary gives the same list.
+
+These times are for lifelike dictionaries, where a few common words do most of the defining, as in
+test/large.py. With 20,000 senses, a report takes about 0.2 s, and 50 suggestions 1 s. With 100,000 senses
+and a million words they take 1 s and 3 to 8 s, in about 100 MB for each report that's being made. Other
+shapes can be slower. The hardest that we know are made-up ladders, where each sense is defined by the
+next few, and 50 suggestions took up to 2 s on those of 5,000 to 100,000 senses. Reports wait their turn,
+and a request is stopped after 30 s.
 
 Merging the commonest sense takes about 1 s with a million words, and 6 s with five million. Others' writes
 can make a merge start again, and they wait for it for 2 s at most. So one that takes longer may get 503
@@ -181,6 +188,8 @@ and saving it all are only tested.
   could use.
 - The suggestions' floor, with and without `max_steps`. It's compared with a slow model on made-up
   dictionaries, and test/large.py tries it at 5,000 senses and 50,000 words.
+- That 50 suggestions come within 10 s on made-up ladders of 5,000 to 20,000 senses, and are the same each
+  time (test/large.py).
 - That every route either reads a name in its query or refuses it, and changes nothing if it refuses.
 - That the six apostrophes are one letter, and that an upgrade keeps every saved sense as it was.
 - Which year a mark gets, that a misspelt field marks nothing, and that an upgrade gives saved marks year 1.

@@ -199,12 +199,21 @@ fn Search.best_on_a_circle(self, skipped: Set<Size>) -> Size? {
   best
 }
 
-// Trying one definition may follow every link. So past this size, the search stops once it has
-// followed `max_links_followed` in all.
-pub fn is_large(lexicon: Lexicon) -> Bool {
-  lexicon.size() > 5_000 or lexicon.definitions.sum(words => words.size) > 50_000
+// Past this size, a search may stop early.
+pub fn is_large(lexicon: Lexicon) -> Bool { lexicon.size() > 5_000 or word_count(lexicon) > 50_000 }
+
+fn word_count(lexicon: Lexicon) -> Int { lexicon.definitions.sum(words => words.size) }
+
+// How often one list may ask for the best picture, or none if there's no limit. Each try reads the
+// whole dictionary. There's one for each place, and then as many as read 50 million senses and
+// words.
+pub fn most_tries(lexicon: Lexicon, limit: Size) -> Int? {
+  if not is_large(lexicon) { return none }
+  limit + 50_000_000 / (lexicon.size() + word_count(lexicon))
 }
 
+// Trying one definition may follow every link. So in a large dictionary, `best_words` stops once it
+// has followed this many in all.
 pub const max_links_followed = 20_000_000
 
 // Tries drawing all the stuck words of each definition, and leaves the search as it was. Returns

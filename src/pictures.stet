@@ -99,14 +99,17 @@ fn choose(
   claim result.size <= limit
   claim every sense in result { not skipped.has(sense) }
 
-  var search = Search(found), chosen = copy start, pass_aim = aim
+  var search = Search(found), chosen = copy start, pass_aim = aim, tries = 0
+  most_tries = picture_search.most_tries(found.lexicon, limit)
 
   // Some pictures turn out to be needless, and a further pass fills the places that this frees.
   // Each of those passes unlocks another sense or breaks a circle for good, so they come to an end.
+  // But there may be one for each sense, which takes too long in a large dictionary.
   while chosen.size < limit {
     var effects = search.draw_all(chosen)
     kept = chosen.size
-    while chosen.size < limit {
+    while chosen.size < limit and tries != most_tries {
+      tries += 1
       room = limit - chosen.size
       if room == 1 { pass_aim = :most_unlocked }  // No picture will finish what this one begins.
       sense = search.best_picture(pass_aim, room, skipped) else break
