@@ -297,6 +297,12 @@ def check_merge(definitions):
     users = [sense for sense, words in definitions.items() if spare in words and sense > other]
     random.Random(1).shuffle(users)
     call("PUT", f"/senses/{kept}/definition", {"words": [{"text": "w", "sense_id": spare}]})
+    try:
+        call("POST", f"/senses/{spare}/merge", {"into": kept})
+        raise AssertionError("the merge threw away a definition that the kept sense used")
+    except urllib.error.HTTPError as refusal:
+        assert json.load(refusal).get("code") == "definition_uses_spare", refusal
+    call("PUT", f"/senses/{kept}/definition", {"words": [{"text": "w", "sense_id": other}]})
     words = saved_words()
     word_ids = {}
     for id, (entry, *_) in words.items():
