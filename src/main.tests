@@ -1815,6 +1815,25 @@ test "two words that are in reach are drawn together, if they keep many others o
   })
 }
 
+test "a list has no picture whose only use is to unlock a sense that's drawn anyway" {
+  with_server(() => {
+    ids = add_defined(["paia", "smok", "hat"].map(spelling => (spelling, "")))
+    for (sense, word) in [("paia", "hat"), ("hat", "smok"), ("smok", "paia")] {
+      define(ids[sense], [ids[word]])
+    }
+
+    path = "/picture-suggestions?max_steps=1"
+    expect admin().get(path).int_at("pictures.size") == 2
+
+    (rain, cloud, water) = (add_sense("ren"), add_sense("klaut"), add_sense("wara"))
+    define(rain, [water])
+    define(water, [cloud])
+    define(cloud, [ids["smok"], rain])
+    reply = admin().get(path)
+    expect pictures_in(reply) == ("hat paia wara", [1, 1, 1]) and counts_in(reply) == [6, 0, 0, 1]
+  })
+}
+
 const report_paths: List<Text> = [
   "/understanding",
   "/senses/1/understanding",
