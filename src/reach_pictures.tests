@@ -1,5 +1,8 @@
+import random
 import ./lexicon { Definition }
-import ./samples { brought_into_reach, made_up, made_up_deep, made_up_with_groups, understand }
+import ./samples {
+  brought_into_reach, made_up, made_up_circular, made_up_deep, made_up_with_groups, understand,
+}
 
 test "no picture just breaks a circle" {
   expect choose(understand([[0], [], [1]]), 5, 9, Set()) == [1]
@@ -28,9 +31,10 @@ test "a list takes several pairs of words that only help together, if they can b
 type FewSteps = Int where 1 <= it <= 4
 
 fn any_kind(seed: u64) -> Understanding {
-  match each(0..3) {
+  match each(0..4) {
     0 => made_up(seed)
     1 => made_up_with_groups(seed)
+    2 => made_up_circular(seed)
     else => made_up_deep(seed)
   }
 }
@@ -45,20 +49,57 @@ fn helps(found: Understanding, drawn: [Size], at: Int, most: Int) -> Bool {
   false
 }
 
-test "each picture helps, and a list is short only if no further one would unlock anything" (
+// Whether a single further picture would unlock anything.
+fn is_too_short(found: Understanding, drawn: [Size], most: Int, skipped: Size) -> Bool {
+  for sense in 0..found.steps.size {
+    if sense != skipped and not brought_into_reach(found, drawn, [sense], most).is_empty() {
+      return true
+    }
+  }
+
+  false
+}
+
+fn expect_no_waste(found: Understanding, most: MaxSteps, limit: Size, skipped: Size) {
+  drawn = choose(found, most, limit, Set.of([skipped]))
+  expect drawn.size <= limit and not drawn.has(skipped)
+  expect drawn.size == limit or not is_too_short(found, drawn, most, skipped)
+  for at in 0..drawn.size {
+    expect helps(found, drawn, at, most)
+    expect is_too_short(found, copy drawn[..at] + drawn[at + 1..], most, skipped)
+  }
+}
+
+test "each picture helps, and a list is neither too short nor longer than it need be" (
   seed: u64,
   most: FewSteps,
   skip: u8,
 ) {
-  (found, skipped) = (any_kind(seed), Size(skip % 24))
-  for limit in [1, 2, 4, 50] {
-    drawn = choose(found, most, limit, Set.of([skipped]))
-    expect drawn.size <= limit and not drawn.has(skipped)
-    for at in 0..drawn.size { expect helps(found, drawn, at, most) }
-    if drawn.size == limit { continue }
-    for sense in 0..found.steps.size {
-      expect sense == skipped or brought_into_reach(found, drawn, [sense], most).is_empty()
+  found = any_kind(seed)
+  for limit in [1, 2, 4, 50] { expect_no_waste(found, most, limit, Size(skip % 24)) }
+}
+
+test "no picture is wasted among circles, where each new one can cover another" (seed: u64) {
+  set_time_limit(5m)
+  var rng = random.new(seed)
+  for _ in 0..100 {
+    found = made_up_circular(rng.next())
+    expect_no_waste(found, 1 + rng.below(3) / 2, 2 + rng.below(12), rng.below(48))
+  }
+}
+
+test "no picture is wasted on two joined circles, in whatever order their senses were added" {
+  // Paia, smok, hat, ren, klaut and wara.
+  words: List<List<Size>> = [[2], [0], [1], [5], [1, 3], [4]]
+  for number in 0..720 {
+    var order = List<Size>(), rest = number
+    for sense in 0..6 {
+      order.insert(rest % (sense + 1), sense)
+      rest /= sense + 1
     }
+
+    found = understand(order.map(sense => words[sense].map(word => order.find(word))))
+    expect_no_waste(found, 1, 10, skipped: 6)
   }
 }
 

@@ -68,6 +68,23 @@ pub fn made_up_deep(seed: u64) -> Understanding {
   understand(definitions, given)
 }
 
+// Makes up a dictionary with no marks, of two to four circles of 2 to 5 senses. Some definitions have
+// further words, which join the circles.
+pub fn made_up_circular(seed: u64) -> Understanding {
+  var rng = random.new(seed), definitions = List<Definition>()
+  for _ in 0..2 + rng.below(3) {
+    (first, size) = (definitions.size, 2 + rng.below(4))
+    for at in 1..=size { definitions.push([Size(first + at % size)]) }
+  }
+
+  total = definitions.size
+  for edit words in definitions {
+    while rng.below(4) == 0 { words.push(Size(rng.below(total))) }
+  }
+
+  understand(definitions)
+}
+
 // A child reads the whole dictionary once a day, and learns each sense whose words she knew that
 // morning. Returns the day on which she learns each sense.
 pub fn days_to_learn(definitions: [Definition], is_given: [Bool]) -> List<Size?> {
