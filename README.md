@@ -112,8 +112,10 @@ and its words that are stuck or take `max_steps` or more. The floor holds up to 
 senses were added, until 20 million links have been followed, so a later one may be missed.
 
 Up to that size, a list with `max_steps` also unlocks at least as many as any one picture would, and is
-short only if no single further picture would unlock anything. In a larger dictionary, the search for
-further pictures stops once it has followed 500 million links, so a list may be short.
+short only if no single further picture would unlock anything. Taking any one picture out of it leaves a list
+that's too short, since a single further picture that isn't in `skip` would then unlock something. In a
+larger dictionary, the search for further pictures stops once it has followed 500 million links, so a list
+may be short.
 
 Without `max_steps`, the search may also stop early beyond 5,000 senses or 50,000 words. It reads the whole
 dictionary to choose each picture, and again to replace one that turns out to be needless. For each list
@@ -166,10 +168,10 @@ tested, apart from these (src/reports.stet):
 The proofs don't show that a report finishes, or never ends with an error. Nor do they show that any
 picture is suggested, since an empty list would meet them.
 
-For a merge, only the label and the marks are proved (src/merges.stet). The merged sense has the kept
+For a merge, only the label and the marks that result are proved (src/merges.stet). The merged sense has the kept
 sense's id, spelling and hint. It has the kept sense's picture, or the spare's if there was none, and it's
-known in exactly the years that either was. Loading the two senses, moving the links and the definition,
-and saving it all are only tested.
+known in exactly the years that either was. Loading the two senses, refusing a merge, moving the links
+and the definition, and saving it all are only tested.
 
 ## What's only tested
 - Saving and loading the dictionary, passing a request's `year` and `max_steps` on, choosing the senses
@@ -184,8 +186,8 @@ and saving it all are only tested.
 - That the suggestions are any good. A list unlocks at least as many as any one picture would. Without
   `max_steps`, each picture helps another sense or breaks a circle. The list unlocks something whenever the
   stuck words of one definition would fit in it, and leaves no place empty that could break a circle. With
-  `max_steps`, each picture helps another sense into reach, and no place is left empty that one picture
-  could use.
+  `max_steps`, no place is left empty that one picture could use, and the list would be too short without
+  any one of its pictures. Each also helps another sense into reach, but for a rare case in NOTES.md.
 - The suggestions' floor, with and without `max_steps`. It's compared with a slow model on made-up
   dictionaries, and test/large.py tries it at 5,000 senses and 50,000 words.
 - That 50 suggestions come within 10 s on made-up ladders of 5,000 to 20,000 senses, and are the same each

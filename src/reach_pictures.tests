@@ -103,6 +103,20 @@ test "no picture is wasted on two joined circles, in whatever order their senses
   }
 }
 
+test "a picture that only helped together with a spare one gives up its place too" {
+  expect_no_waste(understand([[3, 2], [3], [5], [4], [0], [1, 0]]), 1, 10, skipped: 6)
+}
+
+// NOTES.md has an open question on these.
+test "where each replacement leaves another picture idle, a list is still of the right length" {
+  found = understand([[1], [3, 4], [3, 5], [6], [0, 6, 5], [0, 6], [1, 2]])
+  drawn = choose(found, 1, 10, Set())
+  expect not is_too_short(found, drawn, 1, skipped: 7)
+  for at in 0..drawn.size {
+    expect is_too_short(found, copy drawn[..at] + drawn[at + 1..], 1, skipped: 7)
+  }
+}
+
 test "a list brings at least as many into reach as any one picture would" (
   seed: u64,
   most: FewSteps,

@@ -68,8 +68,8 @@ pub fn made_up_deep(seed: u64) -> Understanding {
   understand(definitions, given)
 }
 
-// Makes up a dictionary with no marks, of two to four circles of 2 to 5 senses. Some definitions have
-// further words, which join the circles.
+// Makes up a dictionary with no marks, of two to four circles of 2 to 5 senses. Some definitions
+// have further words, which join the circles.
 pub fn made_up_circular(seed: u64) -> Understanding {
   var rng = random.new(seed), definitions = List<Definition>()
   for _ in 0..2 + rng.below(3) {
