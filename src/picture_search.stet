@@ -94,6 +94,7 @@ pub fn Search.undo_all(edit self, effects: [Effect]) {
 // Each half is drawn once while all of the other half is judged. Drawing the rest of the list
 // afresh for each picture is too slow, since a list may go through thousands of passes.
 pub fn Search.needed(edit self, senses: [Size]) -> List<Size> {
+  decreases senses.size
   claim result.size <= senses.size
   claim every sense in result { senses.has(sense) }
 
