@@ -112,10 +112,10 @@ and its words that are stuck or take `max_steps` or more. The floor holds up to 
 senses were added, until 20 million links have been followed, so a later one may be missed.
 
 Up to that size, a list with `max_steps` also unlocks at least as many as any one picture would, and is
-short only if no single further picture would unlock anything. Taking any one picture out of it leaves a list
-that's too short, since a single further picture that isn't in `skip` would then unlock something. In a
-larger dictionary, the search for further pictures stops once it has followed 500 million links, so a list
-may be short.
+short only if no single further picture would unlock anything. Taking any one picture out of it leaves a
+list that's too short, since a single further picture that isn't in `skip` would then unlock something. In
+a larger dictionary, the search for further pictures stops once it has followed 500 million links, so a
+list may be short.
 
 Without `max_steps`, the search may also stop early beyond 5,000 senses or 50,000 words. It reads the whole
 dictionary to choose each picture, and again to replace one that turns out to be needless. For each list
@@ -126,7 +126,7 @@ These times are for lifelike dictionaries, where a few common words do most of t
 test/large.py. With 20,000 senses, a report takes about 0.2 s, and 50 suggestions 1 s. With 100,000 senses
 and a million words they take 1 s and 3 to 8 s, in about 100 MB for each report that's being made. Other
 shapes can be slower. The hardest that we know are made-up ladders, where each sense is defined by the
-next few, and 50 suggestions took up to 2 s on those of 5,000 to 100,000 senses. Reports wait their turn,
+next few, and 50 suggestions took under 3 s on those of 5,000 to 100,000 senses. Reports wait their turn,
 and a request is stopped after 30 s.
 
 Merging the commonest sense takes about 1 s with a million words, and 6 s with five million. Others' writes
@@ -168,10 +168,10 @@ tested, apart from these (src/reports.stet):
 The proofs don't show that a report finishes, or never ends with an error. Nor do they show that any
 picture is suggested, since an empty list would meet them.
 
-For a merge, only the label and the marks that result are proved (src/merges.stet). The merged sense has the kept
-sense's id, spelling and hint. It has the kept sense's picture, or the spare's if there was none, and it's
-known in exactly the years that either was. Loading the two senses, refusing a merge, moving the links
-and the definition, and saving it all are only tested.
+For a merge, only the label and the marks that result are proved (src/merges.stet). The merged sense has
+the kept sense's id, spelling and hint. It has the kept sense's picture, or the spare's if there was none,
+and it's known in exactly the years that either was. Loading the two senses, refusing a merge, moving the
+links and the definition, and saving it all are only tested.
 
 ## What's only tested
 - Saving and loading the dictionary, passing a request's `year` and `max_steps` on, choosing the senses
@@ -183,14 +183,15 @@ and the definition, and saving it all are only tested.
 - That a crowd of reports doesn't keep others from looking up a sense (test/large.py), and that one
   account's reports leave a turn for another's.
 - That the largest circle comes first, and that each example is a shortest way round from its start.
-- That the suggestions are any good. A list unlocks at least as many as any one picture would. Without
-  `max_steps`, each picture helps another sense or breaks a circle. The list unlocks something whenever the
-  stuck words of one definition would fit in it, and leaves no place empty that could break a circle. With
-  `max_steps`, no place is left empty that one picture could use, and the list would be too short without
-  any one of its pictures. Each also helps another sense into reach, but for a rare case in NOTES.md.
+- That the suggestions are any good, where the search doesn't stop early. A list unlocks at least as many
+  as any one picture would. Without `max_steps`, each picture helps another sense or breaks a circle. The
+  list unlocks something whenever the stuck words of one definition would fit in it, and leaves no place
+  empty that could break a circle. With `max_steps`, no place is left empty that one picture could use,
+  and the list would be too short without any one of its pictures. Each also helps another sense into
+  reach, but for a rare case in NOTES.md.
 - The suggestions' floor, with and without `max_steps`. It's compared with a slow model on made-up
   dictionaries, and test/large.py tries it at 5,000 senses and 50,000 words.
-- That 50 suggestions come within 10 s on made-up ladders of 5,000 to 20,000 senses, and are the same each
+- That 50 suggestions come within 10 s on made-up ladders of 5,000 to 50,000 senses, and are the same each
   time (test/large.py).
 - That every route either reads a name in its query or refuses it, and changes nothing if it refuses.
 - That the six apostrophes are one letter, and that an upgrade keeps every saved sense as it was.

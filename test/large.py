@@ -277,6 +277,7 @@ def check_in_time(definitions, known, at_least):
 def check_ladders():
     """The search may only stop early beyond 5,000 senses, so it has to be quick on both sides of that."""
     check_in_time(*make_ladder(20_000), at_least=235)
+    check_in_time(*make_ladder(50_000), at_least=235)  # Only stopping early gets this one in on time.
     rng = random.Random(1)
     for senses in [5_000, 5_001, rng.randint(5_002, 30_000)]:
         width = rng.randint(2, 4)
