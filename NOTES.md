@@ -1,16 +1,5 @@
 # Notes
 
-## Open questions
-Each says what the service does until the owner decides.
-
-- **With `max_steps`, which rule gives way if the search finds no list that meets them all?** The rule that
-  each picture helps another sense. The list still isn't too short, and would be without any one of its
-  pictures, but one of them may bring only its own sense into reach. That was seen in 2 of 8 million small
-  random dictionaries, and in about 1 of 550 made-up rings whose definitions repeat a pattern. For one, add
-  a to g with no marks, define them as "b", "d e", "d f", "g", "a g f", "a g" and "b c", and ask with
-  `max_steps=1`. The list is a, f, d, e, where a helps no other sense. A list of five meets every rule, but
-  adding the best picture each time doesn't lead to it.
-
 ## Rules that must always hold
 1. A sense is called understandable exactly when it's known, illustrated, or defined entirely by
    understandable senses. A circle of definitions never explains itself. In a report for one `year`, a
@@ -99,7 +88,7 @@ Each says what the service does until the owner decides.
 - Without `max_steps`, up to 5,000 senses and 50,000 words, the suggestions are fewer than `limit` only if
   the places left couldn't break a circle, or hold all the stuck words of any definition.
 - An id in `skip` that names no sense is ignored.
-- With `max_steps`, each picture helps bring another sense into reach, apart from the open question above.
+- With `max_steps`, each picture helps bring another sense into reach, apart from a limit in README.md.
   It may be of any sense that isn't at 0 steps or in `skip`, even one that's in reach, or that an earlier
   picture's `unlocks` has counted.
 - A picture that a later one covers stays in a list only as a last resort, where the list would otherwise

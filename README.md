@@ -5,8 +5,7 @@ definition down to the words that children already know, says how many steps tha
 circular definitions, and suggests which words to illustrate. It keeps its data in Postgres.
 
 Each entry is one *sense* of a word. A sense is understandable if it's known, illustrated, or defined
-entirely by understandable senses, and otherwise it's *stuck*. NOTES.md has the finer rules, and the
-questions that are still open.
+entirely by understandable senses, and otherwise it's *stuck*. NOTES.md has the finer rules.
 
 Contributors are trusted, and the service keeps no history and sets no quota. Only a backup of the
 database undoes a mistake, so make backups.
@@ -117,6 +116,12 @@ list that's too short, since a single further picture that isn't in `skip` would
 a larger dictionary, the search for further pictures stops once it has followed 500 million links, so a
 list may be short.
 
+With `max_steps`, the search sometimes finds no list that meets every rule. The rule that each picture
+helps another sense then gives way, so a picture may bring only its own sense into reach. That was seen in
+2 of 8 million small random dictionaries, and in about 1 of 550 made-up rings whose definitions repeat a
+pattern. For one, add a to g with no marks, define them as "b", "d e", "d f", "g", "a g f", "a g" and
+"b c", and ask with `max_steps=1`. The list is a, f, d and e, where a helps no other sense.
+
 Without `max_steps`, the search may also stop early beyond 5,000 senses or 50,000 words. It reads the whole
 dictionary to choose each picture, and again to replace one that turns out to be needless. For each list
 that it tries, it stops replacing them once that has read 50 million senses and words in all, so a list
@@ -188,7 +193,7 @@ links and the definition, and saving it all are only tested.
   list unlocks something whenever the stuck words of one definition would fit in it, and leaves no place
   empty that could break a circle. With `max_steps`, no place is left empty that one picture could use,
   and the list would be too short without any one of its pictures. Each also helps another sense into
-  reach, but for a rare case in NOTES.md.
+  reach, but for the rare case above.
 - The suggestions' floor, with and without `max_steps`. It's compared with a slow model on made-up
   dictionaries, and test/large.py tries it at 5,000 senses and 50,000 words.
 - That 50 suggestions come within 10 s on made-up ladders of 5,000 to 50,000 senses, and are the same each

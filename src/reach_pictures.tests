@@ -107,7 +107,7 @@ test "a picture that only helped together with a spare one gives up its place to
   expect_no_waste(understand([[3, 2], [3], [5], [4], [0], [1, 0]]), 1, 10, skipped: 6)
 }
 
-// NOTES.md has an open question on these.
+// Here the rule that each picture helps another sense gives way. README.md gives that as a limit.
 test "where each replacement leaves another picture idle, a list is still of the right length" {
   found = understand([[1], [3, 4], [3, 5], [6], [0, 6, 5], [0, 6], [1, 2]])
   drawn = choose(found, 1, 10, Set())
