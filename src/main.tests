@@ -57,6 +57,17 @@ test "an admin finds an account, and takes its token away" {
   })
 }
 
+test "a request for a token that's sent again gets a new one, whatever its Idempotency-Key" {
+  with_server(() => {
+    id = admin().post("/accounts", `{"name":"ann","role":"contributor"}`).int_at("id")
+    retrying = admin().with_header("idempotency-key", "k")
+    replies = List.filled_by(2, _ => retrying.post("/accounts/{id}/token", ""))
+    expect replies.map(reply => reply.status()) == [201, 201]
+    expect replies.map(reply => with_token("ann", reply.text_at("token")).get("/senses").status())
+      == [401, 200]
+  })
+}
+
 test "ADMIN_TOKEN still signs in after account 1's token is replaced or ended" {
   with_server(() => {
     stored = with_token("stored", admin().post("/accounts/1/token", "").text_at("token"))
@@ -554,6 +565,30 @@ test "a picture that names a label only lands on a sense with that spelling and 
   })
 }
 
+test "a mark on a missing sense gets 404, unless its picture can't be read" {
+  with_server(() => {
+    house = add_sense("haus")
+    for body in [`{"hint": "x"}`, `{"from_year": 9}`] {
+      expect admin().put("/senses/99/known", body).status() == 404
+    }
+
+    expect admin().put("/senses/99/picture", `{"picture": "p", "hint": "x"}`).status() == 404
+    expect admin().put("/senses/99/picture", `{"picture": " "}`).status() == 400
+    expect merge_with(admin(), 99, house, `"hint": "x"`).status() == 400
+  })
+}
+
+test "where a picture is kept may take 500 characters to say" {
+  with_server(() => {
+    (sense, longest) = ("/senses/{add_sense("pik")}", "ŋ".repeat(500))
+    for (source, status) in [(longest, 204), (longest + "ŋ", 400)] {
+      body = json.object().text("picture", source).finish()
+      expect admin().put("{sense}/picture", body).status() == status
+      expect admin().get(sense).text_at("picture") == longest
+    }
+  })
+}
+
 test "a body that names no label marks the sense, and one that can't be read marks nothing" {
   with_server(() => {
     sense = "/senses/{add_sense("wara")}"
@@ -736,6 +771,37 @@ test "a contributor corrects a label, until others rely on the sense" {
   })
 }
 
+test "a correction replaces a label whole, and a mark goes by the new one but a delete by none" {
+  with_server(() => {
+    ann = add_person("ann", :contributor)
+    (sheep, ship) = ("/senses/{add_sense("sip", "gras")}", "/senses/{add_sense("sip", "solwara")}")
+    expect ann.put(sheep, `{"spelling": "Sip"}`).status() == 204
+    expect ann.get(sheep).text_at("hint") == ""
+    expect_conflict(admin().put(ship, `{"spelling": "sip"}`), "label_taken")
+
+    expect_conflict(admin().put("{sheep}/known", label("sip", "gras")), "label_changed")
+    expect admin().put("{sheep}/known", label("sip", " ")).status() == 204
+    expect admin().call("DELETE", "{sheep}/known", `{"spelling": "dok"}`).status() == 204
+    expect admin().get(sheep).json_at("is_known") == "false"
+  })
+}
+
+test "a label that's refused as taken still uses up an id" {
+  with_server(() => {
+    expect add_sense("pik") == 1
+    expect_conflict(post_sense(admin(), "pik"), "label_taken")
+    expect add_sense("dok") == 3
+  })
+}
+
+test "each of the saved senses that share a label can only be corrected to a free one" {
+  test_db.run(main, steps_before_one_apostrophe(), inserts: [saved_senses], () => {
+    for id in 1..=3 {
+      expect_conflict(admin().put("/senses/{id}", label("Ma'a", "yai")), "label_taken")
+    }
+  })
+}
+
 test "a sense can be deleted once no other definition uses it" {
   with_server(() => {
     (ann, pen, pig) = (add_person("ann", :contributor), add_sense("banis"), add_sense("pik"))
@@ -894,6 +960,31 @@ test "a merge makes a circle if the kept sense used a spare that has no definiti
     define(rein, [])
     expect merge(admin(), rein, ren).status() == 200 and links_of(ren) == [see, ren]
     expect ids_at("/circles", "circles.0.senses") == [ren]
+  })
+}
+
+test "a merge can make a circle that only the classes before the kept sense's year are caught in" {
+  with_server(() => {
+    ann = add_person("ann", :contributor)
+    (ren, rein, water) = (add_sense("ren"), add_sense("rein"), add_sense("wara"))
+    define(ren, [rein])
+    define(rein, [water])
+    mark_from_year(ren, 3)
+    expect_conflict(merge(ann, rein, ren), "definition_uses_spare")
+
+    define(ren, [])
+    define(rein, [ren])
+    reply = merge(ann, rein, ren)
+    expect reply.status() == 200 and reply.text_at("spelling") == "ren"
+    expect reply.json_at("is_known") == "true" and reply.int_at("from_year") == 3
+    for path in ["/circles?year=2", "/circles?year=3&include_broken=true"] {
+      expect admin().get(path).int_at("circles.size") == 1
+      expect ids_at(path, "circles.0.senses") == [ren]
+    }
+
+    for path in ["/circles", "/circles?year=3"] {
+      expect admin().get(path).int_at("circles.size") == 0
+    }
   })
 }
 
@@ -1834,6 +1925,40 @@ test "a list has no picture whose only use is to unlock a sense that's drawn any
   })
 }
 
+// Each suggested spelling with its `unlocks`, in the list's order.
+fn list_in(reply: Reply) -> List<(Text, Int)> {
+  List.filled_by(reply.int_at("pictures.size"), at => {
+    (reply.text_at("pictures.{at}.sense.spelling"), reply.int_at("pictures.{at}.unlocks"))
+  })
+}
+
+test "a list has 10 pictures unless it's asked for up to 50, and a tie goes to the earlier sense" {
+  with_server(() => {
+    for n in 1..=12 { _ = add_defined([("w{n}", ""), ("u{n}", "w{n}")]) }
+    every_picture = List.filled_by(12, at => ("w{at + 1}", 1))
+    for path in ["/picture-suggestions?", "/picture-suggestions?max_steps=1&"] {
+      ten = admin().get(path)
+      expect list_in(ten) == every_picture[..10] and counts_in(ten) == [24, 4, 0, 0]
+      twelve = admin().get("{path}limit=50")
+      expect list_in(twelve) == every_picture and counts_in(twelve) == [24, 0, 0, 0]
+      expect admin().get("{path}limit=51").status() == 400
+    }
+  })
+}
+
+test "where no list is found that meets every rule, a picture may help no other sense" {
+  with_server(() => {
+    ids = add_defined("a b c d e f g".words().map(spelling => (spelling, "")))
+    for at, words in ["b", "d e", "d f", "g", "a g f", "a g", "b c"] {
+      define(at + 1, words.words().map(word => some(ids[word])))
+    }
+
+    reply = admin().get("/picture-suggestions?max_steps=1")
+    expect list_in(reply) == [("a", 0), ("f", 0), ("d", 1), ("e", 1)]
+    expect counts_in(reply) == [7, 0, 0, 1]
+  })
+}
+
 const report_paths: List<Text> = [
   "/understanding",
   "/senses/1/understanding",
@@ -1908,6 +2033,23 @@ test "a route takes the names that it reads, and not those of another" {
     expect spellings_at("/reading-list?&year=5&") == "haus"
     expect admin().call("HEAD", "/reading-list?year=5", "").status() == 200
     expect admin().call("HEAD", "/reading-list?yaer=5", "").status() == 400
+  })
+}
+
+test "an unknown name is refused after the route and the role, and before anything else" {
+  with_server(() => {
+    (ann, house) = (add_person("ann", :contributor), add_sense("haus"))
+    expect admin().get("/nowhere?x=1").status() == 404
+    expect admin().delete("/reading-list?x=1").status() == 405
+    expect ann.put("/senses/{house}/known?x=1", "").status() == 403
+    expect_unknown_name(admin().get("/senses/99?x=1"), "x")
+    expect_unknown_name(admin().get("/reading-list?year=0&b=1&a=1"), "b")
+
+    nameless = admin().get("/reading-list?=1")
+    expect nameless.status() == 400 and nameless.text_at("code") == "unknown_name"
+    expect not nameless.contains(`"field"`)
+    repeated = admin().get("/reading-list?year=1&year=6")
+    expect repeated.status() == 400 and repeated.text_at("field") == "year"
   })
 }
 
