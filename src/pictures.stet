@@ -1,9 +1,9 @@
 // Suggests a short list of senses to illustrate. Finding the best list is NP-hard, so this builds
 // two lists a picture at a time, and keeps the better one. If the words of one definition would
 // unlock more than that, it builds a list that starts with those instead. Under a limit on steps,
-// reach_pictures.stet chooses the list.
-import ./picture_search { Aim, Search }
-import ./reach_pictures
+// max_steps_chooser.stet chooses the list.
+import ./any_steps_search { Aim, AnyStepsSearch }
+import ./max_steps_chooser
 import ./understanding { MaxSteps, Understanding, can_reach }
 
 // `unlocks` counts the other senses that this picture brings into reach, once the pictures
@@ -52,14 +52,14 @@ pub fn suggest(
   }
 
   if max_steps is some(most) {
-    return counted(found, reach_pictures.choose(found, most, limit, skipped), max_steps)
+    return counted(found, max_steps_chooser.choose(found, most, limit, skipped), max_steps)
   }
 
   quick = counted(found, choose(found, [], :most_unlocked, limit, skipped))
   patient = counted(found, choose(found, [], :most_progress, limit, skipped))
   better = if total_unlocked(patient) > total_unlocked(quick) { patient } else { quick }
 
-  var search = Search(found)
+  var search = AnyStepsSearch(found)
   words = search.best_words(limit, skipped, total_unlocked(better)) else return better
   counted(found, choose(found, search.needed(words), :most_unlocked, limit, skipped))
 }
@@ -99,8 +99,8 @@ fn choose(
   claim result.size <= limit
   claim every sense in result { not skipped.has(sense) }
 
-  var search = Search(found), chosen = copy start, pass_aim = aim, tries = 0
-  most_tries = picture_search.most_tries(found.lexicon, limit)
+  var search = AnyStepsSearch(found), chosen = copy start, pass_aim = aim, tries = 0
+  most_tries = any_steps_search.most_tries(found.lexicon, limit)
 
   // Some pictures turn out to be needless, and a further pass fills the places that this frees.
   // Each of those passes unlocks another sense or breaks a circle for good, so they come to an end.

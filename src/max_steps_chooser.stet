@@ -1,8 +1,8 @@
 // Chooses the pictures for a class that has a limit on steps. It builds a list for each aim, and
 // keeps the better one. If the words of one definition would unlock more than that, it builds a
 // list that starts with those instead. Last, it takes out any picture that the list can do without.
-import ./picture_search { Aim }
-import ./reach_search { Effect, ReachSearch }
+import ./any_steps_search { Aim }
+import ./max_steps_search { Effect, MaxStepsSearch }
 import ./understanding { MaxSteps, Understanding }
 
 pub fn choose(
@@ -14,7 +14,7 @@ pub fn choose(
   claim result.size <= limit
   claim every sense in result { not skipped.has(sense) }
 
-  var search = ReachSearch(found, max_steps)
+  var search = MaxStepsSearch(found, max_steps)
   quick = finish(edit search, [], limit, skipped)
   hopeful = filled(edit search, [], :most_progress, limit, skipped)
   patient = finish(edit search, hopeful, limit, skipped)
@@ -38,7 +38,12 @@ const max_passes = 10
 
 // Drops needless pictures, and fills their places with pictures that each unlock something. Neither
 // lowers the number of undrawn senses that the list brings into reach.
-fn finish(edit search: ReachSearch, start: [Size], limit: Size, skipped: Set<Size>) -> List<Size> {
+fn finish(
+  edit search: MaxStepsSearch,
+  start: [Size],
+  limit: Size,
+  skipped: Set<Size>,
+) -> List<Size> {
   proved require start.size <= limit and every sense in start { not skipped.has(sense) }
   claim result.size <= limit
   claim every sense in result { not skipped.has(sense) }
@@ -56,7 +61,7 @@ fn finish(edit search: ReachSearch, start: [Size], limit: Size, skipped: Set<Siz
 
 // Adds the best picture for as long as there is one, and leaves the search as it was.
 fn filled(
-  edit search: ReachSearch,
+  edit search: MaxStepsSearch,
   start: [Size],
   aim: Aim,
   limit: Size,
@@ -78,7 +83,7 @@ fn filled(
 }
 
 // Keeps a picture only if leaving it out would put another sense out of reach.
-fn drop_needless(edit search: ReachSearch, edit chosen: List<Size>) {
+fn drop_needless(edit search: MaxStepsSearch, edit chosen: List<Size>) {
   claim chosen.size <= old chosen.size
   claim every sense in chosen { (old chosen).has(sense) }
 
@@ -97,7 +102,7 @@ fn drop_needless(edit search: ReachSearch, edit chosen: List<Size>) {
 //
 // On some rings this too could go on forever. The list then keeps an idle picture, and no spare
 // one.
-fn trim(edit search: ReachSearch, start: [Size], limit: Size, skipped: Set<Size>) -> List<Size> {
+fn trim(edit search: MaxStepsSearch, start: [Size], limit: Size, skipped: Set<Size>) -> List<Size> {
   proved require start.size <= limit and every sense in start { not skipped.has(sense) }
   claim result.size <= limit
   claim every sense in result { not skipped.has(sense) }
@@ -117,7 +122,7 @@ fn trim(edit search: ReachSearch, start: [Size], limit: Size, skipped: Set<Size>
 
 // Keeps a picture only if the list would be too short without it, since it or another would then
 // unlock something. Dropping one can make one that was kept spare, so this goes on until none is.
-fn drop_spare(edit search: ReachSearch, edit chosen: List<Size>, skipped: Set<Size>) {
+fn drop_spare(edit search: MaxStepsSearch, edit chosen: List<Size>, skipped: Set<Size>) {
   claim chosen.size <= old chosen.size
   claim every sense in chosen { (old chosen).has(sense) }
 
@@ -137,7 +142,7 @@ fn drop_spare(edit search: ReachSearch, edit chosen: List<Size>, skipped: Set<Si
 }
 
 // Returns the place of a picture that no other sense needs, at any point as the list is drawn.
-fn find_idle(edit search: ReachSearch, chosen: [Size]) -> Size? {
+fn find_idle(edit search: MaxStepsSearch, chosen: [Size]) -> Size? {
   for at, sense in chosen {
     var effects: List<Effect> = [search.draw(chosen[..at])]
     var helps = search.try_out([sense]).unlocked > 0

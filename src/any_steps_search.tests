@@ -2,7 +2,7 @@ import ./lexicon { Definition }
 import ./samples { freed_by, made_up, understand }
 
 fn best(found: Understanding, aim: Aim = :most_unlocked, skipped: [Size] = []) -> Size? {
-  var search = Search(found)
+  var search = AnyStepsSearch(found)
   search.best_picture(aim, found.steps.size, Set.of(skipped))
 }
 
@@ -48,7 +48,7 @@ test "no picture unlocks more than the best one" (seed: u64, skipped: u8) {
 
 test "a search keeps track of what its pictures have freed" (seed: u64, aim: Aim) {
   found = made_up(seed)
-  var search = Search(found), drawn = List<Size>(), freed = List<Size>()
+  var search = AnyStepsSearch(found), drawn = List<Size>(), freed = List<Size>()
   while search.best_picture(aim, found.steps.size, Set()) is some(sense) {
     drawn.push(sense)
     freed.extend(search.draw(sense).freed)

@@ -1,15 +1,15 @@
-// Tries out pictures under a limit on steps. Unlike picture_search.stet, it has to follow a picture
-// through the senses that are already understood, since taking a step off those may be what helps.
-// It only proposes, and pictures.stet works out what a list of pictures really unlocks.
+// Tries out pictures under a limit on steps. Unlike any_steps_search.stet, it has to follow a
+// picture through the senses that are already understood, since taking a step off those may be what
+// helps. It only proposes, and pictures.stet works out what a list of pictures really unlocks.
 import ./lexicon { Lexicon }
-import ./picture_search { Aim, full_credit, is_large, max_links_followed }
+import ./any_steps_search { Aim, full_credit, is_large, max_links_followed }
 import ./understanding { MaxSteps, Understanding }
 
 // How many of a definition's distinct words take each number of steps. A word *blocks* it if it's
 // stuck or takes `max_steps` or more, and all of those are counted at `max_steps`.
 type WordCounts = [u16; 11]
 
-pub type ReachSearch {
+pub type MaxStepsSearch {
   lexicon: Frozen<Lexicon>,
   max_steps: MaxSteps,
 
@@ -30,7 +30,7 @@ pub type ReachSearch {
 // all.
 const max_links_in_all = 500_000_000
 
-pub fn ReachSearch.new(found: Understanding, max_steps: MaxSteps) -> ReachSearch {
+pub fn MaxStepsSearch.new(found: Understanding, max_steps: MaxSteps) -> MaxStepsSearch {
   steps =
     found.steps.map(count => if count is some(n) and n <= max_steps { n } else { max_steps + 1 })
   var word_counts: List<WordCounts?> = List.filled_by(steps.size, sense => {
@@ -45,7 +45,7 @@ pub fn ReachSearch.new(found: Understanding, max_steps: MaxSteps) -> ReachSearch
   }
 
   due = List.filled(max_steps + 1, List<Size>())
-  ReachSearch {
+  MaxStepsSearch {
     lexicon: found.lexicon,
     max_steps,
     steps,
@@ -61,7 +61,7 @@ data Change { sense: Size, before: Int, after: Int }
 pub type Effect { changes: List<Change> = [], pub readonly unlocked: Int = 0 }
 
 // Works outward a step at a time, so each sense is only lowered once.
-pub fn ReachSearch.draw(edit self, senses: [Size]) -> Effect {
+pub fn MaxStepsSearch.draw(edit self, senses: [Size]) -> Effect {
   var effect = Effect {}
   @due[0].extend(senses)
   for after in 0..=@max_steps {
@@ -78,7 +78,7 @@ pub fn ReachSearch.draw(edit self, senses: [Size]) -> Effect {
   effect
 }
 
-fn ReachSearch.tell_users(edit self, word: Size, before: Int, after: Int) {
+fn MaxStepsSearch.tell_users(edit self, word: Size, before: Int, after: Int) {
   @links_followed += @lexicon.users[word].size
   for user in @lexicon.users[word] {
     edit counts = @word_counts[user] else continue
@@ -93,7 +93,7 @@ fn ReachSearch.tell_users(edit self, word: Size, before: Int, after: Int) {
 }
 
 // Only the latest effect that's still in force can be undone.
-pub fn ReachSearch.undo(edit self, effect: Effect) {
+pub fn MaxStepsSearch.undo(edit self, effect: Effect) {
   for change in effect.changes {
     @steps[change.sense] = change.before
     if change.after == @max_steps { continue }
@@ -106,7 +106,7 @@ pub fn ReachSearch.undo(edit self, effect: Effect) {
 }
 
 // Returns what these pictures would do, and leaves the search as it was.
-pub fn ReachSearch.try_out(edit self, senses: [Size]) -> Effect {
+pub fn MaxStepsSearch.try_out(edit self, senses: [Size]) -> Effect {
   effect = @draw(senses)
   @undo(effect)
   effect
@@ -117,7 +117,7 @@ pub fn ReachSearch.try_out(edit self, senses: [Size]) -> Effect {
 //
 // A picture can only lower a sense from among the first `max_steps` words of a longest path down
 // from it. So trying them all follows each link no more than that many times.
-pub fn ReachSearch.best_picture(edit self, aim: Aim, room: Size, skipped: Set<Size>) -> Size? {
+pub fn MaxStepsSearch.best_picture(edit self, aim: Aim, room: Size, skipped: Set<Size>) -> Size? {
   claim if result is some(sense) { not skipped.has(sense) }
 
   if @may_stop_short and @links_followed > max_links_in_all { return none }
@@ -149,7 +149,7 @@ pub fn ReachSearch.best_picture(edit self, aim: Aim, room: Size, skipped: Set<Si
 
 // Returns the credit for each word that stops blocking, from the definitions that others will still
 // block. Only those count whose blocking words could all be drawn.
-fn ReachSearch.credits(self, room: Size, skipped: Set<Size>) -> List<Int> {
+fn MaxStepsSearch.credits(self, room: Size, skipped: Set<Size>) -> List<Int> {
   var shares = List.filled_by(@steps.size, user => {
     counts = @word_counts[user] else return 0
     count = Int(counts[@max_steps])
@@ -168,7 +168,7 @@ fn ReachSearch.credits(self, room: Size, skipped: Set<Size>) -> List<Int> {
 
 // Tries drawing all the words that block each definition. Returns the pictures that unlock most, or
 // none if no definition's unlock more than `to_beat`.
-pub fn ReachSearch.best_words(
+pub fn MaxStepsSearch.best_words(
   edit self,
   room: Size,
   skipped: Set<Size>,
@@ -198,7 +198,7 @@ pub fn ReachSearch.best_words(
 }
 
 // Each is listed once.
-fn ReachSearch.blocking_words(self, entry: Size) -> List<Size> {
+fn MaxStepsSearch.blocking_words(self, entry: Size) -> List<Size> {
   var words = List<Size>()
   for word in @lexicon.definitions[entry] {
     if word is some(used) and @steps[used] >= @max_steps { words.push_unique(used) }

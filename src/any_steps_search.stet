@@ -10,7 +10,7 @@ import ./understanding { Understanding }
 // word that any definition stops waiting for, and so may spend its pictures and finish nothing.
 pub type Aim = most_unlocked | most_progress
 
-pub type Search {
+pub type AnyStepsSearch {
   lexicon: Frozen<Lexicon>,
   is_stuck: List<Bool>,
 
@@ -19,7 +19,7 @@ pub type Search {
   waiting_for: List<Int?>,
 }
 
-pub fn Search.new(found: Understanding) -> Search {
+pub fn AnyStepsSearch.new(found: Understanding) -> AnyStepsSearch {
   is_stuck = found.stuck_flags()
   var waiting_for: List<Int?> = found.lexicon.definitions.map(words => {
     if words.has(none) { none } else { some(0) }
@@ -32,7 +32,7 @@ pub fn Search.new(found: Understanding) -> Search {
     }
   }
 
-  Search { lexicon: found.lexicon, is_stuck, waiting_for }
+  AnyStepsSearch { lexicon: found.lexicon, is_stuck, waiting_for }
 }
 
 // `freed` starts with the sense that was drawn.
@@ -41,7 +41,7 @@ pub data Effect { freed: List<Size>, progress: Int }
 // The credit for a definition's last stuck word. One of two earns half of it, and so on.
 pub const full_credit = 1_000_000
 
-pub fn Search.draw(edit self, sense: Size) -> Effect {
+pub fn AnyStepsSearch.draw(edit self, sense: Size) -> Effect {
   require @is_stuck[sense]
 
   var freed: List<Size> = [sense], progress = 0, done = 0
@@ -65,7 +65,7 @@ pub fn Search.draw(edit self, sense: Size) -> Effect {
   Effect { freed, progress }
 }
 
-fn Search.undo(edit self, effect: Effect) {
+fn AnyStepsSearch.undo(edit self, effect: Effect) {
   for sense in effect.freed {
     @is_stuck[sense] = true
     for user in @lexicon.users[sense] {
@@ -75,7 +75,7 @@ fn Search.undo(edit self, effect: Effect) {
 }
 
 // A sense that an earlier one frees has no effect of its own.
-pub fn Search.draw_all(edit self, senses: [Size]) -> List<Effect> {
+pub fn AnyStepsSearch.draw_all(edit self, senses: [Size]) -> List<Effect> {
   var effects = List<Effect>()
   for sense in senses {
     if @is_stuck[sense] { effects.push(@draw(sense)) }
@@ -84,7 +84,7 @@ pub fn Search.draw_all(edit self, senses: [Size]) -> List<Effect> {
   effects
 }
 
-pub fn Search.undo_all(edit self, effects: [Effect]) {
+pub fn AnyStepsSearch.undo_all(edit self, effects: [Effect]) {
   for effect in effects { @undo(effect) }
 }
 
@@ -93,7 +93,7 @@ pub fn Search.undo_all(edit self, effects: [Effect]) {
 //
 // Each half is drawn once while all of the other half is judged. Drawing the rest of the list
 // afresh for each picture is too slow, since a list may go through thousands of passes.
-pub fn Search.needed(edit self, senses: [Size]) -> List<Size> {
+pub fn AnyStepsSearch.needed(edit self, senses: [Size]) -> List<Size> {
   decreases senses.size
   claim result.size <= senses.size
   claim every sense in result { senses.has(sense) }
@@ -112,7 +112,7 @@ pub fn Search.needed(edit self, senses: [Size]) -> List<Size> {
 }
 
 // Whether a picture of this sense would free another, or break a circle.
-fn Search.would_help(self, sense: Size) -> Bool {
+fn AnyStepsSearch.would_help(self, sense: Size) -> Bool {
   if not @is_stuck[sense] { return false }
   @lexicon.users[sense].any(user => @is_stuck[user] and @waiting_for[user] == 1)
     or circles.links_among(@lexicon, @is_stuck).shortest_path(sense, other => other == sense)
@@ -121,7 +121,7 @@ fn Search.would_help(self, sense: Size) -> Bool {
 
 // Tries the stuck senses, and leaves the search as it was. `room` is how many pictures the list can
 // still take. Returns none if no picture would serve the aim or break a circle.
-pub fn Search.best_picture(edit self, aim: Aim, room: Size, skipped: Set<Size>) -> Size? {
+pub fn AnyStepsSearch.best_picture(edit self, aim: Aim, room: Size, skipped: Set<Size>) -> Size? {
   claim if result is some(sense) { not skipped.has(sense) }
 
   var best: Size? = none, best_score = (0, 0)
@@ -152,7 +152,7 @@ pub fn Search.best_picture(edit self, aim: Aim, room: Size, skipped: Set<Size>) 
 // Returns the credit for drawing one word of each definition. It's 0 unless there's room to draw
 // all of that definition's stuck words, and falls steeply with their number, so that the pictures
 // don't spread over many definitions and finish few.
-fn Search.finishing_credits(self, room: Size, skipped: Set<Size>) -> List<Int> {
+fn AnyStepsSearch.finishing_credits(self, room: Size, skipped: Set<Size>) -> List<Int> {
   var credits = List.filled_by(@is_stuck.size, user => {
     count = @waiting_for[user] else return 0
     if not @is_stuck[user] or not (0 < count <= room) { return 0 }
@@ -170,7 +170,7 @@ fn Search.finishing_credits(self, room: Size, skipped: Set<Size>) -> List<Int> {
 // Orders the stuck senses so that a picture is tried before the senses that it frees. Otherwise a
 // long chain would be walked once for each of its links. It's enough to follow one stuck word of
 // each definition, since a picture that frees a sense lies on every path down from it.
-fn Search.deepest_first(self) -> List<Size> {
+fn AnyStepsSearch.deepest_first(self) -> List<Size> {
   var stuck = List<Int>()
   paths = Graph.filled_by(@is_stuck.size, (edges, sense) => {
     if not @is_stuck[sense] { return }
@@ -185,7 +185,7 @@ fn Search.deepest_first(self) -> List<Size> {
 }
 
 // Of the senses that are on a circle, returns the one that most definitions have.
-fn Search.best_on_a_circle(self, skipped: Set<Size>) -> Size? {
+fn AnyStepsSearch.best_on_a_circle(self, skipped: Set<Size>) -> Size? {
   claim if result is some(sense) { not skipped.has(sense) }
 
   var best: Size? = none, most_users = 0
@@ -219,7 +219,12 @@ pub const max_links_followed = 20_000_000
 
 // Tries drawing all the stuck words of each definition, and leaves the search as it was. Returns
 // the pictures that unlock most, or none if no definition's unlock more than `to_beat`.
-pub fn Search.best_words(edit self, room: Size, skipped: Set<Size>, to_beat: Int) -> List<Size>? {
+pub fn AnyStepsSearch.best_words(
+  edit self,
+  room: Size,
+  skipped: Set<Size>,
+  to_beat: Int,
+) -> List<Size>? {
   claim if result is some(senses) {
     senses.size <= room and every sense in senses { not skipped.has(sense) }
   }
@@ -251,7 +256,7 @@ pub fn Search.best_words(edit self, room: Size, skipped: Set<Size>, to_beat: Int
 }
 
 // Each is listed once.
-fn Search.stuck_words(self, entry: Size) -> List<Size> {
+fn AnyStepsSearch.stuck_words(self, entry: Size) -> List<Size> {
   var words = List<Size>()
   for word in @lexicon.definitions[entry] {
     if word is some(used) and @is_stuck[used] { words.push_unique(used) }
