@@ -1,14 +1,10 @@
-// Finds the one picture, or the words of the one definition, that would help most. It only
-// proposes, and pictures.stet works out what a list of pictures really unlocks.
+// Tries out pictures when there's no limit on steps, so all that matters is whether a sense is
+// stuck.
 import graph { Graph }
 import ./circles
 import ./lexicon { Lexicon }
+import ./picture_search { Aim, Search, Trial, full_credit }
 import ./understanding { Understanding }
-
-// `most_unlocked` takes a sure gain, or else works on a definition that there's room to finish. So
-// it can miss pictures that unlock a great deal together. `most_progress` gives credit for each
-// word that any definition stops waiting for, and so may spend its pictures and finish nothing.
-pub type Aim = most_unlocked | most_progress
 
 pub type AnyStepsSearch {
   lexicon: Frozen<Lexicon>,
@@ -38,9 +34,8 @@ pub fn AnyStepsSearch.new(found: Understanding) -> AnyStepsSearch {
 // `freed` starts with the sense that was drawn.
 pub data Effect { freed: List<Size>, progress: Int }
 
-// The credit for a definition's last stuck word. One of two earns half of it, and so on.
-pub const full_credit = 1_000_000
-
+// A definition's last stuck word earns the full credit as progress, one of two earns half, and so
+// on.
 pub fn AnyStepsSearch.draw(edit self, sense: Size) -> Effect {
   require @is_stuck[sense]
 
@@ -88,6 +83,21 @@ pub fn AnyStepsSearch.undo_all(edit self, effects: [Effect]) {
   for effect in effects { @undo(effect) }
 }
 
+pub AnyStepsSearch is Search {
+  fn is_blocked(self, entry: Size) -> Bool { @is_stuck[entry] and @waiting_for[entry] is not none }
+  fn blocks(self, word: Size) -> Bool { @is_stuck[word] }
+
+  // The senses have to be stuck, and all different.
+  fn try_out(edit self, senses: [Size]) -> Trial {
+    effects = @draw_all(senses)
+    @undo_all(effects)
+    Trial {
+      unlocked: effects.sum(effect => effect.freed.size) - senses.size,
+      links_followed: effects.sum(effect => effect.freed.sum(freed => @lexicon.users[freed].size)),
+    }
+  }
+}
+
 // Goes through a list from its end, and keeps a picture only if leaving it out would lose another
 // sense, or leave a circle unbroken. It leaves the search as it was.
 //
@@ -120,7 +130,8 @@ fn AnyStepsSearch.would_help(self, sense: Size) -> Bool {
 }
 
 // Tries the stuck senses, and leaves the search as it was. `room` is how many pictures the list can
-// still take. Returns none if no picture would serve the aim or break a circle.
+// still take. If no picture has a sure gain, `most_unlocked` works on a definition that there's
+// room to finish. Returns none if no picture would serve the aim or break a circle.
 pub fn AnyStepsSearch.best_picture(edit self, aim: Aim, room: Size, skipped: Set<Size>) -> Size? {
   claim if result is some(sense) { not skipped.has(sense) }
 
@@ -198,69 +209,4 @@ fn AnyStepsSearch.best_on_a_circle(self, skipped: Set<Size>) -> Size? {
   }
 
   best
-}
-
-// Past this size, a search may stop early.
-pub fn is_large(lexicon: Lexicon) -> Bool { lexicon.size() > 5_000 or word_count(lexicon) > 50_000 }
-
-fn word_count(lexicon: Lexicon) -> Int { lexicon.definitions.sum(words => words.size) }
-
-// How often one list may ask for the best picture, or none if there's no limit. Each try reads the
-// whole dictionary. There's one for each place, and then as many as read 50 million senses and
-// words.
-pub fn most_tries(lexicon: Lexicon, limit: Size) -> Int? {
-  if not is_large(lexicon) { return none }
-  limit + 50_000_000 / (lexicon.size() + word_count(lexicon))
-}
-
-// Trying one definition may follow every link. So in a large dictionary, `best_words` stops once it
-// has followed this many in all.
-pub const max_links_followed = 20_000_000
-
-// Tries drawing all the stuck words of each definition, and leaves the search as it was. Returns
-// the pictures that unlock most, or none if no definition's unlock more than `to_beat`.
-pub fn AnyStepsSearch.best_words(
-  edit self,
-  room: Size,
-  skipped: Set<Size>,
-  to_beat: Int,
-) -> List<Size>? {
-  claim if result is some(senses) {
-    senses.size <= room and every sense in senses { not skipped.has(sense) }
-  }
-
-  may_stop_short = is_large(@lexicon)
-  var best: List<Size>? = none, most_unlocked = to_beat, links_followed = 0
-  for entry in 0..@is_stuck.size {
-    if may_stop_short and links_followed > max_links_followed { break }
-    if not @is_stuck[entry] or @waiting_for[entry] is none { continue }
-    words = @stuck_words(entry)
-
-    // A word by itself can't beat `best_picture`, which doesn't walk a long chain again and again.
-    if not (2 <= words.size <= room) or words.any(word => skipped.has(word)) { continue }
-
-    effects = @draw_all(words)
-    for effect in effects {
-      @undo(effect)
-      links_followed += effect.freed.sum(freed => @lexicon.users[freed].size)
-    }
-
-    unlocked = effects.sum(effect => effect.freed.size) - words.size
-    if unlocked > most_unlocked {
-      best = words
-      most_unlocked = unlocked
-    }
-  }
-
-  best
-}
-
-// Each is listed once.
-fn AnyStepsSearch.stuck_words(self, entry: Size) -> List<Size> {
-  var words = List<Size>()
-  for word in @lexicon.definitions[entry] {
-    if word is some(used) and @is_stuck[used] { words.push_unique(used) }
-  }
-
-  words
 }

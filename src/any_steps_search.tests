@@ -1,4 +1,3 @@
-import ./lexicon { Definition }
 import ./samples { freed_by, made_up, understand }
 
 fn best(found: Understanding, aim: Aim = :most_unlocked, skipped: [Size] = []) -> Size? {
@@ -27,14 +26,6 @@ test "a long chain is only walked a few times" {
   size = 50_000
   expect best(understand(List.filled_by(size, sense => [some(min(sense + 1, size - 1))])))
     == size - 1
-}
-
-test "only a search of more than 5,000 senses or 50,000 words has a limit on its tries" {
-  (senses, words, tries) =
-    each((5_000, 50_000, none), (5_001, 0, some(10_048)), (1, 50_001, some(1_049)))
-  var definitions = List.filled(senses, Definition())
-  definitions[0] = List.filled(words, some(Size(0)))
-  expect most_tries(Lexicon(definitions), 50) == tries
 }
 
 test "no picture unlocks more than the best one" (seed: u64, skipped: u8) {

@@ -1,8 +1,8 @@
 // Chooses the pictures for a class that has a limit on steps. It builds a list for each aim, and
 // keeps the better one. If the words of one definition would unlock more than that, it builds a
 // list that starts with those instead. Last, it takes out any picture that the list can do without.
-import ./any_steps_search { Aim }
 import ./max_steps_search { Effect, MaxStepsSearch }
+import ./picture_search { Aim, Search }
 import ./understanding { MaxSteps, Understanding }
 
 pub fn choose(
@@ -24,7 +24,7 @@ pub fn choose(
     quick
   }
 
-  best = match search.best_words(limit, skipped, search.try_out(better).unlocked) {
+  best = match search.best_words(found.lexicon, limit, skipped, search.try_out(better).unlocked) {
     some(words) => finish(edit search, words, limit, skipped)
     none => better
   }

@@ -1,8 +1,8 @@
 // Tries out pictures under a limit on steps. Unlike any_steps_search.stet, it has to follow a
 // picture through the senses that are already understood, since taking a step off those may be what
-// helps. It only proposes, and pictures.stet works out what a list of pictures really unlocks.
+// helps.
 import ./lexicon { Lexicon }
-import ./any_steps_search { Aim, full_credit, is_large, max_links_followed }
+import ./picture_search { Aim, Search, Trial, full_credit, is_large, max_links_in_all }
 import ./understanding { MaxSteps, Understanding }
 
 // How many of a definition's distinct words take each number of steps. A word *blocks* it if it's
@@ -22,13 +22,9 @@ pub type MaxStepsSearch {
 
   // The senses that `draw` has yet to lower to each number of steps. They're empty between calls.
   due: List<List<Size>>,
-  may_stop_short: Bool,
+  may_stop_early: Bool,
   links_followed: Int = 0,
 }
-
-// In a large dictionary, `best_picture` gives up once the search has followed this many links in
-// all.
-const max_links_in_all = 500_000_000
 
 pub fn MaxStepsSearch.new(found: Understanding, max_steps: MaxSteps) -> MaxStepsSearch {
   steps =
@@ -51,14 +47,14 @@ pub fn MaxStepsSearch.new(found: Understanding, max_steps: MaxSteps) -> MaxSteps
     steps,
     word_counts,
     due,
-    may_stop_short: is_large(found.lexicon),
+    may_stop_early: is_large(found.lexicon),
   }
 }
 
 data Change { sense: Size, before: Int, after: Int }
 
 // `unlocked` counts the senses that came into reach, apart from those that were drawn.
-pub type Effect { changes: List<Change> = [], pub readonly unlocked: Int = 0 }
+pub type Effect { changes: List<Change> = [], unlocked: Int = 0 }
 
 // Works outward a step at a time, so each sense is only lowered once.
 pub fn MaxStepsSearch.draw(edit self, senses: [Size]) -> Effect {
@@ -105,11 +101,19 @@ pub fn MaxStepsSearch.undo(edit self, effect: Effect) {
   }
 }
 
-// Returns what these pictures would do, and leaves the search as it was.
-pub fn MaxStepsSearch.try_out(edit self, senses: [Size]) -> Effect {
-  effect = @draw(senses)
-  @undo(effect)
-  effect
+pub MaxStepsSearch is Search {
+  fn is_blocked(self, entry: Size) -> Bool {
+    @steps[entry] > @max_steps and @word_counts[entry] is not none
+  }
+
+  fn blocks(self, word: Size) -> Bool { @steps[word] >= @max_steps }
+
+  fn try_out(edit self, senses: [Size]) -> Trial {
+    followed_before = @links_followed
+    effect = @draw(senses)
+    @undo(effect)
+    Trial { unlocked: effect.unlocked, links_followed: @links_followed - followed_before }
+  }
 }
 
 // Returns the picture that serves the aim best, or none if none serves it. For `most_unlocked`, it
@@ -120,13 +124,14 @@ pub fn MaxStepsSearch.try_out(edit self, senses: [Size]) -> Effect {
 pub fn MaxStepsSearch.best_picture(edit self, aim: Aim, room: Size, skipped: Set<Size>) -> Size? {
   claim if result is some(sense) { not skipped.has(sense) }
 
-  if @may_stop_short and @links_followed > max_links_in_all { return none }
+  if @may_stop_early and @links_followed > max_links_in_all { return none }
 
   credits = if aim is :most_progress { some(@credits(room, skipped)) } else { none }
   var best: Size? = none, best_score = (0, 0)
   for sense in 0..@steps.size {
     if @steps[sense] == 0 or skipped.has(sense) { continue }
-    effect = @try_out([sense])
+    effect = @draw([sense])
+    @undo(effect)
     var gain = effect.unlocked * full_credit
     if credits is some(earned) {
       gain += effect.changes.sum(change => if change.after < @max_steps {
@@ -164,45 +169,4 @@ fn MaxStepsSearch.credits(self, room: Size, skipped: Set<Size>) -> List<Int> {
   List.filled_by(@steps.size, sense => {
     if @steps[sense] < @max_steps { 0 } else { @lexicon.users[sense].sum(user => shares[user]) }
   })
-}
-
-// Tries drawing all the words that block each definition. Returns the pictures that unlock most, or
-// none if no definition's unlock more than `to_beat`.
-pub fn MaxStepsSearch.best_words(
-  edit self,
-  room: Size,
-  skipped: Set<Size>,
-  to_beat: Int,
-) -> List<Size>? {
-  claim if result is some(senses) {
-    senses.size <= room and every sense in senses { not skipped.has(sense) }
-  }
-
-  followed_before = @links_followed
-  var best: List<Size>? = none, most_unlocked = to_beat
-  for entry in 0..@steps.size {
-    if @may_stop_short and @links_followed - followed_before > max_links_followed { break }
-    if @word_counts[entry] is none { continue }
-    words = @blocking_words(entry)
-
-    // A word by itself can't beat `best_picture`.
-    if not (2 <= words.size <= room) or words.any(word => skipped.has(word)) { continue }
-    effect = @try_out(words)
-    if effect.unlocked > most_unlocked {
-      best = words
-      most_unlocked = effect.unlocked
-    }
-  }
-
-  best
-}
-
-// Each is listed once.
-fn MaxStepsSearch.blocking_words(self, entry: Size) -> List<Size> {
-  var words = List<Size>()
-  for word in @lexicon.definitions[entry] {
-    if word is some(used) and @steps[used] >= @max_steps { words.push_unique(used) }
-  }
-
-  words
 }

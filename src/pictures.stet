@@ -2,8 +2,9 @@
 // two lists a picture at a time, and keeps the better one. If the words of one definition would
 // unlock more than that, it builds a list that starts with those instead. Under a limit on steps,
 // max_steps_chooser.stet chooses the list.
-import ./any_steps_search { Aim, AnyStepsSearch }
+import ./any_steps_search { AnyStepsSearch }
 import ./max_steps_chooser
+import ./picture_search { Aim, Search }
 import ./understanding { MaxSteps, Understanding, can_reach }
 
 // `unlocks` counts the other senses that this picture brings into reach, once the pictures
@@ -60,7 +61,8 @@ pub fn suggest(
   better = if total_unlocked(patient) > total_unlocked(quick) { patient } else { quick }
 
   var search = AnyStepsSearch(found)
-  words = search.best_words(limit, skipped, total_unlocked(better)) else return better
+  words =
+    search.best_words(found.lexicon, limit, skipped, total_unlocked(better)) else return better
   counted(found, choose(found, search.needed(words), :most_unlocked, limit, skipped))
 }
 
@@ -100,7 +102,7 @@ fn choose(
   claim every sense in result { not skipped.has(sense) }
 
   var search = AnyStepsSearch(found), chosen = copy start, pass_aim = aim, tries = 0
-  most_tries = any_steps_search.most_tries(found.lexicon, limit)
+  most_tries = picture_search.most_tries(found.lexicon, limit)
 
   // Some pictures turn out to be needless, and a further pass fills the places that this frees.
   // Each of those passes unlocks another sense or breaks a circle for good, so they come to an end.
