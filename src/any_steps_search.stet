@@ -7,7 +7,7 @@ import ./picture_search { Aim, Search, Trial, full_credit }
 import ./understanding { Understanding }
 
 pub type AnyStepsSearch {
-  lexicon: Frozen<Lexicon>,
+  pub readonly lexicon: Frozen<Lexicon>,
   is_stuck: List<Bool>,
 
   // How many stuck senses each definition has. It's none if the definition has an unlinked word,
@@ -98,31 +98,8 @@ pub AnyStepsSearch is Search {
   }
 }
 
-// Goes through a list from its end, and keeps a picture only if leaving it out would lose another
-// sense, or leave a circle unbroken. It leaves the search as it was.
-//
-// Each half is drawn once while all of the other half is judged. Drawing the rest of the list
-// afresh for each picture is too slow, since a list may go through thousands of passes.
-pub fn AnyStepsSearch.needed(edit self, senses: [Size]) -> List<Size> {
-  decreases senses.size
-  claim result.size <= senses.size
-  claim every sense in result { senses.has(sense) }
-
-  if senses.size <= 1 { return senses.filter(sense => @would_help(sense)) }
-
-  (early, late) = (senses[..senses.size / 2], senses[senses.size / 2..])
-  early_effects = @draw_all(early)
-  needed_late = @needed(late)
-  @undo_all(early_effects)
-
-  late_effects = @draw_all(needed_late)
-  needed_early = @needed(early)
-  @undo_all(late_effects)
-  needed_early + needed_late
-}
-
 // Whether a picture of this sense would free another, or break a circle.
-fn AnyStepsSearch.would_help(self, sense: Size) -> Bool {
+pub fn AnyStepsSearch.would_help(self, sense: Size) -> Bool {
   if not @is_stuck[sense] { return false }
   @lexicon.users[sense].any(user => @is_stuck[user] and @waiting_for[user] == 1)
     or circles.links_among(@lexicon, @is_stuck).shortest_path(sense, other => other == sense)

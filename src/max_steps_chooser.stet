@@ -18,12 +18,7 @@ pub fn choose(
   quick = finish(edit search, [], limit, skipped)
   hopeful = filled(edit search, [], :most_progress, limit, skipped)
   patient = finish(edit search, hopeful, limit, skipped)
-  better = if search.try_out(patient).unlocked > search.try_out(quick).unlocked {
-    patient
-  } else {
-    quick
-  }
-
+  better = search.better_of(quick, patient)
   best = match search.best_words(found.lexicon, limit, skipped, search.try_out(better).unlocked) {
     some(words) => finish(edit search, words, limit, skipped)
     none => better

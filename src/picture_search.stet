@@ -10,6 +10,10 @@ pub type Aim = most_unlocked | most_progress
 // The credit for unlocking a sense. Getting part of the way there earns a share of it.
 pub const full_credit = 1_000_000
 
+pub spec fn is_allowed(senses: [Size], limit: Size, skipped: Set<Size>) -> Bool {
+  senses.size <= limit and every sense in senses { not skipped.has(sense) }
+}
+
 // ## What either search can do
 
 // `unlocked` counts the senses that came into reach, apart from those that were drawn.
@@ -26,6 +30,13 @@ pub trait Search {
   try_out(edit self, senses: [Size]) -> Trial
 }
 
+// Returns the list that unlocks more, or the first on a tie.
+pub fn Search.better_of(edit self, first: [Size], second: [Size]) -> List<Size> {
+  claim result == first or result == second
+
+  if @try_out(second).unlocked > @try_out(first).unlocked { copy second } else { copy first }
+}
+
 // Tries drawing all the words that block each definition. Returns the pictures that unlock most, or
 // none if no definition's unlock more than `to_beat`.
 pub fn Search.best_words(
@@ -35,9 +46,7 @@ pub fn Search.best_words(
   skipped: Set<Size>,
   to_beat: Int,
 ) -> List<Size>? {
-  claim if result is some(senses) {
-    senses.size <= room and every sense in senses { not skipped.has(sense) }
-  }
+  claim if result is some(senses) { is_allowed(senses, room, skipped) }
 
   may_stop_early = is_large(lexicon)
   var best: List<Size>? = none, most_unlocked = to_beat, links_followed = 0

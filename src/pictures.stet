@@ -1,10 +1,8 @@
-// Suggests a short list of senses to illustrate. Finding the best list is NP-hard, so this builds
-// two lists a picture at a time, and keeps the better one. If the words of one definition would
-// unlock more than that, it builds a list that starts with those instead. Under a limit on steps,
-// max_steps_chooser.stet chooses the list.
-import ./any_steps_search { AnyStepsSearch }
+// Suggests a short list of senses to illustrate, and counts what they unlock. Finding the best list
+// is NP-hard, so a chooser proposes a good one: max_steps_chooser.stet under a limit on steps, and
+// any_steps_chooser.stet without one. The counts are proved for whatever list they propose.
+import ./any_steps_chooser
 import ./max_steps_chooser
-import ./picture_search { Aim, Search }
 import ./understanding { MaxSteps, Understanding, can_reach }
 
 // `unlocks` counts the other senses that this picture brings into reach, once the pictures
@@ -52,18 +50,12 @@ pub fn suggest(
     picture.unlocks == unlocked_by(found, result.map(each => each.sense), at, max_steps)
   }
 
-  if max_steps is some(most) {
-    return counted(found, max_steps_chooser.choose(found, most, limit, skipped), max_steps)
+  chosen = match max_steps {
+    some(most) => max_steps_chooser.choose(found, most, limit, skipped)
+    none => any_steps_chooser.choose(found, limit, skipped)
   }
 
-  quick = counted(found, choose(found, [], :most_unlocked, limit, skipped))
-  patient = counted(found, choose(found, [], :most_progress, limit, skipped))
-  better = if total_unlocked(patient) > total_unlocked(quick) { patient } else { quick }
-
-  var search = AnyStepsSearch(found)
-  words =
-    search.best_words(found.lexicon, limit, skipped, total_unlocked(better)) else return better
-  counted(found, choose(found, search.needed(words), :most_unlocked, limit, skipped))
+  counted(found, chosen, max_steps)
 }
 
 // Returns how many senses will still be stuck once all of the pictures are drawn.
@@ -87,49 +79,8 @@ pub fn too_deep_after(found: Understanding, pictures: [Picture], max_steps: MaxS
   with_pictures(found, pictures.map(picture => picture.sense)).too_deep_count(max_steps)
 }
 
-fn total_unlocked(pictures: [Picture]) -> Int { pictures.sum(picture => picture.unlocks) }
-
-// Fills a list that begins as `start`. It ends up unlocking at least as many as that does.
-fn choose(
-  found: Understanding,
-  start: [Size],
-  aim: Aim,
-  limit: Size,
-  skipped: Set<Size>,
-) -> List<Size> {
-  proved require start.size <= limit and every sense in start { not skipped.has(sense) }
-  claim result.size <= limit
-  claim every sense in result { not skipped.has(sense) }
-
-  var search = AnyStepsSearch(found), chosen = copy start, pass_aim = aim, tries = 0
-  most_tries = picture_search.most_tries(found.lexicon, limit)
-
-  // Some pictures turn out to be needless, and a further pass fills the places that this frees.
-  // Each of those passes unlocks another sense or breaks a circle for good, so they come to an end.
-  // But there may be one for each sense, which takes too long in a large dictionary.
-  while chosen.size < limit {
-    var effects = search.draw_all(chosen)
-    kept = chosen.size
-    while chosen.size < limit and tries != most_tries {
-      tries += 1
-      room = limit - chosen.size
-      if room == 1 { pass_aim = :most_unlocked }  // No picture will finish what this one begins.
-      sense = search.best_picture(pass_aim, room, skipped) else break
-      effects.push(search.draw(sense))
-      chosen.push(sense)
-    }
-
-    if chosen.size == kept { break }
-    search.undo_all(effects)
-    chosen = search.needed(chosen)
-    pass_aim = :most_unlocked
-  }
-
-  chosen
-}
-
 // The counts come from the same code that will judge the dictionary once the pictures are drawn.
-fn counted(found: Understanding, chosen: [Size], max_steps: MaxSteps? = none) -> List<Picture> {
+fn counted(found: Understanding, chosen: [Size], max_steps: MaxSteps?) -> List<Picture> {
   claim result.map(picture => picture.sense) == chosen
   claim every at, picture in result { picture.unlocks == unlocked_by(found, chosen, at, max_steps) }
 

@@ -1,9 +1,12 @@
 import ./lexicon { Definition }
+import ./pictures { Picture, stuck_after, suggest }
 import ./samples { freed_by, leads_to, made_up, made_up_with_groups, understand }
 
 fn suggested(found: Understanding, limit: Size) -> List<(Size, Int)> {
   suggest(found, limit, Set()).map(picture => (picture.sense, picture.unlocks))
 }
+
+fn total_unlocked(pictures: [Picture]) -> Int { pictures.sum(picture => picture.unlocks) }
 
 test "each circle gets one picture, and the one that unlocks most comes first" {
   found = understand([[0], [2], [1], [2], []])
@@ -17,7 +20,7 @@ test "two pictures that unlock many together beat two that each unlock one" {
   expect suggested(found, 1) == [(0, 1)]
 }
 
-test "a picture that later ones make needless gives up its place" {
+test "a picture that later ones cover gives up its place" {
   found = understand([[1, 2], [], [], [0], [0], [0], [1], [1], [2], [2], [], [10]])
   expect suggested(found, 3) == [(1, 2), (2, 6), (10, 1)]
 }
@@ -40,7 +43,7 @@ test "definitions that need more pictures than the limit don't crowd out the oth
   expect suggested(found, 2) == [(3, 0), (4, 1)]
 }
 
-test "a list that starts with one definition's words leaves out a needless one, and fills its room" {
+test "a list that starts with one definition's words leaves out a covered one, and fills its room" {
   // 0, 1 and 2 unlock eight, and 2 follows from the other two. 7 unlocks two, and 8 and 9 one each.
   var definitions: List<Definition> = [[], [], [0, 1], [], [], [], [], [], [], []]
   definitions.append([[7], [7], [8], [9]])
