@@ -103,12 +103,12 @@ test "no picture is wasted on two joined circles, in whatever order their senses
   }
 }
 
-test "a picture that only helped together with a spare one gives up its place too" {
+test "a picture that only helped together with one that was dropped gives up its place too" {
   expect_no_waste(understand([[3, 2], [3], [5], [4], [0], [1, 0]]), 1, 10, skipped: 6)
 }
 
 // Here the rule that each picture helps another sense gives way. README.md gives that as a limit.
-test "where each replacement leaves another picture idle, a list is still of the right length" {
+test "where each replacement leaves a picture that helps nothing, a list still has the right length" {
   found = understand([[1], [3, 4], [3, 5], [6], [0, 6, 5], [0, 6], [1, 2]])
   drawn = choose(found, 1, 10, Set())
   expect not is_too_short(found, drawn, 1, skipped: 7)

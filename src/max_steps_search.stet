@@ -116,6 +116,9 @@ pub MaxStepsSearch is Search {
   }
 }
 
+// Whether a picture of this sense would bring another into reach.
+pub fn MaxStepsSearch.would_help(edit self, sense: Size) -> Bool { @try_out([sense]).unlocked > 0 }
+
 // Returns the picture that serves the aim best, or none if none serves it. For `most_unlocked`, it
 // has to unlock something by itself. `room` is how many pictures the list can still take.
 //
