@@ -3,7 +3,7 @@
 import graph { Graph }
 import ./circles
 import ./lexicon { Lexicon }
-import ./picture_search { Aim, Search, Trial, full_credit }
+import ./picture_search { Aim, Search, Trial, full_credit, tie_break_share }
 import ./understanding { Understanding }
 
 pub type AnyStepsSearch {
@@ -138,13 +138,12 @@ pub fn AnyStepsSearch.best_picture(edit self, aim: Aim, room: Size, skipped: Set
 }
 
 // Returns the credit for drawing one word of each definition. It's 0 unless there's room to draw
-// all of that definition's stuck words, and falls steeply with their number, so that the pictures
-// don't spread over many definitions and finish few.
+// all of that definition's stuck words.
 fn AnyStepsSearch.finishing_credits(self, room: Size, skipped: Set<Size>) -> List<Int> {
   var credits = List.filled_by(@is_stuck.size, user => {
     count = @waiting_for[user] else return 0
     if not @is_stuck[user] or not (0 < count <= room) { return 0 }
-    if @lexicon.definitions[user].has(user) { 0 } else { full_credit.ceil_div(count.pow(4)) }
+    if @lexicon.definitions[user].has(user) { 0 } else { tie_break_share(count) }
   })
 
   for sense, users in @lexicon.users {

@@ -2,7 +2,9 @@
 // picture through the senses that are already understood, since taking a step off those may be what
 // helps.
 import ./lexicon { Lexicon }
-import ./picture_search { Aim, Search, Trial, full_credit, is_large, max_links_in_all }
+import ./picture_search {
+  Aim, Search, Trial, full_credit, is_large, max_links_in_all, progress_share,
+}
 import ./understanding { MaxSteps, Understanding }
 
 // How many of a definition's distinct words take each number of steps. A word *blocks* it if it's
@@ -161,7 +163,7 @@ fn MaxStepsSearch.credits(self, room: Size, skipped: Set<Size>) -> List<Int> {
   var shares = List.filled_by(@steps.size, user => {
     counts = @word_counts[user] else return 0
     count = Int(counts[@max_steps])
-    if @steps[user] > @max_steps and 2 <= count <= room { full_credit / count.pow(2) } else { 0 }
+    if @steps[user] > @max_steps and 2 <= count <= room { progress_share(count) } else { 0 }
   })
 
   for sense, users in @lexicon.users {

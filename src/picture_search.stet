@@ -7,12 +7,26 @@ import ./lexicon { Lexicon }
 // spend its pictures and finish nothing.
 pub type Aim = most_unlocked | most_progress
 
-// The credit for unlocking a sense. Getting part of the way there earns a share of it.
-pub const full_credit = 1_000_000
-
 pub spec fn is_allowed(senses: [Size], limit: Size, skipped: Set<Size>) -> Bool {
   senses.size <= limit and every sense in senses { not skipped.has(sense) }
 }
+
+// ## Credit
+
+// The credit for unlocking a sense. Getting part of the way there earns a share of it.
+pub const full_credit = 1_000_000
+
+// These two are the share for one of the `count` words that block a definition. They fall at
+// different rates because they do different jobs, and changing either changes the suggestions.
+//
+// With no limit on steps, the share only decides between pictures that unlock equally many, in a
+// list that's after a sure gain. It falls steeply, so that the pictures don't spread over many
+// definitions and finish few. It's rounded up, so that even the longest definition earns something.
+pub fn tie_break_share(count: Int) -> Int { full_credit.ceil_div(count.pow(4)) }
+
+// Under a limit, the share is added to the credit for the senses that a picture unlocks. It falls
+// gently, so that a word which blocks many definitions can outweigh a small sure gain.
+pub fn progress_share(count: Int) -> Int { full_credit / count.pow(2) }
 
 // ## What either search can do
 
