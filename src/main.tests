@@ -578,6 +578,19 @@ test "a mark on a missing sense gets 404, unless its picture can't be read" {
   })
 }
 
+test "a mark or a merge with several bad fields is refused for the first of them" {
+  with_server(() => {
+    sense = "/senses/{add_sense("haus")}"
+    for (method, path, body) in [
+      ("PUT", "known", `{"spelling": 1, "from_year": 9}`),
+      ("PUT", "picture", `{"spelling": 1, "picture": " "}`),
+      ("POST", "merge", `{"spelling": 1, "into": null}`),
+    ] {
+      expect admin().call(method, "{sense}/{path}", body).text_at("field") == "spelling"
+    }
+  })
+}
+
 test "where a picture is kept may take 500 characters to say" {
   with_server(() => {
     (sense, longest) = ("/senses/{add_sense("pik")}", "ŋ".repeat(500))

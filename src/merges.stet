@@ -7,6 +7,7 @@ import server/row_ids { Id }
 import server/verbs { Verbs }
 import ./access { Contributor, Login, Senses }
 import ./definitions
+import ./labels
 import ./senses { Sense, Year }
 import ./wording { Hint, Spelling }
 
@@ -22,7 +23,7 @@ Merge is Json { null_is_none = false }
 // with the rest, or refused because the spare has gone. Nor can either definition change between
 // its check and the merge.
 fn merge(caller: Contributor, edit tx: Tx, id: Id<Senses>, wanted: Merge) -> Sense {
-  seen = senses.seen_label(wanted.spelling, wanted.hint)
+  seen = labels.named(wanted.spelling, wanted.hint)
   spare = senses.find(caller.reader, edit tx, id)
   if wanted.into == id {
     fail error.bad_request("A sense can't be merged into itself.")

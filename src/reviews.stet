@@ -8,6 +8,7 @@ import server/http
 import server/row_ids { Id }
 import server/verbs { Verbs }
 import ./access { Login, Reviewer, Senses }
+import ./labels
 import ./senses { Sense, Year }
 import ./wording { Hint, PictureSource, Spelling }
 
@@ -32,7 +33,7 @@ fn mark_known(
   rows = access.senses_to_review(reviewer)
   sense = error.found(tx.find<Sense>(rows, id))
   new = if body.bytes.is_empty() { NewMark {} } else { sent.read() }
-  sense.require_label(senses.seen_label(new.spelling, new.hint))
+  sense.require_label(labels.named(new.spelling, new.hint))
   from_year = new.from_year else sense.from_year else 1
   tx.must_change("update {rows} set is_known = true, from_year = {from_year} where id = {id}")
 }
@@ -48,7 +49,7 @@ NewPicture is Json { null_is_none = false }
 fn set_picture(reviewer: Reviewer, edit tx: Tx, id: Id<Senses>, new: NewPicture) {
   rows = access.senses_to_review(reviewer)
   sense = error.found(tx.find<Sense>(rows, id))
-  sense.require_label(senses.seen_label(new.spelling, new.hint))
+  sense.require_label(labels.named(new.spelling, new.hint))
   tx.must_change("update {rows} set picture = {new.picture} where id = {id}")
 }
 

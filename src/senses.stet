@@ -9,7 +9,8 @@ import server/owned
 import server/row_ids { Id }
 import server/verbs { Verbs }
 import ./access { Contributor, Login, Reader, Senses }
-import ./wording { Hint, Spelling }
+import ./labels { Label, LabelKey }
+import ./wording { Spelling }
 
 pub fn add_routes(edit router: http.Router<Login>) {
   router.change("POST /senses", add_sense)
@@ -40,37 +41,22 @@ pub fn Sense.is_marked(self) -> Bool { @is_known or @picture is not none }
 
 pub fn Sense.is_known_in(self, year: Year) -> Bool { @from_year is some(first) and first <= year }
 
-// A sense's label, as the sender of a mark or a merge saw it.
-pub type SeenLabel { spelling: Text, hint: Text }
-
-// Returns none if they don't say. A spelling by itself means that there was no hint.
-pub fn seen_label(spelling: Spelling?, hint: Hint?) -> SeenLabel? {
-  if spelling is none and hint is not none {
-    fail error.bad_request("A hint needs a spelling beside it.")
-  }
-
-  SeenLabel { spelling: try spelling, hint: hint else "" }
-}
-
-pub fn Sense.require_label(self, seen: SeenLabel?) {
-  label = seen else return
-  is_same = wording.key(label.spelling) == wording.key(@spelling)
-    and wording.key(label.hint) == wording.key(@hint)
-  if not is_same {
+// Refuses a request that names another label than the one that the sense now has.
+pub fn Sense.require_label(self, seen: Label?) {
+  if seen is some(label) and label.key() != LabelKey(@spelling, @hint) {
     fail error.conflict("That sense now has another spelling or hint.", code: "label_changed")
   }
 }
-
-data NewLabel is Json { spelling: Spelling, hint: Hint = "" }
 
 fn label_taken() -> error.Error {
   error.conflict("Another sense has that spelling and hint.", code: "label_taken")
 }
 
-fn add_sense(caller: Contributor, edit tx: Tx, new: NewLabel) -> Created<Sense> {
+fn add_sense(caller: Contributor, edit tx: Tx, new: Label) -> Created<Sense> {
+  key = new.key()
   added = tx.execute_one<Sense>("""
     insert into {access.senses_to_edit(caller)} (spelling, hint, spelling_key, hint_key)
-    values ({new.spelling}, {new.hint}, {wording.key(new.spelling)}, {wording.key(new.hint)})
+    values ({new.spelling}, {new.hint}, {key.spelling}, {key.hint})
     on conflict (spelling_key, hint_key, twin) do nothing returning *
     """)
   Created(added else fail label_taken())
@@ -105,22 +91,22 @@ pub fn needs_reviewer() -> error.Error {
 
 // Marks and links stay with the sense, so a new label could carry them over to a different word.
 // That's why it takes a reviewer, once there are any.
-fn relabel(caller: Contributor, edit tx: Tx, id: Id<Senses>, new: NewLabel) {
+fn relabel(caller: Contributor, edit tx: Tx, id: Id<Senses>, new: Label) {
   sense = find(caller.reader, edit tx, id)
   is_relied_on = sense.is_marked() or is_used(caller.reader, edit tx, id)
   if is_relied_on and not caller.is_reviewer() { fail needs_reviewer() }
 
-  (spelling_key, hint_key) = (wording.key(new.spelling), wording.key(new.hint))
+  key = new.key()
   other = tx.one<Int>("""
     select id from {access.senses(caller.reader)}
-    where spelling_key = {spelling_key} and hint_key = {hint_key} and id <> {id} limit 1
+    where spelling_key = {key.spelling} and hint_key = {key.hint} and id <> {id} limit 1
     """)
   if other is not none { fail label_taken() }
 
   tx.must_change("""
     update {access.senses_to_edit(caller)}
     set spelling = {new.spelling}, hint = {new.hint},
-      spelling_key = {spelling_key}, hint_key = {hint_key}, twin = 0
+      spelling_key = {key.spelling}, hint_key = {key.hint}, twin = 0
     where id = {id}
     """)
 }
