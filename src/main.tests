@@ -395,6 +395,28 @@ test "when two people add the same sense at once, only one is kept" {
   })
 }
 
+test "when a correction and another write want the same label at once, only one gets it" {
+  is_other_new = each(true, false)
+  with_server(() => {
+    (first, second) = (add_sense("pk"), add_sense("pig"))
+    replies = simulate(only: [], () => tasks.map_index(2, person => {
+      if person == 0 { return admin().put("/senses/{first}", label("pik")) }
+      if is_other_new { return post_sense(admin(), "pik") }
+      admin().put("/senses/{second}", label("pik"))
+    }))
+
+    [refused] = replies.filter(reply => reply.status() >= 300) else panic("one is refused")
+    expect refused.status() == 409 and found_by("pik").size == 1
+
+    // If a sense is added after a correction has looked, it's the database that refuses, with no
+    // code.
+    has_lost_to_new = replies[1].status() == 201
+    if not (has_lost_to_new and refused.body == `{"error":"it already exists"}`) {
+      expect refused.text_at("code") == "label_taken"
+    }
+  })
+}
+
 test "a retry gets the first reply, even if that was lost" {
   with_server(() => {
     ann = add_person("ann", :contributor).with_header("idempotency-key", "k")

@@ -48,18 +48,8 @@ pub fn Sense.require_label(self, seen: Label?) {
   }
 }
 
-fn label_taken() -> error.Error {
-  error.conflict("Another sense has that spelling and hint.", code: "label_taken")
-}
-
 fn add_sense(caller: Contributor, edit tx: Tx, new: Label) -> Created<Sense> {
-  key = new.key()
-  added = tx.execute_one<Sense>("""
-    insert into {access.senses_to_edit(caller)} (spelling, hint, spelling_key, hint_key)
-    values ({new.spelling}, {new.hint}, {key.spelling}, {key.hint})
-    on conflict (spelling_key, hint_key, twin) do nothing returning *
-    """)
-  Created(added else fail label_taken())
+  Created(save_label(caller, edit tx, none, new))
 }
 
 data Search is http.Query { spelling: Spelling? = none }
@@ -95,20 +85,7 @@ fn relabel(caller: Contributor, edit tx: Tx, id: Id<Senses>, new: Label) {
   sense = find(caller.reader, edit tx, id)
   is_relied_on = sense.is_marked() or is_used(caller.reader, edit tx, id)
   if is_relied_on and not caller.is_reviewer() { fail needs_reviewer() }
-
-  key = new.key()
-  other = tx.one<Int>("""
-    select id from {access.senses(caller.reader)}
-    where spelling_key = {key.spelling} and hint_key = {key.hint} and id <> {id} limit 1
-    """)
-  if other is not none { fail label_taken() }
-
-  tx.must_change("""
-    update {access.senses_to_edit(caller)}
-    set spelling = {new.spelling}, hint = {new.hint},
-      spelling_key = {key.spelling}, hint_key = {key.hint}, twin = 0
-    where id = {id}
-    """)
+  _ = save_label(caller, edit tx, id, new)
 }
 
 // Its own definition goes with it.
@@ -120,4 +97,34 @@ fn delete_sense(caller: Contributor, edit tx: Tx, id: Id<Senses>) {
   }
 
   tx.must_change("delete from {access.senses_to_edit(caller)} where id = {id}")
+}
+
+// Gives a label to the sense with this id, or to a new one, and returns that sense. Either
+// statement writes no row if another sense has the label.
+//
+// The table's unique key is a label's key and `twin`. That's 0 for every label that's given here.
+// It's only more on senses that were saved when their apostrophes told them apart, and now share a
+// label (src/database.stet). One of those always has 0, so the unique key refuses a new sense. It
+// wouldn't refuse that very one, so a correction has to look for the others.
+fn save_label(caller: Contributor, edit tx: Tx, id: Id<Senses>?, label: Label) -> Sense {
+  (rows, key) = (access.senses_to_edit(caller), label.key())
+  saved = match id {
+    none => tx.execute_one<Sense>("""
+      insert into {rows} (spelling, hint, spelling_key, hint_key)
+      values ({label.spelling}, {label.hint}, {key.spelling}, {key.hint})
+      on conflict (spelling_key, hint_key, twin) do nothing returning *
+      """)
+    some(own) => tx.execute_one<Sense>("""
+      update {rows}
+      set spelling = {label.spelling}, hint = {label.hint},
+        spelling_key = {key.spelling}, hint_key = {key.hint}, twin = 0
+      where id = {own} and not exists (
+        select 1 from {access.senses(caller.reader)} other
+        where other.spelling_key = {key.spelling} and other.hint_key = {key.hint}
+          and other.id <> {own})
+      returning *
+      """)
+  }
+
+  saved else fail error.conflict("Another sense has that spelling and hint.", code: "label_taken")
 }
