@@ -11,6 +11,7 @@ import server/http { SignedIn, Staff }
 import server/row_ids
 import server/tables
 import server/verbs
+import ./senses { Sense }
 
 // ## Callers
 
@@ -62,7 +63,20 @@ pub Contributor is verbs.Caller<Login> {
   }
 }
 
-pub fn Contributor.is_reviewer(self) -> Bool { @reader.role >= Int(Role.reviewer) }
+fn Contributor.is_reviewer(self) -> Bool { @reader.role >= Int(Role.reviewer) }
+
+// Relabelling, deleting or merging away a marked sense would move its marks or lose them, and
+// that's for a reviewer to decide.
+pub fn Contributor.require_may_change(self, sense: Sense) {
+  @require_reviewer_if(() => sense.is_marked())
+}
+
+// A reviewer goes ahead either way, so `is_relied_on` is only called for anyone else.
+pub fn Contributor.require_reviewer_if(self, is_relied_on: fn() -> Bool fails error.Error) {
+  if not @is_reviewer() and is_relied_on() {
+    fail error.forbidden("Others rely on this sense, so ask a reviewer.", code: "needs_reviewer")
+  }
+}
 
 pub check Reviewer {}
 

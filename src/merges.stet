@@ -32,8 +32,7 @@ fn merge(caller: Contributor, edit tx: Tx, id: Id<Senses>, wanted: Merge) -> Sen
   kept = tx.find<Sense>(access.senses(caller.reader), wanted.into)
     else fail error.bad_request("The sense to keep doesn't exist.", code: "no_such_sense")
 
-  // The spare's marks would move to another sense or be lost, and that's for a reviewer to decide.
-  if spare.is_marked() and not caller.is_reviewer() { fail senses.needs_reviewer() }
+  caller.require_may_change(spare)
 
   // A merge may write nothing to the kept sense, and then a correction wouldn't conflict with it.
   if seen is not none { access.hold_label(caller, edit tx, kept.id) }

@@ -75,23 +75,19 @@ fn is_used(caller: Reader, edit tx: Tx, id: Id<Senses>) -> Bool {
     is not none
 }
 
-pub fn needs_reviewer() -> error.Error {
-  error.forbidden("Others rely on this sense, so ask a reviewer.", code: "needs_reviewer")
-}
-
 // Marks and links stay with the sense, so a new label could carry them over to a different word.
 // That's why it takes a reviewer, once there are any.
 fn relabel(caller: Contributor, edit tx: Tx, id: Id<Senses>, new: Label) {
   sense = find(caller.reader, edit tx, id)
-  is_relied_on = sense.is_marked() or is_used(caller.reader, edit tx, id)
-  if is_relied_on and not caller.is_reviewer() { fail needs_reviewer() }
+  caller.require_may_change(sense)
+  caller.require_reviewer_if(() => is_used(caller.reader, edit tx, id))
   _ = save_label(caller, edit tx, id, new)
 }
 
 // Its own definition goes with it.
 fn delete_sense(caller: Contributor, edit tx: Tx, id: Id<Senses>) {
   sense = find(caller.reader, edit tx, id)
-  if sense.is_marked() and not caller.is_reviewer() { fail needs_reviewer() }
+  caller.require_may_change(sense)
   if is_used(caller.reader, edit tx, id) {
     fail error.conflict("Another definition uses this sense.", code: "in_use")
   }
