@@ -140,7 +140,7 @@ pub fn senses(_: Reader) -> sql.Rows<Senses> { Senses.rows().read_only() }
 // A contributor's statement can't put a reviewer's mark on a sense, or reach a sense that has one.
 pub fn senses_to_edit(caller: Contributor) -> sql.Writable<Senses, sql.Everyone> {
   if caller.is_reviewer() { return Senses.rows() }
-  Senses.rows().restrict_to("not is_known and picture is null")
+  Senses.rows().restrict_to("from_year is null and picture is null")
 }
 
 pub fn senses_to_review(_: Reviewer) -> sql.Writable<Senses, sql.Everyone> { Senses.rows() }

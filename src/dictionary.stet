@@ -14,7 +14,7 @@ pub data Entry is Row { sense: Sense, links: List<Id<Senses>?> }
 
 pub fn load_entries(caller: Reader, edit tx: Tx) -> List<Entry> {
   tx.all<Entry>("""
-    select id, spelling, hint, is_known, picture, from_year, array(
+    select id, spelling, hint, picture, from_year, array(
       select word.sense_id from {access.words(caller)}
       where word.entry_id = sense.id order by word.position) as links
     from {access.senses(caller)} order by id

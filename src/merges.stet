@@ -8,7 +8,7 @@ import server/verbs { Verbs }
 import ./access { Contributor, Login, Senses }
 import ./definitions
 import ./labels
-import ./senses { Sense, Year }
+import ./senses { Sense, SenseReply, Year }
 import ./wording { Hint, Spelling }
 
 pub fn add_routes(edit router: http.Router<Login>) {
@@ -22,7 +22,7 @@ Merge is Json { null_is_none = false }
 // The transaction is serializable, so a word that's linked to the spare meanwhile is either moved
 // with the rest, or refused because the spare has gone. Nor can either definition change between
 // its check and the merge.
-fn merge(caller: Contributor, edit tx: Tx, id: Id<Senses>, wanted: Merge) -> Sense {
+fn merge(caller: Contributor, edit tx: Tx, id: Id<Senses>, wanted: Merge) -> SenseReply {
   seen = labels.named(wanted.spelling, wanted.hint)
   spare = senses.find(caller.reader, edit tx, id)
   if wanted.into == id {
@@ -55,16 +55,21 @@ fn merge(caller: Contributor, edit tx: Tx, id: Id<Senses>, wanted: Merge) -> Sen
   }
 
   merged = with_marks_of(kept, spare)
-  tx.save(access.senses_to_edit(caller), kept, merged)
+  if merged != kept {
+    tx.must_change("""
+      update {access.senses_to_edit(caller)}
+      set picture = {merged.picture}, {senses.known_from(merged.from_year)} where id = {kept.id}
+      """)
+  }
 
   // A definition that wasn't moved goes with it.
   tx.must_change("delete from {access.senses_to_edit(caller)} where id = {spare.id}")
-  merged
+  merged.reply()
 }
 
 fn with_marks_of(kept: Sense, spare: Sense) -> Sense {
   claim result.id == kept.id and result.spelling == kept.spelling and result.hint == kept.hint
-  claim result.is_known == (kept.is_known or spare.is_known)
+  claim result.is_known() == (kept.is_known() or spare.is_known())
   claim result.picture == if kept.picture is none { spare.picture } else { kept.picture }
 
   // No class loses a word that it knew, or is taken to know one that no reviewer marked for it.
@@ -77,10 +82,5 @@ fn with_marks_of(kept: Sense, spare: Sense) -> Sense {
     else => kept.from_year else spare.from_year
   }
 
-  Sense {
-    ..kept,
-    is_known: kept.is_known or spare.is_known,
-    picture: kept.picture else spare.picture,
-    from_year,
-  }
+  Sense { ..kept, picture: kept.picture else spare.picture, from_year }
 }

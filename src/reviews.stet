@@ -35,12 +35,12 @@ fn mark_known(
   new = if body.bytes.is_empty() { NewMark {} } else { sent.read() }
   sense.require_label(labels.named(new.spelling, new.hint))
   from_year = new.from_year else sense.from_year else 1
-  tx.must_change("update {rows} set is_known = true, from_year = {from_year} where id = {id}")
+  tx.must_change("update {rows} set {senses.known_from(from_year)} where id = {id}")
 }
 
 fn unmark_known(reviewer: Reviewer, edit tx: Tx, id: Id<Senses>) {
   rows = access.senses_to_review(reviewer)
-  tx.must_change("update {rows} set is_known = false, from_year = null where id = {id}")
+  tx.must_change("update {rows} set {senses.known_from(none)} where id = {id}")
 }
 
 data NewPicture { picture: PictureSource, spelling: Spelling? = none, hint: Hint? = none }

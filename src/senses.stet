@@ -15,7 +15,7 @@ import ./wording { Spelling }
 pub fn add_routes(edit router: http.Router<Login>) {
   router.change("POST /senses", add_sense)
   router.read("GET /senses", list_senses)
-  router.query("GET /senses/:id", find)
+  router.query("GET /senses/:id", show_sense)
   router.change("PUT /senses/:id", relabel)
   router.change("DELETE /senses/:id", delete_sense)
 }
@@ -23,23 +23,27 @@ pub fn add_routes(edit router: http.Router<Login>) {
 // A year of school.
 pub type Year = Int where 1 <= it <= 8
 
-// `from_year` is the first year whose children know the sense. A constraint keeps it none exactly
-// when the sense isn't known.
+// `from_year` is the first year whose children know the sense, or none if it isn't known.
 pub data Sense is Row {
   id: Id<Senses>,
   spelling: Text,
   hint: Text,
-  is_known: Bool,
   picture: Text?,
   from_year: Year?,
 }
 
-pub Sense is Json { writes_null = true }
+pub fn Sense.is_known(self) -> Bool { @from_year is not none }
 
 // Whether a reviewer has marked it, for any year.
-pub fn Sense.is_marked(self) -> Bool { @is_known or @picture is not none }
+pub fn Sense.is_marked(self) -> Bool { @is_known() or @picture is not none }
 
 pub fn Sense.is_known_in(self, year: Year) -> Bool { @from_year is some(first) and first <= year }
+
+// Saves a sense's `from_year`. The table also has a column `is_known`, which a constraint ties to
+// it.
+pub fn known_from(year: Year?) -> sql.Assign<Senses, sql.Everyone> {
+  "from_year = {year}, is_known = {year is not none}"
+}
 
 // Refuses a request that names another label than the one that the sense now has.
 pub fn Sense.require_label(self, seen: Label?) {
@@ -48,20 +52,47 @@ pub fn Sense.require_label(self, seen: Label?) {
   }
 }
 
-fn add_sense(caller: Contributor, edit tx: Tx, new: Label) -> Created<Sense> {
-  Created(save_label(caller, edit tx, none, new))
+pub data SenseReply {
+  id: Id<Senses>,
+  spelling: Text,
+  hint: Text,
+  is_known: Bool,
+  picture: Text?,
+  from_year: Year?,
+}
+
+pub SenseReply is Json { writes_null = true }
+
+pub fn Sense.reply(self) -> SenseReply {
+  SenseReply {
+    id: @id,
+    spelling: @spelling,
+    hint: @hint,
+    is_known: @is_known(),
+    picture: @picture,
+    from_year: @from_year,
+  }
+}
+
+fn add_sense(caller: Contributor, edit tx: Tx, new: Label) -> Created<SenseReply> {
+  Created(save_label(caller, edit tx, none, new).reply())
 }
 
 data Search is http.Query { spelling: Spelling? = none }
 
 // Searching for a spelling finds all of its senses, so that a contributor can choose among them.
-fn list_senses(caller: Reader, search: Search, paging: owned.Wanted<500>) -> Page<Sense> {
+fn list_senses(caller: Reader, search: Search, paging: owned.Wanted<500>) -> Page<SenseReply> {
   var rows = access.senses(caller)
   if search.spelling is some(spelling) {
     rows = rows.where("spelling_key = {wording.key(spelling)}")
   }
 
-  db.page<Sense>(rows, "id", paging.page())
+  page = db.page<Sense>(rows, "id", paging.page())
+  Page { items: page.items.map(sense => sense.reply()), next: page.next }
+}
+
+fn show_sense(caller: Reader, edit tx: Tx, id: Id<Senses>) -> SenseReply {
+  find(caller, edit tx, id).reply()
 }
 
 pub fn find(caller: Reader, edit tx: Tx, id: Id<Senses>) -> Sense {
