@@ -6,8 +6,8 @@ import server/http
 import server/row_ids { Id }
 import server/verbs { Verbs }
 import ./access { Contributor, Login, Senses }
-import ./definitions
-import ./labels
+import ./definitions { Word }
+import ./labels { Label }
 import ./senses { Sense, SenseReply, Year }
 import ./wording { Hint, Spelling }
 
@@ -23,6 +23,15 @@ Merge is Json { null_is_none = false }
 // with the rest, or refused because the spare has gone. Nor can either definition change between
 // its check and the merge.
 fn merge(caller: Contributor, edit tx: Tx, id: Id<Senses>, wanted: Merge) -> SenseReply {
+  plan = planned(caller, edit tx, id, wanted)
+  carry_out(caller, edit tx, plan).reply()
+}
+
+// A merge that nothing stands in the way of.
+data Plan { spare: Sense, kept: Sense, is_kept_defined: Bool }
+
+// Makes every refusal, in the order that README.md gives, and writes nothing.
+fn planned(caller: Contributor, edit tx: Tx, id: Id<Senses>, wanted: Merge) -> Plan {
   seen = labels.named(wanted.spelling, wanted.hint)
   spare = senses.find(caller.reader, edit tx, id)
   if wanted.into == id {
@@ -33,13 +42,21 @@ fn merge(caller: Contributor, edit tx: Tx, id: Id<Senses>, wanted: Merge) -> Sen
     else fail error.bad_request("The sense to keep doesn't exist.", code: "no_such_sense")
 
   caller.require_may_change(spare)
+  hold_to_label(caller, edit tx, kept, seen)
+  kept_words = definitions.words_of(caller.reader, edit tx, kept.id)
+  require_no_lost_definition(caller, edit tx, spare, kept_words)
+  Plan { spare, kept, is_kept_defined: not kept_words.is_empty() }
+}
 
-  // A merge may write nothing to the kept sense, and then a correction wouldn't conflict with it.
+// Refuses a label that the kept sense doesn't have, and locks one that it does. A merge may write
+// nothing to the kept sense, and then a correction wouldn't conflict with it.
+fn hold_to_label(caller: Contributor, edit tx: Tx, kept: Sense, seen: Label?) {
   if seen is not none { access.hold_label(caller, edit tx, kept.id) }
   kept.require_label(seen)
+}
 
-  // The kept sense would be defined by itself, and the definition that explained it would be gone.
-  kept_words = definitions.words_of(caller.reader, edit tx, kept.id)
+// The kept sense would be defined by itself, and the definition that explained it would be gone.
+fn require_no_lost_definition(caller: Contributor, edit tx: Tx, spare: Sense, kept_words: [Word]) {
   if kept_words.any(word => word.sense_id == spare.id)
       and not definitions.words_of(caller.reader, edit tx, spare.id).is_empty() {
     fail error.conflict(
@@ -47,24 +64,27 @@ fn merge(caller: Contributor, edit tx: Tx, id: Id<Senses>, wanted: Merge) -> Sen
       code: "definition_uses_spare",
     )
   }
+}
 
-  words = access.words_to_edit(caller)
+// Returns the kept sense as it then is.
+fn carry_out(caller: Contributor, edit tx: Tx, plan: Plan) -> Sense {
+  (spare, kept) = (plan.spare, plan.kept)
+  (words, rows) = (access.words_to_edit(caller), access.senses_to_edit(caller))
   tx.execute("update {words} set sense_id = {kept.id} where sense_id = {spare.id}")
-  if kept_words.is_empty() {
+  if not plan.is_kept_defined {
     tx.execute("update {words} set entry_id = {kept.id} where entry_id = {spare.id}")
   }
 
+  // A contributor may merge into a marked sense, but can't write to it.
   merged = with_marks_of(kept, spare)
   if merged != kept {
-    tx.must_change("""
-      update {access.senses_to_edit(caller)}
-      set picture = {merged.picture}, {senses.known_from(merged.from_year)} where id = {kept.id}
-      """)
+    known = senses.known_from(merged.from_year)
+    tx.must_change("update {rows} set picture = {merged.picture}, {known} where id = {kept.id}")
   }
 
   // A definition that wasn't moved goes with it.
-  tx.must_change("delete from {access.senses_to_edit(caller)} where id = {spare.id}")
-  merged.reply()
+  tx.must_change("delete from {rows} where id = {spare.id}")
+  merged
 }
 
 fn with_marks_of(kept: Sense, spare: Sense) -> Sense {
