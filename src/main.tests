@@ -229,14 +229,14 @@ test "a control character can't make a second sense that looks the same, or a bl
       expect post_sense(admin(), "pi{char}k").status() == 400
       expect post_sense(admin(), "pik", char).status() == 400
       expect post_sense(admin(), char).status() == 400
-      expect put_definition(admin(), pig, [none], "pi{char}k").status() == 400
+      expect put_definition(admin(), pig, [none], ["pi{char}k"]).status() == 400
     }
   })
 }
 
 fn search(spelling: Str) -> Reply { admin().get("/senses?spelling={spelling.percent_encode()}") }
 
-data Listed is json.Json { id: Int, spelling: Text, is_known: Bool }
+data Listed is json.Json { id: Int, spelling: Text, hint: Text, is_known: Bool }
 
 fn found_by(spelling: Str) -> List<Listed> {
   json.decode<List<Listed>>(search(spelling).json_at("items"))
@@ -246,7 +246,7 @@ test "a phone's apostrophe and a laptop's are one letter, which is shown as it w
   with_server(() => {
     id = add_sense("ma'a")
     for typed in ["ma’a", "maʼa", "MAꞋA"] {
-      expect found_by(typed) == [Listed { id, spelling: "ma'a", is_known: false }]
+      expect found_by(typed) == [Listed { id, spelling: "ma'a", hint: "", is_known: false }]
     }
 
     expect post_sense(admin(), "ma‘a").text_at("code") == "label_taken"
@@ -269,12 +269,12 @@ test "senses that were saved with different apostrophes all stay, and keep their
 
   test_db.run(main, steps_before_one_apostrophe(), inserts: [saved], () => {
     expect found_by("maʼa") == [
-      Listed { id: 1, spelling: "ma'a", is_known: true },
-      Listed { id: 2, spelling: "ma’a", is_known: false },
+      Listed { id: 1, spelling: "ma'a", hint: "", is_known: true },
+      Listed { id: 2, spelling: "ma’a", hint: "", is_known: false },
     ]
 
     expect all_statuses() == "known stuck stuck"
-    expect found_by("ko'u") == [Listed { id: 3, spelling: "ko’u", is_known: false }]
+    expect found_by("ko'u") == [Listed { id: 3, spelling: "ko’u", hint: "", is_known: false }]
     expect post_sense(admin(), "maꞌa").status() == 409
     expect add_person("ruth", :reviewer).put("/senses/1", label("ma'a", "kaikai")).status() == 204
     expect post_sense(admin(), "maꞌa").status() == 409
@@ -308,6 +308,8 @@ const saved_senses: Sql = """
     ('maa', 'maa', 'yaʼi', 'yaʼi', true, null), ('maʼa', 'maʼa', 'yaꞌi', 'yaꞌi', false, null)
   """
 
+const saved_as_known: List<Int> = [1, 5]
+
 fn saved_labels() -> List<(Int, Typed)> {
   [
     (1, Typed { in_spelling: 2, in_hint: none }),
@@ -321,8 +323,6 @@ fn saved_labels() -> List<(Int, Typed)> {
 
 type LabelEdit = add(Typed) | relabel(Place, Typed) | delete(Place)
 type LabelEdits = List<LabelEdit> where it.size <= 12
-
-data ListedLabel is json.Json { id: Int, spelling: Text, hint: Text }
 
 test "however its apostrophes are typed, a label is found, and is taken while any sense has it" (
   edits: LabelEdits,
@@ -353,8 +353,14 @@ test "however its apostrophes are typed, a label is found, and is taken while an
 
     alike = model
       .filter(((_, typed)) => typed.is_spelled_like(wanted))
-      .map(((id, typed)) => ListedLabel { id, spelling: typed.spelling(), hint: typed.hint() })
-    expect json.decode<List<ListedLabel>>(search(wanted.spelling()).json_at("items")) == alike
+      .map(((id, typed)) => Listed {
+        id,
+        spelling: typed.spelling(),
+        hint: typed.hint(),
+        is_known: saved_as_known.has(id),
+      })
+
+    expect found_by(wanted.spelling()) == alike
   })
 }
 
@@ -430,17 +436,18 @@ test "a retry gets the first reply, even if that was lost" {
 
 data SentWord is json.Json { text: Text, sense_id: Int? }
 
-fn put_definition(client: TestClient, id: Int, links: [Int?], text: Str = "tok") -> Reply {
-  words = links.map(sense_id => SentWord { text, sense_id })
+// The words take their texts from `texts`, in turn.
+fn put_definition(client: TestClient, id: Int, links: [Int?], texts: [Str] = ["tok"]) -> Reply {
+  words =
+    List.filled_by(links.size, at => SentWord { text: texts[at % texts.size], sense_id: links[at] })
   client.put("/senses/{id}/definition", json.object().put("words", words).finish())
 }
 
-fn define(id: Int, links: [Int?]) { expect put_definition(admin(), id, links).status() == 200 }
-
-fn links_of(id: Int) -> List<Int?> {
-  words = admin().get("/senses/{id}/definition").json_at("words")
-  json.decode<List<SentWord>>(words).map(word => word.sense_id)
+fn define(id: Int, links: [Int?], texts: [Str] = ["tok"]) {
+  expect put_definition(admin(), id, links, texts).status() == 200
 }
+
+fn links_of(id: Int) -> List<Int?> { words_of(id).map(word => word.sense_id) }
 
 test "a definition keeps its words in order, and replaces the last one" {
   with_server(() => {
@@ -458,7 +465,7 @@ test "a definition keeps its words in order, and replaces the last one" {
 test "a word is never linked by its spelling, even if only one sense has that" {
   with_server(() => {
     (pen, _) = (add_sense("banis"), add_sense("pik"))
-    expect put_definition(admin(), pen, [none], "pik").json_at("words.0.sense_id") == "null"
+    expect put_definition(admin(), pen, [none], ["pik"]).json_at("words.0.sense_id") == "null"
   })
 }
 
@@ -467,7 +474,7 @@ test "a definition that's refused leaves the last one as it was" {
     (pen, pig) = (add_sense("banis"), add_sense("pik"))
     define(pen, List.filled(100, some(pig)))
     expect put_definition(admin(), pen, [pig, 99]).text_at("code") == "no_such_sense"
-    expect put_definition(admin(), pen, [pig], " ").status() == 400
+    expect put_definition(admin(), pen, [pig], [" "]).status() == 400
     expect put_definition(admin(), pen, List.filled(101, some(pen))).status() == 400
     expect put_definition(admin(), 99, [pig]).status() == 404
     expect links_of(pen) == List.filled(100, some(pig))
@@ -505,20 +512,24 @@ test "a contributor finds a word that isn't linked, and links it" {
 test "a link for a word that has since been rewritten is refused" {
   with_server(() => {
     (pen, pig) = (add_sense("banis"), add_sense("pik"))
-    word = put_definition(admin(), pen, [none], "pik").int_at("words.0.id")
-    _ = put_definition(admin(), pen, [none], "dok")
+    word = put_definition(admin(), pen, [none], ["pik"]).int_at("words.0.id")
+    define(pen, [none], ["dok"])
     expect link(admin(), word, pig).status() == 404 and links_of(pen) == [none]
   })
 }
 
 // ## Reviews
 
-fn mark_known(id: Int) { expect admin().put("/senses/{id}/known", "").status() == 204 }
+fn mark_known(id: Int, from_year: Int? = none) {
+  body = from_year.map(year => json.object().int("from_year", year).finish()) else ""
+  expect admin().put("/senses/{id}/known", body).status() == 204
+}
 
 const sketch: Str = `{"picture":"sketchbook, page 4"}`
 
-fn illustrate(id: Int) {
-  expect admin().put("/senses/{id}/picture", sketch).status() == 204
+fn illustrate(id: Int, picture: Str = "page 4") {
+  body = json.object().text("picture", picture).finish()
+  expect admin().put("/senses/{id}/picture", body).status() == 204
 }
 
 test "a reviewer marks a sense, and not the others of its spelling" {
@@ -596,7 +607,7 @@ test "a mark on a missing sense gets 404, unless its picture can't be read" {
 
     expect admin().put("/senses/99/picture", `{"picture": "p", "hint": "x"}`).status() == 404
     expect admin().put("/senses/99/picture", `{"picture": " "}`).status() == 400
-    expect merge_with(admin(), 99, house, `"hint": "x"`).status() == 400
+    expect merge(admin(), 99, house, `"hint": "x"`).status() == 400
   })
 }
 
@@ -722,7 +733,7 @@ test "a mark keeps its year until a reviewer gives another, or takes the mark of
     expect added.json_at("from_year") == "null"
     expect ann.put(mark, `{"from_year": 4}`).status() == 403
     expect ruth.put(mark, `{"from_year": 4}`).status() == 204
-    expect found_by("gavman") == [Listed { id, spelling: "gavman", is_known: true }]
+    expect found_by("gavman") == [Listed { id, spelling: "gavman", hint: "", is_known: true }]
     expect year_shown(id) == "4" and search("gavman").int_at("items.0.from_year") == 4
     expect ann.delete("/senses/{id}").status() == 403
     expect ann.put("/senses/{id}", label("wara")).status() == 403
@@ -747,16 +758,11 @@ test "a mark keeps its year until a reviewer gives another, or takes the mark of
   })
 }
 
-fn mark_from_year(id: Int, year: Int) {
-  body = json.object().int("from_year", year).finish()
-  expect admin().put("/senses/{id}/known", body).status() == 204
-}
-
 test "a mark with no year doesn't undo the year that another reviewer gives at the same time" {
   with_server(() => {
     id = add_sense("gavman")
     _ = simulate(only: [], () => tasks.map_index(2, person => {
-      if person == 0 { mark_known(id) } else { mark_from_year(id, 4) }
+      if person == 0 { mark_known(id) } else { mark_known(id, from_year: 4) }
     }))
 
     expect year_shown(id) == "4"
@@ -867,8 +873,10 @@ test "when one person deletes a sense as another links to it, only one succeeds"
 
 // ## Merges
 
-fn merge(client: TestClient, spare: Int, kept: Int) -> Reply {
-  client.post("/senses/{spare}/merge", json.object().int("into", kept).finish())
+// `fields` is the JSON for any more of the body.
+fn merge(client: TestClient, spare: Int, kept: Int, fields: Str = "") -> Reply {
+  more = if fields.is_empty() { "" } else { ", {fields}" }
+  client.post("/senses/{spare}/merge", "\{\"into\": {kept}{more}}")
 }
 
 data SavedWord is json.Json { id: Int, entry_id: Int, text: Text, sense_id: Int? }
@@ -878,12 +886,6 @@ fn words_at(path: Str, field: Str = "items") -> List<SavedWord> {
 }
 
 fn words_of(id: Int) -> List<SavedWord> { words_at("/senses/{id}/definition", "words") }
-
-fn define_as(id: Int, words: [(Str, Int?)]) {
-  sent = words.map(((text, sense_id)) => SentWord { text, sense_id })
-  body = json.object().put("words", sent).finish()
-  expect admin().put("/senses/{id}/definition", body).status() == 200
-}
 
 // Every column of every sense and word.
 fn saved_rows() -> List<List<Text?>> {
@@ -895,8 +897,8 @@ test "a merge links the spare's uses to the kept sense, and deletes the spare" {
     (ann, house, spare) = (add_person("ann", :contributor), add_sense("haus"), add_sense("aus"))
     (village, town) = (add_sense("ples"), add_sense("taun"))
     mark_known(house)
-    define_as(village, [("aus", spare)])
-    define_as(town, [("aus", spare), ("ples", village), ("haus", house)])
+    define(village, [spare], ["aus"])
+    define(town, [spare, village, house], ["aus", "ples", "haus"])
     expect all_statuses() == "known stuck stuck stuck"
     word = words_of(village)[0].id
 
@@ -923,7 +925,7 @@ test "a kept sense with no definition takes the spare's, with the same word ids"
     (water, cold) = (add_sense("wara"), add_sense("kol"))
     mark_known(water)
     mark_known(cold)
-    define_as(spare, [("wara", water), ("kol", none)])
+    define(spare, [water, none], ["wara", "kol"])
     moved = words_of(spare).map(word => SavedWord { ..word, entry_id: rain })
 
     expect merge(ann, spare, rain).status() == 200
@@ -936,8 +938,8 @@ test "a kept sense keeps its own definition, and the spare's goes" {
   with_server(() => {
     (ann, rain, spare) = (add_person("ann", :contributor), add_sense("ren"), add_sense("rein"))
     (water, cloud) = (add_sense("wara"), add_sense("klaut"))
-    define_as(rain, [("wara", water)])
-    define_as(spare, [("klaut", cloud)])
+    define(rain, [water], ["wara"])
+    define(spare, [cloud], ["klaut"])
     (own, dropped) = (words_of(rain), words_of(spare)[0].id)
 
     expect merge(ann, spare, rain).status() == 200
@@ -1004,7 +1006,7 @@ test "a merge can make a circle that only the classes before the kept sense's ye
     (ren, rein, water) = (add_sense("ren"), add_sense("rein"), add_sense("wara"))
     define(ren, [rein])
     define(rein, [water])
-    mark_from_year(ren, 3)
+    mark_known(ren, from_year: 3)
     expect_conflict(merge(ann, rein, ren), "definition_uses_spare")
 
     define(ren, [])
@@ -1023,11 +1025,6 @@ test "a merge can make a circle that only the classes before the kept sense's ye
   })
 }
 
-fn draw_on(id: Int, page: Str) {
-  body = json.object().text("picture", page).finish()
-  expect admin().put("/senses/{id}/picture", body).status() == 204
-}
-
 test "a merge keeps the earlier year, and the kept sense's picture if it has one" {
   with_server(() => {
     ruth = add_person("ruth", :reviewer)
@@ -1039,10 +1036,10 @@ test "a merge keeps the earlier year, and the kept sense's picture if it has one
 
     for (own_year, own_picture, marks) in cases {
       (kept, spare) = (add_sense("gavman"), add_sense("gavaman"))
-      if own_year is some(year) { mark_from_year(kept, year) }
-      if own_picture is some(page) { draw_on(kept, page) }
-      mark_from_year(spare, 2)
-      draw_on(spare, "page 4")
+      if own_year is some(year) { mark_known(kept, from_year: year) }
+      if own_picture is some(page) { illustrate(kept, page) }
+      mark_known(spare, from_year: 2)
+      illustrate(spare, "page 4")
 
       reply = merge(ruth, spare, kept)
       expect reply.status() == 200 and reply.body == ruth.get("/senses/{kept}").body
@@ -1068,11 +1065,6 @@ test "a contributor can't move a mark or remove one by a merge" {
   })
 }
 
-// `fields` is the JSON for the rest of the body.
-fn merge_with(client: TestClient, spare: Int, kept: Int, fields: Str) -> Reply {
-  client.post("/senses/{spare}/merge", "\{\"into\": {kept}, {fields}}")
-}
-
 test "a merge is refused if the kept sense's label has changed since the reviewer saw it" {
   with_server(() => {
     (ann, ruth) = (add_person("ann", :contributor), add_person("ruth", :reviewer))
@@ -1081,16 +1073,16 @@ test "a merge is refused if the kept sense's label has changed since the reviewe
     expect ann.put("/senses/{kept}", label("palamen")).status() == 204
 
     for seen in [`"spelling": "gavman"`, `"spelling": "palamen", "hint": "x"`] {
-      expect_conflict(merge_with(ruth, spare, kept, seen), "label_changed")
-      expect merge_with(ann, spare, kept, seen).status() == 403
+      expect_conflict(merge(ruth, spare, kept, seen), "label_changed")
+      expect merge(ann, spare, kept, seen).status() == 403
     }
 
     for bad in [`"hint": "x"`, `"spelling": null`, `"spelling": "palamen", "hint": null`] {
-      expect merge_with(ruth, spare, kept, bad).status() == 400
+      expect merge(ruth, spare, kept, bad).status() == 400
     }
 
     expect all_statuses() == "known stuck"
-    reply = merge_with(ruth, spare, kept, `"spelling": "PALAMEN"`)
+    reply = merge(ruth, spare, kept, `"spelling": "PALAMEN"`)
     expect reply.status() == 200
     expect reply.contains(
       `"spelling":"palamen","hint":"","is_known":true,"picture":null,"from_year":1`
@@ -1102,8 +1094,8 @@ test "a contributor may name the label of a kept sense that's marked" {
   with_server(() => {
     (ann, kept, spare) = (add_person("ann", :contributor), add_sense("haus"), add_sense("aus"))
     mark_known(kept)
-    expect_conflict(merge_with(ann, spare, kept, `"spelling": "aus"`), "label_changed")
-    expect merge_with(ann, spare, kept, `"spelling": "haus"`).status() == 200
+    expect_conflict(merge(ann, spare, kept, `"spelling": "aus"`), "label_changed")
+    expect merge(ann, spare, kept, `"spelling": "haus"`).status() == 200
   })
 }
 
@@ -1116,16 +1108,14 @@ test "a merge that's wrong in several ways gets the first of its refusals" {
     mark_known(rein)
 
     wrong = `"spelling": "wara"`
-    for spare in [99, rein] {
-      expect merge_with(ann, spare, ren, `"hint": "x"`).status() == 400
-    }
+    for spare in [99, rein] { expect merge(ann, spare, ren, `"hint": "x"`).status() == 400 }
 
-    expect merge_with(ann, 99, 99, wrong).status() == 404
-    expect merge_with(ann, rein, rein, wrong).status() == 400
-    expect merge_with(ann, rein, 99, wrong).text_at("code") == "no_such_sense"
-    expect merge_with(ann, rein, ren, wrong).text_at("code") == "needs_reviewer"
-    expect_conflict(merge_with(ruth, rein, ren, wrong), "label_changed")
-    expect_conflict(merge_with(ruth, rein, ren, `"spelling": "ren"`), "definition_uses_spare")
+    expect merge(ann, 99, 99, wrong).status() == 404
+    expect merge(ann, rein, rein, wrong).status() == 400
+    expect merge(ann, rein, 99, wrong).text_at("code") == "no_such_sense"
+    expect merge(ann, rein, ren, wrong).text_at("code") == "needs_reviewer"
+    expect_conflict(merge(ruth, rein, ren, wrong), "label_changed")
+    expect_conflict(merge(ruth, rein, ren, `"spelling": "ren"`), "definition_uses_spare")
   })
 }
 
@@ -1156,14 +1146,14 @@ test "a merge leaves another sense of the kept spelling alone" {
   with_server(() => {
     (moon, month) = (add_sense("mun", "long skai"), add_sense("mun", "long yia"))
     (spare, light, calendar) = (add_sense("muun"), add_sense("lait"), add_sense("kalenda"))
-    define_as(light, [("muun", spare)])
-    define_as(calendar, [("mun", month)])
+    define(light, [spare], ["muun"])
+    define(calendar, [month], ["mun"])
 
     expect merge(admin(), spare, moon).status() == 200
     expect links_of(light) == [moon] and links_of(calendar) == [month]
-    expect json.decode<List<ListedLabel>>(search("mun").json_at("items")) == [
-      ListedLabel { id: moon, spelling: "mun", hint: "long skai" },
-      ListedLabel { id: month, spelling: "mun", hint: "long yia" },
+    expect found_by("mun") == [
+      Listed { id: moon, spelling: "mun", hint: "long skai", is_known: false },
+      Listed { id: month, spelling: "mun", hint: "long yia", is_known: false },
     ]
   })
 }
@@ -1183,7 +1173,7 @@ test "a label that several saved senses share stays taken as they're merged" {
 test "a merge that's refused changes nothing" {
   with_server(() => {
     (ann, house, spare) = (add_person("ann", :contributor), add_sense("haus"), add_sense("aus"))
-    define_as(add_sense("ples"), [("aus", spare)])
+    define(add_sense("ples"), [spare], ["aus"])
     before = saved_rows()
 
     expect house == 1 and merge(ann, spare, spare).status() == 400
@@ -1217,7 +1207,7 @@ test "a merge moves more uses than fit on a page" {
   with_server(() => {
     (ann, kept, spare) = (add_person("ann", :contributor), add_sense("bilong"), add_sense("blong"))
     for n in 0..12 {
-      define_as(add_sense("tok", "{n}"), List.filled(100, ("blong", some(spare))))
+      define(add_sense("tok", "{n}"), List.filled(100, some(spare)), ["blong"])
     }
 
     expect merge(ann, spare, kept).status() == 200
@@ -1433,7 +1423,7 @@ test "a merge never goes into a new label, in whatever order it and a correction
       only: [],
       () => tasks.all(() => {
         wait(head_start)
-        merge_with(admin(), 2, 1, `"spelling": "haus"`)
+        merge(admin(), 2, 1, `"spelling": "haus"`)
       }, relabel_before_merge),
     )
 
@@ -1449,7 +1439,7 @@ test "a merge never goes into a label that's corrected between its check and its
       () => hold_merge_at(:deleting_spare),
       () => {
         wait(500ms)
-        merge_with(admin(), 2, 1, `"spelling": "haus"`)
+        merge(admin(), 2, 1, `"spelling": "haus"`)
       },
       () => {
         wait(1s)
@@ -1563,8 +1553,8 @@ test "knowing one sense of a spelling doesn't explain the other" {
     expect admin().delete("/senses/{add_sense("pik")}").status() == 204  // The ids have a gap.
     (wharf, wool) = (add_sense("bris"), add_sense("wul"))
     mark_known(ship)
-    _ = put_definition(admin(), wharf, [ship], "sip")
-    _ = put_definition(admin(), wool, [sheep], "sip")
+    define(wharf, [ship], ["sip"])
+    define(wool, [sheep], ["sip"])
     expect all_steps() == [0, none, 1, none]
   })
 }
@@ -1607,7 +1597,7 @@ test "a circle is reported until a picture breaks it" {
 test "a sense that's defined with another of its spelling isn't circular" {
   with_server(() => {
     (to_fish, fish) = (add_sense("pis", "kisim pis"), add_sense("pis", "abus"))
-    _ = put_definition(admin(), to_fish, [fish], "pis")
+    define(to_fish, [fish], ["pis"])
     expect admin().get("/circles").int_at("circles.size") == 0
   })
 }
@@ -1666,11 +1656,11 @@ fn add_three_groups() -> List<Int> {
   ids
 }
 
-// Returns the suggested spellings in alphabetical order, and each `unlocks` in the list's order.
+// Returns the suggested spellings, and each one's `unlocks`.
 fn pictures_in(reply: Reply) -> (Text, List<Int>) {
   paths = List.filled_by(reply.int_at("pictures.size"), at => "pictures.{at}")
   spellings = paths.map(path => reply.text_at("{path}.sense.spelling"))
-  (spellings.sorted().join(" "), paths.map(path => reply.int_at("{path}.unlocks")))
+  (spellings.join(" "), paths.map(path => reply.int_at("{path}.unlocks")))
 }
 
 test "a short list has the words that unlock most together, of those that fit and can be drawn" {
@@ -1785,8 +1775,8 @@ test "a mark from a later year counts for nothing, and a picture counts in every
     define(fire, [hot, smoke])
     define(smoke, [fire])
     define(ash, [smoke])
-    mark_from_year(hot, 1)
-    mark_from_year(smoke, 3)
+    mark_known(hot, from_year: 1)
+    mark_known(smoke, from_year: 3)
 
     expect spellings_at("/reading-list?year=2") == "hat"
     for path in ["/circles", "/senses/{ash}/understanding"] {
@@ -1810,7 +1800,7 @@ test "a mark from a later year counts for nothing, and a picture counts in every
 
 test "without a year, even a mark from the last one counts" {
   with_server(() => {
-    mark_from_year(add_sense("gavman"), 8)
+    mark_known(add_sense("gavman"), from_year: 8)
     expect spellings_at("/reading-list") == "gavman" and spellings_at("/reading-list?year=7") == ""
     define(1, [1])
     expect admin().get("/circles").int_at("circles.size") == 0
@@ -1875,7 +1865,7 @@ test "a chain shows the hardest word of each definition, with or without a limit
 test "a mark shortens the way to other senses, from its own year on" {
   with_server(() => {
     ids = add_weather()
-    mark_from_year(ids["win"], 4)
+    mark_known(ids["win"], from_year: 4)
     kanu = "/senses/{ids["kanu"]}"
     expect spellings_at("/reading-list?year=4&max_steps=2") == "wara win ren sel klaut kanu"
     expect spellings_at("{kanu}/reading-list?year=4&max_steps=2") == "wara win ren sel kanu"
@@ -1960,22 +1950,17 @@ test "a list has no picture whose only use is to unlock a sense that's drawn any
   })
 }
 
-// Each suggested spelling with its `unlocks`, in the list's order.
-fn list_in(reply: Reply) -> List<(Text, Int)> {
-  List.filled_by(reply.int_at("pictures.size"), at => {
-    (reply.text_at("pictures.{at}.sense.spelling"), reply.int_at("pictures.{at}.unlocks"))
-  })
-}
-
 test "a list has 10 pictures unless it's asked for up to 50, and a tie goes to the earlier sense" {
   with_server(() => {
     for n in 1..=12 { _ = add_defined([("w{n}", ""), ("u{n}", "w{n}")]) }
-    every_picture = List.filled_by(12, at => ("w{at + 1}", 1))
+    first_ten = "w1 w2 w3 w4 w5 w6 w7 w8 w9 w10"
     for path in ["/picture-suggestions?", "/picture-suggestions?max_steps=1&"] {
       ten = admin().get(path)
-      expect list_in(ten) == every_picture[..10] and counts_in(ten) == [24, 4, 0, 0]
+      expect pictures_in(ten) == (first_ten, List.filled(10, 1))
+      expect counts_in(ten) == [24, 4, 0, 0]
       twelve = admin().get("{path}limit=50")
-      expect list_in(twelve) == every_picture and counts_in(twelve) == [24, 0, 0, 0]
+      expect pictures_in(twelve) == ("{first_ten} w11 w12", List.filled(12, 1))
+      expect counts_in(twelve) == [24, 0, 0, 0]
       expect admin().get("{path}limit=51").status() == 400
     }
   })
@@ -1989,7 +1974,7 @@ test "where no list is found that meets every rule, a picture may help no other 
     }
 
     reply = admin().get("/picture-suggestions?max_steps=1")
-    expect list_in(reply) == [("a", 0), ("f", 0), ("d", 1), ("e", 1)]
+    expect pictures_in(reply) == ("a f d e", [0, 0, 1, 1])
     expect counts_in(reply) == [7, 0, 0, 1]
   })
 }
@@ -2033,7 +2018,7 @@ fn expect_unknown_name(reply: Reply, name: Str) {
 test "a misspelt query gets no report, and marks nothing" {
   with_server(() => {
     (house, government) = (add_sense("haus"), add_sense("gavman"))
-    mark_from_year(house, 5)
+    mark_known(house, from_year: 5)
     expect spellings_at("/reading-list?year=1") == ""
     for (query, name) in [
       ("Year=1", "Year"),
@@ -2053,7 +2038,7 @@ test "a misspelt query gets no report, and marks nothing" {
 test "a route takes the names that it reads, and not those of another" {
   with_server(() => {
     (house, government) = (add_sense("haus"), add_sense("gavman"))
-    mark_from_year(house, 5)
+    mark_known(house, from_year: 5)
     expect_unknown_name(admin().get("/senses?speling=haus"), "speling")
     expect_unknown_name(admin().get("/picture-suggestions?skip[]=1"), "skip[]")
     expect_unknown_name(admin().get("/reading-list?limit=1"), "limit")
@@ -2163,7 +2148,7 @@ test "a report is for the class that was asked for, however that's typed, or els
   set_time_limit(5m)
   with_server(() => {
     ids = add_weather()
-    mark_from_year(ids["win"], 4)
+    mark_known(ids["win"], from_year: 4)
     for (name, other) in [("year", "max_steps"), ("max_steps", "year")] {
       typed = misspelt(name, slip, at % name.size)
       for path in report_paths {
@@ -2254,7 +2239,7 @@ fn Model.act(edit self, action: Action) {
       edit sense = @senses[place % @senses.size]
       _ = sense.marks.add(:known)
       sense.from_year = year
-      mark_from_year(sense.id, year)
+      mark_known(sense.id, from_year: year)
     }
   }
 }
@@ -2509,7 +2494,7 @@ test "merging all of a dictionary's senses, a pair at a time, agrees with a plai
 fn set_up_people(name: Str) -> Customer {
   (reviewer, contributor) = (add_person(name, :reviewer), add_person("{name} jr", :contributor))
   id = post_sense(contributor, name).int_at("id")
-  word = put_definition(contributor, id, [none, none, none, id], name).int_at("words.0.id")
+  word = put_definition(contributor, id, [none, none, none, id], [name]).int_at("words.0.id")
   _ = link(contributor, word, id)
   expect merge(contributor, post_sense(contributor, name, "spare").int_at("id"), id).status() == 200
   for mark in Mark.all {
