@@ -20,6 +20,28 @@ with Keys, KeyChecks =
 
 fn with_server(scene: fn()) { test_db.run(main, database.Migrations.steps, scene) }
 
+// Each case's name is its `code`.
+table Refusal           | status: Int {
+  no_such_sense         | 400
+  unknown_name          | 400
+  needs_reviewer        | 403
+  definition_uses_spare | 409
+  in_use                | 409
+  label_changed         | 409
+  label_taken           | 409
+  stuck                 | 409
+  too_deep              | 409
+}
+
+fn expect_refusal(reply: Reply, refusal: Refusal, field: Str? = none) {
+  expect reply.status() == refusal.status and reply.text_at("code") == refusal.name
+  if field is some(name) {
+    expect reply.text_at("field") == name
+  } else {
+    expect not reply.contains(`"field":`)
+  }
+}
+
 // ## Accounts
 
 fn with_token(name: Str, token: Str) -> TestClient {
@@ -192,7 +214,7 @@ fn add_sense(spelling: Str, hint: Str = "") -> Int {
 test "senses that share a spelling need different hints" {
   with_server(() => {
     expect add_sense("sip", "i go long solwara") != add_sense("sip", "i gat gras")
-    expect post_sense(admin(), " SIP", "I gat  gras").text_at("code") == "label_taken"
+    expect_refusal(post_sense(admin(), " SIP", "I gat  gras"), :label_taken)
   })
 }
 
@@ -249,7 +271,7 @@ test "a phone's apostrophe and a laptop's are one letter, which is shown as it w
       expect found_by(typed) == [Listed { id, spelling: "ma'a", hint: "", is_known: false }]
     }
 
-    expect post_sense(admin(), "ma‘a").text_at("code") == "label_taken"
+    expect_refusal(post_sense(admin(), "ma‘a"), :label_taken)
     expect post_sense(admin(), "maa").status() == 201
     expect post_sense(admin(), "maꞌa", "ya'i").text_at("spelling") == "maꞌa"
     expect post_sense(admin(), "ma'a", "ya’i").status() == 409
@@ -418,7 +440,7 @@ test "when a correction and another write want the same label at once, only one 
     // code.
     has_lost_to_new = replies[1].status() == 201
     if not (has_lost_to_new and refused.body == `{"error":"it already exists"}`) {
-      expect refused.text_at("code") == "label_taken"
+      expect_refusal(refused, :label_taken)
     }
   })
 }
@@ -473,7 +495,7 @@ test "a definition that's refused leaves the last one as it was" {
   with_server(() => {
     (pen, pig) = (add_sense("banis"), add_sense("pik"))
     define(pen, List.filled(100, some(pig)))
-    expect put_definition(admin(), pen, [pig, 99]).text_at("code") == "no_such_sense"
+    expect_refusal(put_definition(admin(), pen, [pig, 99]), :no_such_sense)
     expect put_definition(admin(), pen, [pig], [" "]).status() == 400
     expect put_definition(admin(), pen, List.filled(101, some(pen))).status() == 400
     expect put_definition(admin(), 99, [pig]).status() == 404
@@ -502,7 +524,7 @@ test "a contributor finds a word that isn't linked, and links it" {
     expect waiting.int_at("items.size") == 1 and waiting.int_at("items.0.entry_id") == pen
 
     word = waiting.int_at("items.0.id")
-    expect link(ann, word, 99).text_at("code") == "no_such_sense"
+    expect_refusal(link(ann, word, 99), :no_such_sense)
     expect link(ann, word, pig).status() == 204 and links_of(pen) == [pen, pig]
     expect ann.get("/unlinked-words").int_at("items.size") == 0
     expect ann.delete("/words/{word}/link").status() == 204 and links_of(pen) == [pen, none]
@@ -570,8 +592,7 @@ test "a sense isn't marked as known if its label has changed since the reviewer 
     sense = "/senses/{add_sense("wara")}"
     expect ann.put(sense, label("gavman")).status() == 204
 
-    refused = ruth.put("{sense}/known", `{"spelling": "wara"}`)
-    expect refused.status() == 409 and refused.text_at("code") == "label_changed"
+    expect_refusal(ruth.put("{sense}/known", `{"spelling": "wara"}`), :label_changed)
     expect ruth.put("{sense}/known", `{"hint": "x"}`).status() == 400
     expect ann.put("{sense}/known", `{"spelling": " GAVMAN"}`).status() == 403
     expect all_statuses() == "stuck"
@@ -586,8 +607,10 @@ test "a sense isn't marked as known if its label has changed since the reviewer 
 test "a picture that names a label only lands on a sense with that spelling and hint" {
   with_server(() => {
     (ruth, sense) = (add_person("ruth", :reviewer), "/senses/{add_sense("pik", "long bus")}")
-    refused = ruth.put("{sense}/picture", `{"picture": "page 4", "spelling": "pik"}`)
-    expect refused.status() == 409 and refused.text_at("code") == "label_changed"
+    expect_refusal(
+      ruth.put("{sense}/picture", `{"picture": "page 4", "spelling": "pik"}`),
+      :label_changed,
+    )
     expect ruth.get(sense).json_at("picture") == "null"
 
     right = `{"picture": "page 4", "spelling": "pik", "hint": "Long bus"}`
@@ -742,8 +765,7 @@ test "a mark keeps its year until a reviewer gives another, or takes the mark of
       expect ruth.put(mark, body).status() == 204 and year_shown(id) == "4"
     }
 
-    refused = ruth.put(mark, `{"from_year": 2, "spelling": "wara"}`)
-    expect refused.status() == 409 and refused.text_at("code") == "label_changed"
+    expect_refusal(ruth.put(mark, `{"from_year": 2, "spelling": "wara"}`), :label_changed)
     for year in ["0", "9", "null", "2.5", `"2"`, "true"] {
       expect ruth.put(mark, "\{\"from_year\": {year}}").status() == 400
     }
@@ -797,14 +819,14 @@ test "a contributor corrects a label, until others rely on the sense" {
     (pen, pig, dog, sun) = (add_sense("banis"), add_sense("pk"), add_sense("dok"), add_sense("san"))
     expect ann.put("/senses/{pig}", label("pik")).status() == 204
     expect ann.put("/senses/{pig}", label("Pik")).status() == 204
-    expect ann.put("/senses/{pig}", label("dok")).text_at("code") == "label_taken"
+    expect_refusal(ann.put("/senses/{pig}", label("dok")), :label_taken)
     expect ann.get("/senses?spelling=pik").text_at("items.0.spelling") == "Pik"
 
     define(pen, [pig])
     mark_known(dog)
     illustrate(sun)
     for id in [pig, dog, sun] {
-      expect ann.put("/senses/{id}", label("gavman")).text_at("code") == "needs_reviewer"
+      expect_refusal(ann.put("/senses/{id}", label("gavman")), :needs_reviewer)
       expect ruth.put("/senses/{id}", label("sip", "{id}")).status() == 204
     }
 
@@ -818,9 +840,9 @@ test "a correction replaces a label whole, and a mark goes by the new one but a 
     (sheep, ship) = ("/senses/{add_sense("sip", "gras")}", "/senses/{add_sense("sip", "solwara")}")
     expect ann.put(sheep, `{"spelling": "Sip"}`).status() == 204
     expect ann.get(sheep).text_at("hint") == ""
-    expect_conflict(admin().put(ship, `{"spelling": "sip"}`), "label_taken")
+    expect_refusal(admin().put(ship, `{"spelling": "sip"}`), :label_taken)
 
-    expect_conflict(admin().put("{sheep}/known", label("sip", "gras")), "label_changed")
+    expect_refusal(admin().put("{sheep}/known", label("sip", "gras")), :label_changed)
     expect admin().put("{sheep}/known", label("sip", " ")).status() == 204
     expect admin().call("DELETE", "{sheep}/known", `{"spelling": "dok"}`).status() == 204
     expect admin().get(sheep).json_at("is_known") == "false"
@@ -830,7 +852,7 @@ test "a correction replaces a label whole, and a mark goes by the new one but a 
 test "a label that's refused as taken still uses up an id" {
   with_server(() => {
     expect add_sense("pik") == 1
-    expect_conflict(post_sense(admin(), "pik"), "label_taken")
+    expect_refusal(post_sense(admin(), "pik"), :label_taken)
     expect add_sense("dok") == 3
   })
 }
@@ -838,7 +860,7 @@ test "a label that's refused as taken still uses up an id" {
 test "each of the saved senses that share a label can only be corrected to a free one" {
   test_db.run(main, steps_before_one_apostrophe(), inserts: [saved_senses], () => {
     for id in 1..=3 {
-      expect_conflict(admin().put("/senses/{id}", label("Ma'a", "yai")), "label_taken")
+      expect_refusal(admin().put("/senses/{id}", label("Ma'a", "yai")), :label_taken)
     }
   })
 }
@@ -847,13 +869,13 @@ test "a sense can be deleted once no other definition uses it" {
   with_server(() => {
     (ann, pen, pig) = (add_person("ann", :contributor), add_sense("banis"), add_sense("pik"))
     define(pen, [pig, pen])
-    expect admin().delete("/senses/{pig}").text_at("code") == "in_use"
+    expect_refusal(admin().delete("/senses/{pig}"), :in_use)
     uses = ann.get("/senses/{pig}/uses")
     expect uses.int_at("items.size") == 1 and uses.int_at("items.0.entry_id") == pen
     expect ann.delete("/senses/{pen}").status() == 204
 
     mark_known(pig)
-    expect ann.delete("/senses/{pig}").text_at("code") == "needs_reviewer"
+    expect_refusal(ann.delete("/senses/{pig}"), :needs_reviewer)
     expect admin().delete("/senses/{pig}").status() == 204
     expect ann.get("/senses").int_at("items.size") == 0
   })
@@ -948,10 +970,6 @@ test "a kept sense keeps its own definition, and the spare's goes" {
   })
 }
 
-fn expect_conflict(reply: Reply, code: Str) {
-  expect reply.status() == 409 and reply.text_at("code") == code
-}
-
 test "a merge is refused if it would throw away the definition that the kept sense relies on" {
   keeps_ren = each(true, false)
   with_server(() => {
@@ -964,7 +982,7 @@ test "a merge is refused if it would throw away the definition that the kept sen
 
     for person in [ann, ruth] {
       refused = merge(person, rein, ren)
-      expect_conflict(refused, "definition_uses_spare")
+      expect_refusal(refused, :definition_uses_spare)
       expect refused.contains("Remove one of the two definitions first.")
       expect spellings_at("/reading-list") == "wara rein ren haus"
     }
@@ -988,11 +1006,11 @@ test "a merge makes a circle if the kept sense used a spare that has no definiti
     (ren, rein) = (add_sense("ren"), add_sense("rein"))
     define(ren, [see, rein])
     define(rein, [water])
-    expect_conflict(merge(admin(), rein, ren), "definition_uses_spare")
+    expect_refusal(merge(admin(), rein, ren), :definition_uses_spare)
 
     define(rein, [ren])
-    expect_conflict(merge(admin(), rein, ren), "definition_uses_spare")
-    expect_conflict(merge(admin(), ren, rein), "definition_uses_spare")
+    expect_refusal(merge(admin(), rein, ren), :definition_uses_spare)
+    expect_refusal(merge(admin(), ren, rein), :definition_uses_spare)
 
     define(rein, [])
     expect merge(admin(), rein, ren).status() == 200 and links_of(ren) == [see, ren]
@@ -1007,7 +1025,7 @@ test "a merge can make a circle that only the classes before the kept sense's ye
     define(ren, [rein])
     define(rein, [water])
     mark_known(ren, from_year: 3)
-    expect_conflict(merge(ann, rein, ren), "definition_uses_spare")
+    expect_refusal(merge(ann, rein, ren), :definition_uses_spare)
 
     define(ren, [])
     define(rein, [ren])
@@ -1058,8 +1076,7 @@ test "a contributor can't move a mark or remove one by a merge" {
     if is_kept_marked { expect put_mark(kept, mark, "gavman", none) == 204 }
     before = saved_rows()
 
-    refused = merge(ann, spare, kept)
-    expect refused.status() == 403 and refused.text_at("code") == "needs_reviewer"
+    expect_refusal(merge(ann, spare, kept), :needs_reviewer)
     expect merge(ann, spare, spare).status() == 400 and merge(ann, spare, 99).status() == 400
     expect saved_rows() == before
   })
@@ -1073,7 +1090,7 @@ test "a merge is refused if the kept sense's label has changed since the reviewe
     expect ann.put("/senses/{kept}", label("palamen")).status() == 204
 
     for seen in [`"spelling": "gavman"`, `"spelling": "palamen", "hint": "x"`] {
-      expect_conflict(merge(ruth, spare, kept, seen), "label_changed")
+      expect_refusal(merge(ruth, spare, kept, seen), :label_changed)
       expect merge(ann, spare, kept, seen).status() == 403
     }
 
@@ -1094,7 +1111,7 @@ test "a contributor may name the label of a kept sense that's marked" {
   with_server(() => {
     (ann, kept, spare) = (add_person("ann", :contributor), add_sense("haus"), add_sense("aus"))
     mark_known(kept)
-    expect_conflict(merge(ann, spare, kept, `"spelling": "aus"`), "label_changed")
+    expect_refusal(merge(ann, spare, kept, `"spelling": "aus"`), :label_changed)
     expect merge(ann, spare, kept, `"spelling": "haus"`).status() == 200
   })
 }
@@ -1112,10 +1129,10 @@ test "a merge that's wrong in several ways gets the first of its refusals" {
 
     expect merge(ann, 99, 99, wrong).status() == 404
     expect merge(ann, rein, rein, wrong).status() == 400
-    expect merge(ann, rein, 99, wrong).text_at("code") == "no_such_sense"
-    expect merge(ann, rein, ren, wrong).text_at("code") == "needs_reviewer"
-    expect_conflict(merge(ruth, rein, ren, wrong), "label_changed")
-    expect_conflict(merge(ruth, rein, ren, `"spelling": "ren"`), "definition_uses_spare")
+    expect_refusal(merge(ann, rein, 99, wrong), :no_such_sense)
+    expect_refusal(merge(ann, rein, ren, wrong), :needs_reviewer)
+    expect_refusal(merge(ruth, rein, ren, wrong), :label_changed)
+    expect_refusal(merge(ruth, rein, ren, `"spelling": "ren"`), :definition_uses_spare)
   })
 }
 
@@ -1193,8 +1210,7 @@ test "a merge that's refused changes nothing" {
     }
 
     for missing in [99, 0, -1, Int.max_value()] {
-      refused = merge(ann, spare, missing)
-      expect refused.status() == 400 and refused.text_at("code") == "no_such_sense"
+      expect_refusal(merge(ann, spare, missing), :no_such_sense)
       for kept in [house, missing, 98] { expect merge(ann, missing, kept).status() == 404 }
     }
 
@@ -1573,7 +1589,7 @@ test "a reading list has each entry after those that it needs" {
 
     expect ids_at("/reading-list", "senses") == [wood, pig, fence, pen]
     expect ids_at("/senses/{fence}/reading-list", "senses") == [wood, fence]
-    expect admin().get("/senses/{law}/reading-list").text_at("code") == "stuck"
+    expect_refusal(admin().get("/senses/{law}/reading-list"), :stuck)
     expect admin().get("/senses/99/reading-list").status() == 404
   })
 }
@@ -1763,11 +1779,6 @@ fn spellings_at(path: Str, field: Str = "senses") -> Text {
   senses_at(path, field).map(sense => sense.spelling).join(" ")
 }
 
-fn refusal_at(path: Str) -> (Int, Text) {
-  reply = admin().get(path)
-  (reply.status(), reply.text_at("code"))
-}
-
 test "a mark from a later year counts for nothing, and a picture counts in every year" {
   with_server(() => {
     (fire, smoke) = (add_sense("paia"), add_sense("smok"))
@@ -1783,7 +1794,7 @@ test "a mark from a later year counts for nothing, and a picture counts in every
       expect spellings_at("{path}?year=2", "circles.0.senses") == "paia smok"
     }
 
-    expect refusal_at("/senses/{ash}/reading-list?year=2") == (409, "stuck")
+    expect_refusal(admin().get("/senses/{ash}/reading-list?year=2"), :stuck)
     for query in ["?year=3", ""] {
       expect admin().get("/circles{query}").int_at("circles.size") == 0
       expect spellings_at("/reading-list{query}") == "smok hat paia sit"
@@ -1846,8 +1857,8 @@ test "a sense that takes more steps than the limit is too deep, and isn't stuck"
     expect admin().get("/understanding").int_at("too_deep") == 0
 
     expect spellings_at("/reading-list?max_steps=3") == "wara ren klaut win"
-    expect refusal_at("/senses/{ids["kanu"]}/reading-list?max_steps=3") == (409, "too_deep")
-    expect refusal_at("/senses/{ids["tudak"]}/reading-list?max_steps=3") == (409, "stuck")
+    expect_refusal(admin().get("/senses/{ids["kanu"]}/reading-list?max_steps=3"), :too_deep)
+    expect_refusal(admin().get("/senses/{ids["tudak"]}/reading-list?max_steps=3"), :stuck)
   })
 }
 
@@ -2010,11 +2021,6 @@ test "every report refuses a year or a limit on steps that isn't a whole number 
 
 // ## Names in a query
 
-fn expect_unknown_name(reply: Reply, name: Str) {
-  expect reply.status() == 400
-  expect reply.text_at("code") == "unknown_name" and reply.text_at("field") == name
-}
-
 test "a misspelt query gets no report, and marks nothing" {
   with_server(() => {
     (house, government) = (add_sense("haus"), add_sense("gavman"))
@@ -2026,11 +2032,15 @@ test "a misspelt query gets no report, and marks nothing" {
       ("from_year=1", "from_year"),
       ("year=1&max-steps=2", "max-steps"),
     ] {
-      expect_unknown_name(admin().get("/reading-list?{query}"), name)
+      expect_refusal(admin().get("/reading-list?{query}"), :unknown_name, field: name)
       expect anonymous().get("/reading-list?{query}").status() == 401
     }
 
-    expect_unknown_name(admin().put("/senses/{government}/known?from_year=5", ""), "from_year")
+    expect_refusal(
+      admin().put("/senses/{government}/known?from_year=5", ""),
+      :unknown_name,
+      field: "from_year",
+    )
     expect year_shown(government) == "null"
   })
 }
@@ -2039,11 +2049,15 @@ test "a route takes the names that it reads, and not those of another" {
   with_server(() => {
     (house, government) = (add_sense("haus"), add_sense("gavman"))
     mark_known(house, from_year: 5)
-    expect_unknown_name(admin().get("/senses?speling=haus"), "speling")
-    expect_unknown_name(admin().get("/picture-suggestions?skip[]=1"), "skip[]")
-    expect_unknown_name(admin().get("/reading-list?limit=1"), "limit")
-    expect_unknown_name(admin().get("/circles?yaer=1"), "yaer")
-    expect_unknown_name(admin().delete("/senses/{government}?spelling=gavman"), "spelling")
+    expect_refusal(admin().get("/senses?speling=haus"), :unknown_name, field: "speling")
+    expect_refusal(admin().get("/picture-suggestions?skip[]=1"), :unknown_name, field: "skip[]")
+    expect_refusal(admin().get("/reading-list?limit=1"), :unknown_name, field: "limit")
+    expect_refusal(admin().get("/circles?yaer=1"), :unknown_name, field: "yaer")
+    expect_refusal(
+      admin().delete("/senses/{government}?spelling=gavman"),
+      :unknown_name,
+      field: "spelling",
+    )
     expect found_by("gavman").size == 1
 
     for path in ["/senses?spelling=haus&limit=1", "/circles?max_steps=x", "/healthz?x=1"] {
@@ -2062,12 +2076,10 @@ test "an unknown name is refused after the route and the role, and before anythi
     expect admin().get("/nowhere?x=1").status() == 404
     expect admin().delete("/reading-list?x=1").status() == 405
     expect ann.put("/senses/{house}/known?x=1", "").status() == 403
-    expect_unknown_name(admin().get("/senses/99?x=1"), "x")
-    expect_unknown_name(admin().get("/reading-list?year=0&b=1&a=1"), "b")
+    expect_refusal(admin().get("/senses/99?x=1"), :unknown_name, field: "x")
+    expect_refusal(admin().get("/reading-list?year=0&b=1&a=1"), :unknown_name, field: "b")
 
-    nameless = admin().get("/reading-list?=1")
-    expect nameless.status() == 400 and nameless.text_at("code") == "unknown_name"
-    expect not nameless.contains(`"field"`)
+    expect_refusal(admin().get("/reading-list?=1"), :unknown_name, field: none)
     repeated = admin().get("/reading-list?year=1&year=6")
     expect repeated.status() == 400 and repeated.text_at("field") == "year"
   })
@@ -2157,7 +2169,7 @@ test "a report is for the class that was asked for, however that's typed, or els
           expect reply.status() == 200
           expect reply.body == admin().get("{path}?year=1&max_steps=1").body
         } else {
-          expect_unknown_name(reply, typed)
+          expect_refusal(reply, :unknown_name, field: typed)
         }
       }
     }
@@ -2253,7 +2265,7 @@ fn Model.merge(edit self, spare_at: Int, kept_at: Int) {
   }
 
   if not spare.links.is_empty() and @senses[kept_at].links.has(spare.id) {
-    expect_conflict(reply, "definition_uses_spare")
+    expect_refusal(reply, :definition_uses_spare)
     for sense in @senses { expect links_of(sense.id) == sense.links }
 
     // Do as the message says.
@@ -2389,8 +2401,7 @@ fn Model.expect_reports_on(self, goal: Size) {
 
   list = @report("/senses/{@senses[goal].id}/reading-list")
   if not @is_in_reach(steps[goal]) {
-    expect list.status() == 409
-    expect list.text_at("code") == if steps[goal] is none { "stuck" } else { "too_deep" }
+    expect_refusal(list, if steps[goal] is none { :stuck } else { :too_deep })
   } else {
     needed = @places().filter(at => at == goal or opened.any(user => definitions[user].has(at)))
     expect senses_in(list, "senses") == @shown(needed.sorted_by(at => steps[at] else 0))
