@@ -791,21 +791,28 @@ test "a mark with no year doesn't undo the year that another reviewer gives at t
   })
 }
 
-// The migrations from before marks had years.
-fn steps_before_years() -> [db.Step] { database.Migrations.steps[..7] }
+// The rows of `weather`, as they were saved before marks had years.
+fn weather_before_years() -> List<Sql> {
+  var inserts = List<Sql>()
+  for (spelling, words) in weather {
+    inserts.push("""
+      insert into sense (spelling, spelling_key, hint, hint_key, is_known)
+      values ({spelling}, {spelling}, '', '', {spelling == "wara"})
+      """)
+    for position, word in words.words().list() {
+      inserts.push("""
+        insert into word (entry_id, position, text, sense_id)
+        select entry.id, {position}, used.spelling, used.id from sense entry, sense used
+        where entry.spelling = {spelling} and used.spelling = {word}
+        """)
+    }
+  }
 
-// Wara is known, and each sense after it takes one more step, apart from tudak, which is stuck.
-const saved_weather: Sql = """
-  insert into sense (spelling, spelling_key, hint, hint_key, is_known)
-  select word, word, '', '', word = 'wara'
-  from unnest(array['wara', 'ren', 'klaut', 'win', 'sel', 'kanu', 'tudak']) word;
-  insert into word (entry_id, position, text, sense_id) values
-    (2, 0, 'wara', 1), (3, 0, 'ren', 2), (4, 0, 'klaut', 3), (4, 1, 'wara', 1), (5, 0, 'win', 4),
-    (6, 0, 'sel', 5), (6, 1, 'ren', 2)
-  """
+  inserts
+}
 
 test "a mark that was saved before there were years is from year 1" {
-  test_db.run(main, steps_before_years(), inserts: [saved_weather], () => {
+  test_db.run(main, database.Migrations.steps[..7], inserts: weather_before_years(), () => {
     expect year_shown(1) == "1" and year_shown(2) == "null"
     expect spellings_at("/reading-list?year=1") == "wara ren klaut win sel kanu"
   })
@@ -1237,11 +1244,19 @@ test "a merge moves more uses than fit on a page" {
   })
 }
 
-// Adds haus, aus, ples and taun, with the ids 1 to 4. The words of ples have the ids 2 and 3.
+// The ids of the village's senses, and of the words in their definitions.
+const haus = 1
+const aus = 2
+const ples = 3
+const taun = 4
+const aus_in_ples = 2
+const taun_in_ples = 3
+const unlinked_in_haus = 5  // Only one rival starts with this.
+
 fn add_village() {
-  _ = add_defined([("haus", ""), ("aus", ""), ("ples", ""), ("taun", "")])
-  define(2, [4])
-  define(3, [2, 4])
+  ids = add_defined([("haus", ""), ("aus", "taun"), ("ples", "aus taun"), ("taun", "")])
+  expect ids.values() == [haus, aus, ples, taun]
+  expect words_of(ples).map(word => word.id) == [aus_in_ples, taun_in_ples]
 }
 
 // Each sense, with a * if it's marked, and the senses that its words are linked to.
@@ -1284,35 +1299,38 @@ type Rival =
 fn Rival.set_up(self) {
   add_village()
   match self {
-    :link_kept_to_spare => define(1, [4, none])
-    :define_used_spare => {
-      define(1, [2])
-      define(2, [])
+    :link_kept_to_spare => {
+      define(haus, [taun, none])
+      expect words_of(haus)[1].id == unlinked_in_haus
     }
-    :merge_used_into_spare => define(1, [3])
+    :define_used_spare => {
+      define(haus, [aus])
+      define(aus, [])
+    }
+    :merge_used_into_spare => define(haus, [ples])
     else => {}
   }
 }
 
 fn Rival.send(self) -> Reply {
   match self {
-    :link_to_spare => link(admin(), 3, 2)
-    :link_away => link(admin(), 2, 4)
-    :unlink => admin().delete("/words/2/link")
-    :use_spare => put_definition(admin(), 4, [2])
-    :define_kept => put_definition(admin(), 1, [3])
-    :define_spare => put_definition(admin(), 2, [3])
-    :mark_spare => admin().put("/senses/2/known", "")
-    :delete_kept => admin().delete("/senses/1")
-    :merge_back => merge(admin(), 1, 2)
-    :merge_spare_elsewhere => merge(admin(), 2, 4)
-    :merge_kept_away => merge(admin(), 1, 4)
-    :merge_into_spare => merge(admin(), 4, 2)
-    :define_kept_with_spare => put_definition(admin(), 1, [2])
-    :link_kept_to_spare => link(admin(), 5, 2)
-    :define_used_spare => put_definition(admin(), 2, [4])
-    :merge_user_into_kept => merge(admin(), 3, 1)
-    :merge_used_into_spare => merge(admin(), 3, 2)
+    :link_to_spare => link(admin(), taun_in_ples, aus)
+    :link_away => link(admin(), aus_in_ples, taun)
+    :unlink => admin().delete("/words/{aus_in_ples}/link")
+    :use_spare => put_definition(admin(), taun, [aus])
+    :define_kept => put_definition(admin(), haus, [ples])
+    :define_spare => put_definition(admin(), aus, [ples])
+    :mark_spare => admin().put("/senses/{aus}/known", "")
+    :delete_kept => admin().delete("/senses/{haus}")
+    :merge_back => merge(admin(), haus, aus)
+    :merge_spare_elsewhere => merge(admin(), aus, taun)
+    :merge_kept_away => merge(admin(), haus, taun)
+    :merge_into_spare => merge(admin(), taun, aus)
+    :define_kept_with_spare => put_definition(admin(), haus, [aus])
+    :link_kept_to_spare => link(admin(), unlinked_in_haus, aus)
+    :define_used_spare => put_definition(admin(), aus, [taun])
+    :merge_user_into_kept => merge(admin(), ples, haus)
+    :merge_used_into_spare => merge(admin(), ples, aus)
   }
 }
 
@@ -1362,7 +1380,7 @@ test "a merge and another write end as if one had come first, in whatever order 
     ann = add_person("ann", :contributor)
     rival.set_up()
     statuses = simulate(only: [], () => tasks.map_index(2, person => {
-      if person == 0 { merge(ann, 2, 1).status() } else { rival.send().status() }
+      if person == 0 { merge(ann, aus, haus).status() } else { rival.send().status() }
     }))
 
     expect_one_after_the_other(rival, statuses[0], statuses[1])
@@ -1374,8 +1392,8 @@ type MergeStage = moving_links | deleting_spare
 // Keeps a merge of aus from getting past this stage, for 1.5 s.
 fn hold_merge_at(stage: MergeStage) -> MonotonicTime {
   match stage {
-    :moving_links => hold_lock("select id from word where id = 2 for share", 1500ms)
-    :deleting_spare => hold_lock("select id from sense where id = 2 for key share", 1500ms)
+    :moving_links => hold_lock("select id from word where id = {aus_in_ples} for share", 1500ms)
+    :deleting_spare => hold_lock("select id from sense where id = {aus} for key share", 1500ms)
   }
 }
 
@@ -1397,7 +1415,7 @@ test "a write that comes in the middle of a merge ends as if it had come before 
       () => hold_merge_at(stage),
       () => {
         wait(500ms)
-        merge(ann, 2, 1).status()
+        merge(ann, aus, haus).status()
       },
       () => {
         wait(1s)
@@ -1413,21 +1431,21 @@ test "a write that comes in the middle of a merge ends as if it had come before 
 // What a merge gives to the kept sense. With nothing, it has no need to write to that sense at all.
 type Gift = nothing | mark | uses | definition
 
-// Adds haus and aus, with the ids 1 and 2.
+// Adds haus and aus, with the ids that they have in the village.
 fn add_spare_with(gift: Gift) {
-  _ = add_defined([("haus", ""), ("aus", "")])
+  expect (add_sense("haus"), add_sense("aus")) == (haus, aus)
   match gift {
     :nothing => {}
-    :mark => mark_known(2)
-    :uses => define(add_sense("ples"), [2])
-    :definition => define(2, [none])
+    :mark => mark_known(aus)
+    :uses => define(add_sense("ples"), [aus])
+    :definition => define(aus, [none])
   }
 }
 
 // Relabels haus, and returns whether aus was still there after that was saved.
 fn relabel_before_merge() -> Bool {
-  expect admin().put("/senses/1", label("palamen")).status() == 204
-  admin().get("/senses/2").status() == 200
+  expect admin().put("/senses/{haus}", label("palamen")).status() == 204
+  admin().get("/senses/{aus}").status() == 200
 }
 
 test "a merge never goes into a new label, in whatever order it and a correction run" {
@@ -1439,7 +1457,7 @@ test "a merge never goes into a new label, in whatever order it and a correction
       only: [],
       () => tasks.all(() => {
         wait(head_start)
-        merge(admin(), 2, 1, `"spelling": "haus"`)
+        merge(admin(), aus, haus, `"spelling": "haus"`)
       }, relabel_before_merge),
     )
 
@@ -1455,7 +1473,7 @@ test "a merge never goes into a label that's corrected between its check and its
       () => hold_merge_at(:deleting_spare),
       () => {
         wait(500ms)
-        merge(admin(), 2, 1, `"spelling": "haus"`)
+        merge(admin(), aus, haus, `"spelling": "haus"`)
       },
       () => {
         wait(1s)
@@ -1489,14 +1507,14 @@ test "whatever fails, a merge is saved whole or not at all, and a retry gets its
   set_time_limit(5m)
   with_server(() => {
     add_village()
-    mark_known(2)
+    mark_known(aus)
     ruth = add_person("ruth", :reviewer).with_header("idempotency-key", "k")
     (before, merged) = (outline(), "haus*(taun) ples(haus taun) taun()")
-    reply = simulate(() => merge(ruth, 2, 1))
+    reply = simulate(() => merge(ruth, aus, haus))
     after = outline()
     expect after == merged or (after == before and reply.end is not :status(200))
 
-    expect merge(ruth, 2, 1).text_at("spelling") == "haus" and outline() == merged
+    expect merge(ruth, aus, haus).text_at("spelling") == "haus" and outline() == merged
   })
 }
 
@@ -1741,22 +1759,12 @@ test "reports that are read while others write each show the dictionary as it on
 test "an account that asks for many slow reports leaves a turn for someone else" {
   with_server(() => {
     (ann, bo) = (add_person("ann", :contributor), add_person("bo", :contributor))
-    pig = add_sense("pik")
-    mark_known(pig)
-    paths = [
-      "/understanding",
-      "/senses/{pig}/understanding",
-      "/reading-list",
-      "/senses/{pig}/reading-list",
-      "/circles",
-      "/picture-suggestions",
-    ]
-
+    mark_known(add_sense("pik"))
     (_, anns, bos, begun) = tasks.all(
       () => hold_lock("lock table word", 5s),
       () => {
         wait(1s)
-        tasks.map(paths, path => ann.get(path).status())
+        tasks.map(report_paths, path => ann.get(path).status())
       },
       () => {
         wait(3s)
@@ -1821,26 +1829,27 @@ test "without a year, even a mark from the last one counts" {
 // Adds senses that are each defined with the spellings given, and returns their ids by spelling.
 fn add_defined(entries: [(Str, Str)]) -> Map<Text, Int> {
   var ids = Map<Text, Int>()
+  for (spelling, _) in entries { ids[spelling] = add_sense(spelling) }
   for (spelling, words) in entries {
-    ids[spelling] = add_sense(spelling)
     define(ids[spelling], words.words().map(word => some(ids[word])))
   }
 
   ids
 }
 
-// The same dictionary as `saved_weather`.
-fn add_weather() -> Map<Text, Int> {
-  ids = add_defined([
-    ("wara", ""),
-    ("ren", "wara"),
-    ("klaut", "ren"),
-    ("win", "klaut wara"),
-    ("sel", "win"),
-    ("kanu", "sel ren"),
-    ("tudak", ""),
-  ])
+// Wara is known, and each sense after it takes one more step, apart from tudak, which is stuck.
+const weather: [(Str, Str)] = [
+  ("wara", ""),
+  ("ren", "wara"),
+  ("klaut", "ren"),
+  ("win", "klaut wara"),
+  ("sel", "win"),
+  ("kanu", "sel ren"),
+  ("tudak", ""),
+]
 
+fn add_weather() -> Map<Text, Int> {
+  ids = add_defined(weather)
   mark_known(ids["wara"])
   ids
 }
@@ -1944,11 +1953,7 @@ test "two words that are in reach are drawn together, if they keep many others o
 
 test "a list has no picture whose only use is to unlock a sense that's drawn anyway" {
   with_server(() => {
-    ids = add_defined(["paia", "smok", "hat"].map(spelling => (spelling, "")))
-    for (sense, word) in [("paia", "hat"), ("hat", "smok"), ("smok", "paia")] {
-      define(ids[sense], [ids[word]])
-    }
-
+    ids = add_defined([("paia", "hat"), ("smok", "paia"), ("hat", "smok")])
     path = "/picture-suggestions?max_steps=1"
     expect admin().get(path).int_at("pictures.size") == 2
 
@@ -1979,10 +1984,15 @@ test "a list has 10 pictures unless it's asked for up to 50, and a tie goes to t
 
 test "where no list is found that meets every rule, a picture may help no other sense" {
   with_server(() => {
-    ids = add_defined("a b c d e f g".words().map(spelling => (spelling, "")))
-    for at, words in ["b", "d e", "d f", "g", "a g f", "a g", "b c"] {
-      define(at + 1, words.words().map(word => some(ids[word])))
-    }
+    _ = add_defined([
+      ("a", "b"),
+      ("b", "d e"),
+      ("c", "d f"),
+      ("d", "g"),
+      ("e", "a g f"),
+      ("f", "a g"),
+      ("g", "b c"),
+    ])
 
     reply = admin().get("/picture-suggestions?max_steps=1")
     expect pictures_in(reply) == ("a f d e", [0, 0, 1, 1])
@@ -1990,6 +2000,7 @@ test "where no list is found that meets every rule, a picture may help no other 
   })
 }
 
+// The two that are about one sense ask about the first that was added.
 const report_paths: List<Text> = [
   "/understanding",
   "/senses/1/understanding",
@@ -2000,7 +2011,8 @@ const report_paths: List<Text> = [
 ]
 
 test "every report refuses a year or a limit on steps that isn't a whole number in its range" {
-  test_db.run(main, steps_before_years(), inserts: [saved_weather], () => {
+  with_server(() => {
+    _ = add_weather()
     for path in report_paths {
       for year in ["1", "8"] { expect admin().get("{path}?year={year}").status() == 200 }
       for year in ["0", "9", "-1", "x", "1.5", ""] {
