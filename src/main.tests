@@ -1,60 +1,33 @@
-// These tests run the real server beside an empty database, on a simulated network and clock.
+// Runs the real server beside an empty database, on a simulated network and clock, for the tests in
+// scenes/.
 import json
-import keys { FakeKeys }
 import random
 import sql
 import tasks
 import server/access_test { Customer }
 import server/db { Schema }
-import server/scenarios { Reply, TestClient, anonymous, as_user, wait }
+import server/scenarios { Reply, anonymous, wait }
 import server/test_db
 import ./samples
-
-with scenarios
-
-const admin_token: Str = "the admin's token for tests"
-
-// The test database accepts any client, so its password is empty.
-with Keys, KeyChecks =
-  FakeKeys.with_keys([("DATABASE_URL", "".bytes), ("ADMIN_TOKEN", admin_token.bytes)])
-
-fn with_server(scene: fn()) { test_db.run(main, database.Migrations.steps, scene) }
-
-// Each case's name is its `code`.
-table Refusal           | status: Int {
-  no_such_sense         | 400
-  unknown_name          | 400
-  needs_reviewer        | 403
-  definition_uses_spare | 409
-  in_use                | 409
-  label_changed         | 409
-  label_taken           | 409
-  stuck                 | 409
-  too_deep              | 409
+import ./scenes/helpers {
+  Listed, Mark, Place, SavedWord, ShownSense, add_defined, add_person, add_sense, add_village,
+  add_weather, admin, all_statuses, all_steps, aus, aus_in_ples, counts_in, define, expect_refusal,
+  fake_keys, found_by, haus, hold_lock, ids_at, illustrate, label, link, links_of, mark_known,
+  merge, pictures_in, ples, post_sense, put_definition, put_mark, report_paths, saved_rows, search,
+  senses_at, senses_in, sketch, spellings_at, taun, taun_in_ples, waiting_for, waiting_for_rows,
+  weather, with_token, words_at, words_of, year_shown,
 }
 
-fn expect_refusal(reply: Reply, refusal: Refusal, field: Str? = none) {
-  expect reply.status() == refusal.status and reply.text_at("code") == refusal.name
-  if field is some(name) {
-    expect reply.text_at("field") == name
-  } else {
-    expect not reply.contains(`"field":`)
-  }
+with scenarios, Keys, KeyChecks = fake_keys()
+
+pub fn with_server(scene: fn()) { with_saved(database.Migrations.steps, [], scene) }
+
+// The database starts with just these migrations, and then these rows. The server runs the rest.
+pub fn with_saved(steps: [db.Step], inserts: [Sql], autostart: Bool = true, scene: fn()) {
+  test_db.run(main, steps, autostart, inserts: inserts, scene)
 }
 
 // ## Accounts
-
-fn with_token(name: Str, token: Str) -> TestClient {
-  as_user(name).with_header("authorization", "Bearer {token}")
-}
-
-fn admin() -> TestClient { with_token("admin", admin_token) }
-
-fn add_person(name: Str, role: Role) -> TestClient {
-  body = json.object().text("name", name).text("role", role.name).finish()
-  id = admin().post("/accounts", body).int_at("id")
-  with_token(name, admin().post("/accounts/{id}/token", "").text_at("token"))
-}
 
 test "only an admin hands out tokens, and a new token ends the last one" {
   with_server(() => {
@@ -151,29 +124,6 @@ test "an ended token leaves no new one behind, in whatever order the two request
   })
 }
 
-// Takes a lock on another connection to the database, and holds it this long. Returns the moment
-// that it began to let go.
-fn hold_lock(lock: sql.Statement, time: Duration) -> MonotonicTime {
-  var other = test_db.of_scene()
-  other.idle_transaction_timeout = none  // That goes by the real clock.
-  with db.Pool = db.new_pool(), db.Db = other {
-    db.transaction_no_retry(tx => {
-      _ = tx.execute_and_count(lock)
-      wait(time)
-      Clock.monotonic()
-    })
-  }
-}
-
-// How many connections are waiting to use this table.
-fn waiting_for(table_name: Str) -> Int {
-  test_db.rows("""
-    select pid from pg_locks
-    where relation = to_regclass({table_name}) and not granted
-      and database = (select oid from pg_database where datname = current_database())
-    """).size
-}
-
 test "a write that's held up in the database isn't saved after its token has ended" {
   (how, status) = each(("DELETE", 204), ("POST", 201))
   with_server(() => {
@@ -198,18 +148,6 @@ test "a write that's held up in the database isn't saved after its token has end
 }
 
 // ## Senses
-
-fn label(spelling: Str, hint: Str = "") -> Text {
-  json.object().text("spelling", spelling).text("hint", hint).finish()
-}
-
-fn post_sense(client: TestClient, spelling: Str, hint: Str = "") -> Reply {
-  client.post("/senses", label(spelling, hint))
-}
-
-fn add_sense(spelling: Str, hint: Str = "") -> Int {
-  post_sense(admin(), spelling, hint).int_at("id")
-}
 
 test "senses that share a spelling need different hints" {
   with_server(() => {
@@ -256,14 +194,6 @@ test "a control character can't make a second sense that looks the same, or a bl
   })
 }
 
-fn search(spelling: Str) -> Reply { admin().get("/senses?spelling={spelling.percent_encode()}") }
-
-data Listed is json.Json { id: Int, spelling: Text, hint: Text, is_known: Bool }
-
-fn found_by(spelling: Str) -> List<Listed> {
-  json.decode<List<Listed>>(search(spelling).json_at("items"))
-}
-
 test "a phone's apostrophe and a laptop's are one letter, which is shown as it was typed" {
   with_server(() => {
     id = add_sense("ma'a")
@@ -289,7 +219,7 @@ test "senses that were saved with different apostrophes all stay, and keep their
     insert into word (entry_id, position, text, sense_id) values (3, 0, 'ma’a', 2)
     """
 
-  test_db.run(main, steps_before_one_apostrophe(), inserts: [saved], () => {
+  with_saved(steps_before_one_apostrophe(), [saved], () => {
     expect found_by("maʼa") == [
       Listed { id: 1, spelling: "ma'a", hint: "", is_known: true },
       Listed { id: 2, spelling: "ma’a", hint: "", is_known: false },
@@ -311,7 +241,9 @@ type Apostrophe = Int where 0 <= it < 6
 data Typed { in_spelling: Apostrophe?, in_hint: Apostrophe? }
 
 fn typed_letter(apostrophe: Apostrophe?) -> Str { apostrophes[apostrophe else return ""] }
+
 fn Typed.spelling(self) -> Text { "ma{typed_letter(@in_spelling)}a" }
+
 fn Typed.hint(self) -> Text { "ya{typed_letter(@in_hint)}i" }
 
 fn Typed.is_spelled_like(self, other: Typed) -> Bool {
@@ -351,7 +283,7 @@ test "however its apostrophes are typed, a label is found, and is taken while an
   wanted: Typed,
 ) {
   set_time_limit(5m)
-  test_db.run(main, steps_before_one_apostrophe(), inserts: [saved_senses], () => {
+  with_saved(steps_before_one_apostrophe(), [saved_senses], () => {
     var model = saved_labels()
     for change in edits {
       match change {
@@ -387,7 +319,7 @@ test "however its apostrophes are typed, a label is found, and is taken while an
 }
 
 test "a label stays taken while two of the three senses that share it give it up at once" {
-  test_db.run(main, steps_before_one_apostrophe(), inserts: [saved_senses], () => {
+  with_saved(steps_before_one_apostrophe(), [saved_senses], () => {
     statuses = simulate(only: [], () => tasks.map_index(3, person => match person {
       0 => admin().put("/senses/1", label("ma'a", "kaikai")).status()
       1 => admin().delete("/senses/2").status()
@@ -406,7 +338,7 @@ test "an upgrade changes no sense's id, text, definition, links or marks" {
     values (1, 0, 'ma’a', 2), (2, 0, 'maꞋa', 3), (2, 1, 'ko’u', null), (3, 0, 'maa', 5)
     """
 
-  test_db.run(main, steps_before_one_apostrophe(), false, inserts: [saved_senses, words], () => {
+  with_saved(steps_before_one_apostrophe(), [saved_senses, words], autostart: false, () => {
     senses: Sql = "select id, spelling, hint, is_known, picture from sense order by id"
     before = (test_db.rows(senses), test_db.rows("select * from word order by id"))
     scenarios.start([])
@@ -456,21 +388,6 @@ test "a retry gets the first reply, even if that was lost" {
 
 // ## Definitions
 
-data SentWord is json.Json { text: Text, sense_id: Int? }
-
-// The words take their texts from `texts`, in turn.
-fn put_definition(client: TestClient, id: Int, links: [Int?], texts: [Str] = ["tok"]) -> Reply {
-  words =
-    List.filled_by(links.size, at => SentWord { text: texts[at % texts.size], sense_id: links[at] })
-  client.put("/senses/{id}/definition", json.object().put("words", words).finish())
-}
-
-fn define(id: Int, links: [Int?], texts: [Str] = ["tok"]) {
-  expect put_definition(admin(), id, links, texts).status() == 200
-}
-
-fn links_of(id: Int) -> List<Int?> { words_of(id).map(word => word.sense_id) }
-
 test "a definition keeps its words in order, and replaces the last one" {
   with_server(() => {
     (pen, fence, pig) = (add_sense("banis pik"), add_sense("banis"), add_sense("pik"))
@@ -512,10 +429,6 @@ test "when two people define a sense at once, their words aren't mixed" {
   })
 }
 
-fn link(client: TestClient, word_id: Int, sense_id: Int) -> Reply {
-  client.put("/words/{word_id}/link", json.object().int("sense_id", sense_id).finish())
-}
-
 test "a contributor finds a word that isn't linked, and links it" {
   with_server(() => {
     (ann, pen, pig) = (add_person("ann", :contributor), add_sense("banis"), add_sense("pik"))
@@ -541,18 +454,6 @@ test "a link for a word that has since been rewritten is refused" {
 }
 
 // ## Reviews
-
-fn mark_known(id: Int, from_year: Int? = none) {
-  body = from_year.map(year => json.object().int("from_year", year).finish()) else ""
-  expect admin().put("/senses/{id}/known", body).status() == 204
-}
-
-const sketch: Str = `{"picture":"sketchbook, page 4"}`
-
-fn illustrate(id: Int, picture: Str = "page 4") {
-  body = json.object().text("picture", picture).finish()
-  expect admin().put("/senses/{id}/picture", body).status() == 204
-}
 
 test "a reviewer marks a sense, and not the others of its spelling" {
   with_server(() => {
@@ -680,14 +581,6 @@ test "a body that names no label marks the sense, and one that can't be read mar
   })
 }
 
-// Returns the reply's status. The sense's picture, if that's the mark, is "page 4".
-fn put_mark(id: Int, mark: Mark, spelling: Str, hint: Str?) -> Int {
-  var body = json.object().text("spelling", spelling)
-  if hint is some(text) { body = body.text("hint", text) }
-  if mark is :picture { body = body.text("picture", "page 4") }
-  admin().put("/senses/{id}/{mark.name}", body.finish()).status()
-}
-
 test "a mark lands if the sense has the label that it names, and otherwise changes nothing" (
   saved: Typed,
   seen: Typed,
@@ -744,8 +637,6 @@ test "a mark is refused if a correction is saved between its check and its write
     expect status == 409 and all_statuses() == "stuck"
   })
 }
-
-fn year_shown(id: Int) -> Text { admin().get("/senses/{id}").json_at("from_year") }
 
 test "a mark keeps its year until a reviewer gives another, or takes the mark off" {
   with_server(() => {
@@ -812,7 +703,7 @@ fn weather_before_years() -> List<Sql> {
 }
 
 test "a mark that was saved before there were years is from year 1" {
-  test_db.run(main, database.Migrations.steps[..7], inserts: weather_before_years(), () => {
+  with_saved(database.Migrations.steps[..7], weather_before_years(), () => {
     expect year_shown(1) == "1" and year_shown(2) == "null"
     expect spellings_at("/reading-list?year=1") == "wara ren klaut win sel kanu"
   })
@@ -865,7 +756,7 @@ test "a label that's refused as taken still uses up an id" {
 }
 
 test "each of the saved senses that share a label can only be corrected to a free one" {
-  test_db.run(main, steps_before_one_apostrophe(), inserts: [saved_senses], () => {
+  with_saved(steps_before_one_apostrophe(), [saved_senses], () => {
     for id in 1..=3 {
       expect_refusal(admin().put("/senses/{id}", label("Ma'a", "yai")), :label_taken)
     }
@@ -901,25 +792,6 @@ test "when one person deletes a sense as another links to it, only one succeeds"
 }
 
 // ## Merges
-
-// `fields` is the JSON for any more of the body.
-fn merge(client: TestClient, spare: Int, kept: Int, fields: Str = "") -> Reply {
-  more = if fields.is_empty() { "" } else { ", {fields}" }
-  client.post("/senses/{spare}/merge", "\{\"into\": {kept}{more}}")
-}
-
-data SavedWord is json.Json { id: Int, entry_id: Int, text: Text, sense_id: Int? }
-
-fn words_at(path: Str, field: Str = "items") -> List<SavedWord> {
-  json.decode<List<SavedWord>>(admin().get(path).json_at(field))
-}
-
-fn words_of(id: Int) -> List<SavedWord> { words_at("/senses/{id}/definition", "words") }
-
-// Every column of every sense and word.
-fn saved_rows() -> List<List<Text?>> {
-  test_db.rows("select * from sense order by id") + test_db.rows("select * from word order by id")
-}
 
 test "a merge links the spare's uses to the kept sense, and deletes the spare" {
   with_server(() => {
@@ -1183,7 +1055,7 @@ test "a merge leaves another sense of the kept spelling alone" {
 }
 
 test "a label that several saved senses share stays taken as they're merged" {
-  test_db.run(main, steps_before_one_apostrophe(), inserts: [saved_senses], () => {
+  with_saved(steps_before_one_apostrophe(), [saved_senses], () => {
     for (spare, kept) in [(1, 2), (2, 3)] {
       expect merge(admin(), spare, kept).status() == 200
       expect post_sense(admin(), "ma‘a", "yai").status() == 409
@@ -1244,20 +1116,7 @@ test "a merge moves more uses than fit on a page" {
   })
 }
 
-// The ids of the village's senses, and of the words in their definitions.
-const haus = 1
-const aus = 2
-const ples = 3
-const taun = 4
-const aus_in_ples = 2
-const taun_in_ples = 3
 const unlinked_in_haus = 5  // Only one rival starts with this.
-
-fn add_village() {
-  ids = add_defined([("haus", ""), ("aus", "taun"), ("ples", "aus taun"), ("taun", "")])
-  expect ids.values() == [haus, aus, ples, taun]
-  expect words_of(ples).map(word => word.id) == [aus_in_ples, taun_in_ples]
-}
 
 // Each sense, with a * if it's marked, and the senses that its words are linked to.
 fn outline() -> Text {
@@ -1397,13 +1256,6 @@ fn hold_merge_at(stage: MergeStage) -> MonotonicTime {
   }
 }
 
-fn waiting_for_rows() -> Int {
-  test_db.rows("""
-    select pid from pg_stat_activity
-    where datname = current_database() and cardinality(pg_blocking_pids(pid)) > 0
-    """).size
-}
-
 test "a write that comes in the middle of a merge ends as if it had come before or after" {
   set_time_limit(5m)
   (rival, stage) = (each(Rival.all), each(MergeStage.all))
@@ -1493,7 +1345,7 @@ test "a merge saves nothing if the database refuses its last write" {
     insert into pin values (1)
     """
 
-  test_db.run(main, database.Migrations.steps, inserts: [pin_spare], () => {
+  with_saved(database.Migrations.steps, [pin_spare], () => {
     (spare, house, village) = (1, add_sense("haus"), add_sense("ples"))
     define(spare, [village])
     define(village, [spare])
@@ -1520,18 +1372,6 @@ test "whatever fails, a merge is saved whole or not at all, and a retry gets its
 
 // ## Reports
 
-data ShownSense is json.Json { id: Int, spelling: Text, status: Text, steps: Int? }
-
-fn senses_in(reply: Reply, field: Str) -> List<ShownSense> {
-  json.decode<List<ShownSense>>(reply.json_at(field))
-}
-
-fn senses_at(path: Str, field: Str) -> List<ShownSense> { senses_in(admin().get(path), field) }
-
-fn all_steps() -> List<Int?> {
-  senses_at("/understanding", "senses").map(sense => sense.steps)
-}
-
 test "understanding follows the marks and the links as they change" {
   with_server(() => {
     expect admin().get("/understanding").body
@@ -1549,10 +1389,6 @@ test "understanding follows the marks and the links as they change" {
     define(fence, [wood, none])
     expect all_statuses() == "stuck stuck known illustrated"
   })
-}
-
-fn all_statuses() -> Text {
-  senses_at("/understanding", "senses").map(sense => sense.status).join(" ")
 }
 
 test "a sense with both marks is called known, and either one keeps it understandable" {
@@ -1592,8 +1428,6 @@ test "knowing one sense of a spelling doesn't explain the other" {
     expect all_steps() == [0, none, 1, none]
   })
 }
-
-fn ids_at(path: Str, field: Str) -> List<Int> { senses_at(path, field).map(sense => sense.id) }
 
 test "a reading list has each entry after those that it needs" {
   with_server(() => {
@@ -1690,13 +1524,6 @@ fn add_three_groups() -> List<Int> {
   ids
 }
 
-// Returns the suggested spellings, and each one's `unlocks`.
-fn pictures_in(reply: Reply) -> (Text, List<Int>) {
-  paths = List.filled_by(reply.int_at("pictures.size"), at => "pictures.{at}")
-  spellings = paths.map(path => reply.text_at("{path}.sense.spelling"))
-  (spellings.join(" "), paths.map(path => reply.int_at("{path}.unlocks")))
-}
-
 test "a short list has the words that unlock most together, of those that fit and can be drawn" {
   with_server(() => {
     d = add_three_groups()[3]
@@ -1783,10 +1610,6 @@ test "an account that asks for many slow reports leaves a turn for someone else"
 
 // ## Reports for one class
 
-fn spellings_at(path: Str, field: Str = "senses") -> Text {
-  senses_at(path, field).map(sense => sense.spelling).join(" ")
-}
-
 test "a mark from a later year counts for nothing, and a picture counts in every year" {
   with_server(() => {
     (fire, smoke) = (add_sense("paia"), add_sense("smok"))
@@ -1824,34 +1647,6 @@ test "without a year, even a mark from the last one counts" {
     define(1, [1])
     expect admin().get("/circles").int_at("circles.size") == 0
   })
-}
-
-// Adds senses that are each defined with the spellings given, and returns their ids by spelling.
-fn add_defined(entries: [(Str, Str)]) -> Map<Text, Int> {
-  var ids = Map<Text, Int>()
-  for (spelling, _) in entries { ids[spelling] = add_sense(spelling) }
-  for (spelling, words) in entries {
-    define(ids[spelling], words.words().map(word => some(ids[word])))
-  }
-
-  ids
-}
-
-// Wara is known, and each sense after it takes one more step, apart from tudak, which is stuck.
-const weather: [(Str, Str)] = [
-  ("wara", ""),
-  ("ren", "wara"),
-  ("klaut", "ren"),
-  ("win", "klaut wara"),
-  ("sel", "win"),
-  ("kanu", "sel ren"),
-  ("tudak", ""),
-]
-
-fn add_weather() -> Map<Text, Int> {
-  ids = add_defined(weather)
-  mark_known(ids["wara"])
-  ids
 }
 
 test "a sense that takes more steps than the limit is too deep, and isn't stuck" {
@@ -1895,11 +1690,6 @@ test "a mark shortens the way to other senses, from its own year on" {
     expect senses_at("/understanding?year=3&max_steps=2", "senses")[3]
       == ShownSense { id: ids["win"], spelling: "win", status: "too_deep", steps: 3 }
   })
-}
-
-// How many senses are stuck now and after the pictures, and then how many are too deep.
-fn counts_in(reply: Reply) -> List<Int> {
-  ["stuck_now", "stuck_after", "too_deep_now", "too_deep_after"].map(field => reply.int_at(field))
 }
 
 test "with a limit on steps, a picture may be of a sense that's already understood" {
@@ -1999,16 +1789,6 @@ test "where no list is found that meets every rule, a picture may help no other 
     expect counts_in(reply) == [7, 0, 0, 1]
   })
 }
-
-// The two that are about one sense ask about the first that was added.
-const report_paths: List<Text> = [
-  "/understanding",
-  "/senses/1/understanding",
-  "/reading-list",
-  "/senses/1/reading-list",
-  "/circles",
-  "/picture-suggestions",
-]
 
 test "every report refuses a year or a limit on steps that isn't a whole number in its range" {
   with_server(() => {
@@ -2190,10 +1970,7 @@ test "a report is for the class that was asked for, however that's typed, or els
 
 // ## The whole server against a plain model
 
-// Actions name a sense by its place among those that are left, so that they seldom miss.
-type Place = Int where 0 <= it < 6
 type Places = List<Place?> where it.size <= 3
-type Mark = known | picture
 type FewSteps = Int where 1 <= it <= 3
 type SchoolYear = Int where 1 <= it <= 8
 
