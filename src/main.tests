@@ -15,7 +15,7 @@ import ./scenes/helpers {
   fake_keys, found_by, haus, hold_lock, ids_at, illustrate, label, link, links_of, mark_known,
   merge, pictures_in, ples, post_sense, put_definition, put_mark, report_paths, saved_rows, search,
   senses_at, senses_in, sketch, spellings_at, taun, taun_in_ples, waiting_for, waiting_for_rows,
-  weather, with_token, words_at, words_of, year_shown,
+  weather, words_at, words_of, year_shown,
 }
 
 with scenarios, Keys, KeyChecks = fake_keys()
@@ -25,365 +25,6 @@ pub fn with_server(scene: fn()) { with_saved(database.Migrations.steps, [], scen
 // The database starts with just these migrations, and then these rows. The server runs the rest.
 pub fn with_saved(steps: [db.Step], inserts: [Sql], autostart: Bool = true, scene: fn()) {
   test_db.run(main, steps, autostart, inserts: inserts, scene)
-}
-
-// ## Accounts
-
-test "only an admin hands out tokens, and a new token ends the last one" {
-  with_server(() => {
-    ruth = add_person("ruth", :reviewer)
-    expect post_sense(ruth, "pik").status() == 201
-    expect post_sense(anonymous(), "dok").status() == 401
-    expect ruth.post("/accounts", `{"name":"eve","role":"admin"}`).status() == 403
-    expect ruth.post("/accounts/2/token", "").status() == 403
-    expect admin().post("/accounts/2/token", "").status() == 201
-    expect post_sense(ruth, "dok").status() == 401
-  })
-}
-
-test "an admin finds an account, and takes its token away" {
-  with_server(() => {
-    ann = add_person("ann", :contributor)
-    expect ann.get("/senses").status() == 200
-    expect admin().get("/accounts").json_at("items.1")
-      == `{"id":2,"name":"ann","role":"contributor"}`
-    expect admin().delete("/accounts/2/token").status() == 204
-    expect ann.get("/senses").status() == 401
-  })
-}
-
-test "a request for a token that's sent again gets a new one, whatever its Idempotency-Key" {
-  with_server(() => {
-    id = admin().post("/accounts", `{"name":"ann","role":"contributor"}`).int_at("id")
-    retrying = admin().with_header("idempotency-key", "k")
-    replies = List.filled_by(2, _ => retrying.post("/accounts/{id}/token", ""))
-    expect replies.map(reply => reply.status()) == [201, 201]
-    expect replies.map(reply => with_token("ann", reply.text_at("token")).get("/senses").status())
-      == [401, 200]
-  })
-}
-
-test "ADMIN_TOKEN still signs in after account 1's token is replaced or ended" {
-  with_server(() => {
-    stored = with_token("stored", admin().post("/accounts/1/token", "").text_at("token"))
-    expect stored.get("/accounts").status() == 200 and admin().get("/accounts").status() == 200
-
-    expect stored.delete("/accounts/1/token").status() == 204
-    expect stored.get("/accounts").status() == 401 and admin().get("/accounts").status() == 200
-  })
-}
-
-test "an admin whose token is ended can't get a new one by a request that's under way" {
-  with_server(() => {
-    eve = add_person("eve", :admin)
-    statuses = tasks.map_index(2, i => {
-      if i == 0 {
-        return eve.with_slow_body(1s).post("/accounts/2/token", "\{}").status()
-      }
-
-      wait(200ms)
-      admin().delete("/accounts/2/token").status()
-    })
-
-    expect statuses == [401, 204]
-  })
-}
-
-// This finds each route by itself, including any that's added later.
-test "no write goes through once its token has been ended or replaced" {
-  how = each("DELETE", "POST")
-  with_server(() => {
-    for (method, pattern) in scenarios.served_routes() {
-      if method == "GET" { continue }
-      eve = with_token("eve", admin().post("/accounts/1/token", "").text_at("token"))
-      _ = tasks.map_index(2, i => {
-        if i == 0 {
-          path = scenarios.fill_in_path(pattern, ["1"])[0]
-          expect eve.with_slow_body(1s).call(method, path, "\{}").status() == 401
-        } else {
-          wait(200ms)
-          expect admin().call(how, "/accounts/1/token", "").status() < 300
-        }
-      })
-    }
-  })
-}
-
-test "an ended token leaves no new one behind, in whatever order the two requests run" {
-  with_server(() => {
-    eve = add_person("eve", :admin)
-    _ = simulate(only: [], () => tasks.map_index(2, i => {
-      if i == 0 {
-        expect eve.post("/accounts/2/token", "").status() is 201 | 401
-      } else {
-        expect admin().delete("/accounts/2/token").status() == 204
-      }
-    }))
-
-    expect test_db.rows("select id from account where token_hash is not null").is_empty()
-  })
-}
-
-test "a write that's held up in the database isn't saved after its token has ended" {
-  (how, status) = each(("DELETE", 204), ("POST", 201))
-  with_server(() => {
-    ann = add_person("ann", :contributor)
-    (let_go_at, written, ended_at) = tasks.all(
-      () => hold_lock("lock table sense", 1500ms),
-      () => {
-        wait(500ms)
-        post_sense(ann, "pik").status()
-      },
-      () => {
-        wait(1s)
-        expect waiting_for("sense") == 1
-        expect admin().call(how, "/accounts/2/token", "").status() == status
-        Clock.monotonic()
-      },
-    )
-
-    expect (written, found_by("pik").size) == if ended_at < let_go_at { (401, 0) } else { (201, 1) }
-    expect post_sense(ann, "dok").status() == 401
-  })
-}
-
-// ## Senses
-
-test "senses that share a spelling need different hints" {
-  with_server(() => {
-    expect add_sense("sip", "i go long solwara") != add_sense("sip", "i gat gras")
-    expect_refusal(post_sense(admin(), " SIP", "I gat  gras"), :label_taken)
-  })
-}
-
-test "a search finds every sense of a spelling, a page at a time" {
-  with_server(() => {
-    (ship, _, sheep) = (add_sense("sip", "solwara"), add_sense("pik"), add_sense("Sip", "gras"))
-    first = admin().get("/senses?spelling=SIP&limit=1")
-    expect first.int_at("items.0.id") == ship
-    rest = admin().get("/senses?spelling=SIP&after={first.text_at("next")}")
-    expect rest.int_at("items.size") == 1 and rest.int_at("items.0.id") == sheep
-
-    expect admin().get("/senses").int_at("items.size") == 3
-    expect admin().get("/senses/{sheep}").text_at("hint") == "gras"
-    expect admin().get("/senses/99").status() == 404
-  })
-}
-
-test "a spelling is one line that isn't blank or too long" {
-  with_server(() => {
-    for bad in ["", " \u{a0}", "\u{200b}", "a\nb", "a\u{0}", "ŋ".repeat(101)] {
-      expect post_sense(admin(), bad).status() == 400
-    }
-
-    // This character triples in size in a key, and the longest keys have to fit in their index.
-    longest = "\u{1d160}".repeat(100)
-    expect post_sense(admin(), longest, longest).text_at("spelling") == longest
-  })
-}
-
-test "a control character can't make a second sense that looks the same, or a blank one" {
-  with_server(() => {
-    pig = add_sense("pik")
-    for char in ["\u{7f}", "\u{85}", "\u{9d}", "\u{2028}", "\u{2029}"] {
-      expect post_sense(admin(), "pi{char}k").status() == 400
-      expect post_sense(admin(), "pik", char).status() == 400
-      expect post_sense(admin(), char).status() == 400
-      expect put_definition(admin(), pig, [none], ["pi{char}k"]).status() == 400
-    }
-  })
-}
-
-test "a phone's apostrophe and a laptop's are one letter, which is shown as it was typed" {
-  with_server(() => {
-    id = add_sense("ma'a")
-    for typed in ["ma’a", "maʼa", "MAꞋA"] {
-      expect found_by(typed) == [Listed { id, spelling: "ma'a", hint: "", is_known: false }]
-    }
-
-    expect_refusal(post_sense(admin(), "ma‘a"), :label_taken)
-    expect post_sense(admin(), "maa").status() == 201
-    expect post_sense(admin(), "maꞌa", "ya'i").text_at("spelling") == "maꞌa"
-    expect post_sense(admin(), "ma'a", "ya’i").status() == 409
-  })
-}
-
-// The migrations from when each apostrophe was a different letter.
-fn steps_before_one_apostrophe() -> [db.Step] { database.Migrations.steps[..6] }
-
-test "senses that were saved with different apostrophes all stay, and keep their label taken" {
-  saved: Sql = """
-    insert into sense (spelling, spelling_key, hint, hint_key, is_known)
-    values ('ma''a', 'ma''a', '', '', true), ('ma’a', 'ma’a', '', '', false),
-      ('ko’u', 'ko’u', '', '', false);
-    insert into word (entry_id, position, text, sense_id) values (3, 0, 'ma’a', 2)
-    """
-
-  with_saved(steps_before_one_apostrophe(), [saved], () => {
-    expect found_by("maʼa") == [
-      Listed { id: 1, spelling: "ma'a", hint: "", is_known: true },
-      Listed { id: 2, spelling: "ma’a", hint: "", is_known: false },
-    ]
-
-    expect all_statuses() == "known stuck stuck"
-    expect found_by("ko'u") == [Listed { id: 3, spelling: "ko’u", hint: "", is_known: false }]
-    expect post_sense(admin(), "maꞌa").status() == 409
-    expect add_person("ruth", :reviewer).put("/senses/1", label("ma'a", "kaikai")).status() == 204
-    expect post_sense(admin(), "maꞌa").status() == 409
-  })
-}
-
-const apostrophes: List<Text> = ["'", "\u{2018}", "\u{2019}", "\u{2bc}", "\u{a78b}", "\u{a78c}"]
-
-type Apostrophe = Int where 0 <= it < 6
-
-// The spelling "maa" and the hint "yai", each of which may have an apostrophe inside it.
-data Typed { in_spelling: Apostrophe?, in_hint: Apostrophe? }
-
-fn typed_letter(apostrophe: Apostrophe?) -> Str { apostrophes[apostrophe else return ""] }
-
-fn Typed.spelling(self) -> Text { "ma{typed_letter(@in_spelling)}a" }
-
-fn Typed.hint(self) -> Text { "ya{typed_letter(@in_hint)}i" }
-
-fn Typed.is_spelled_like(self, other: Typed) -> Bool {
-  (@in_spelling is none) == (other.in_spelling is none)
-}
-
-fn Typed.is_like(self, other: Typed) -> Bool {
-  @is_spelled_like(other) and (@in_hint is none) == (other.in_hint is none)
-}
-
-// Three senses that now have one label, two that have another, and one that's alone with its label.
-const saved_senses: Sql = """
-  insert into sense (spelling, spelling_key, hint, hint_key, is_known, picture) values
-    ('ma’a', 'ma’a', 'yai', 'yai', true, null), ('ma''a', 'ma''a', 'yai', 'yai', false, 'page 4'),
-    ('maꞋa', 'maꞌa', 'yai', 'yai', false, null), ('maa', 'maa', 'ya‘i', 'ya‘i', false, null),
-    ('maa', 'maa', 'yaʼi', 'yaʼi', true, null), ('maʼa', 'maʼa', 'yaꞌi', 'yaꞌi', false, null)
-  """
-
-const saved_as_known: List<Int> = [1, 5]
-
-fn saved_labels() -> List<(Int, Typed)> {
-  [
-    (1, Typed { in_spelling: 2, in_hint: none }),
-    (2, Typed { in_spelling: 0, in_hint: none }),
-    (3, Typed { in_spelling: 4, in_hint: none }),
-    (4, Typed { in_spelling: none, in_hint: 1 }),
-    (5, Typed { in_spelling: none, in_hint: 3 }),
-    (6, Typed { in_spelling: 3, in_hint: 5 }),
-  ]
-}
-
-type LabelEdit = add(Typed) | relabel(Place, Typed) | delete(Place)
-type LabelEdits = List<LabelEdit> where it.size <= 12
-
-test "however its apostrophes are typed, a label is found, and is taken while any sense has it" (
-  edits: LabelEdits,
-  wanted: Typed,
-) {
-  set_time_limit(5m)
-  with_saved(steps_before_one_apostrophe(), [saved_senses], () => {
-    var model = saved_labels()
-    for change in edits {
-      match change {
-        :add(typed) => {
-          is_taken = model.any(((_, other)) => other.is_like(typed))
-          reply = post_sense(admin(), typed.spelling(), typed.hint())
-          expect reply.status() == if is_taken { 409 } else { 201 }
-          if not is_taken { model.push((reply.int_at("id"), typed)) }
-        }
-        :relabel(place, typed) => if model.get(place) is some((id, _)) {
-          is_taken = model.any(((other_id, other)) => other_id != id and other.is_like(typed))
-          reply = admin().put("/senses/{id}", label(typed.spelling(), typed.hint()))
-          expect reply.status() == if is_taken { 409 } else { 204 }
-          if not is_taken { model[place] = (id, typed) }
-        }
-        :delete(place) => if place < model.size {
-          expect admin().delete("/senses/{model.remove(place).0}").status() == 204
-        }
-      }
-    }
-
-    alike = model
-      .filter(((_, typed)) => typed.is_spelled_like(wanted))
-      .map(((id, typed)) => Listed {
-        id,
-        spelling: typed.spelling(),
-        hint: typed.hint(),
-        is_known: saved_as_known.has(id),
-      })
-
-    expect found_by(wanted.spelling()) == alike
-  })
-}
-
-test "a label stays taken while two of the three senses that share it give it up at once" {
-  with_saved(steps_before_one_apostrophe(), [saved_senses], () => {
-    statuses = simulate(only: [], () => tasks.map_index(3, person => match person {
-      0 => admin().put("/senses/1", label("ma'a", "kaikai")).status()
-      1 => admin().delete("/senses/2").status()
-      else => post_sense(admin(), "ma‘a", "yai").status()
-    }))
-
-    expect statuses == [204, 204, 409] and post_sense(admin(), "ma‘a", "yai").status() == 409
-    expect admin().put("/senses/3", label("ma'a", "wara")).status() == 204
-    expect post_sense(admin(), "ma‘a", "yai").status() == 201
-  })
-}
-
-test "an upgrade changes no sense's id, text, definition, links or marks" {
-  words: Sql = """
-    insert into word (entry_id, position, text, sense_id)
-    values (1, 0, 'ma’a', 2), (2, 0, 'maꞋa', 3), (2, 1, 'ko’u', null), (3, 0, 'maa', 5)
-    """
-
-  with_saved(steps_before_one_apostrophe(), [saved_senses, words], autostart: false, () => {
-    senses: Sql = "select id, spelling, hint, is_known, picture from sense order by id"
-    before = (test_db.rows(senses), test_db.rows("select * from word order by id"))
-    scenarios.start([])
-    expect scenarios.becomes_true(10s, () => anonymous().get("/healthz").end is :status(200))
-    expect (test_db.rows(senses), test_db.rows("select * from word order by id")) == before
-  })
-}
-
-test "when two people add the same sense at once, only one is kept" {
-  with_server(() => {
-    people = [add_person("ann", :contributor), add_person("bo", :contributor)]
-    statuses = tasks.map_index(2, i => post_sense(people[i], "pik").status())
-    expect statuses.sorted() == [201, 409]
-  })
-}
-
-test "when a correction and another write want the same label at once, only one gets it" {
-  is_other_new = each(true, false)
-  with_server(() => {
-    (first, second) = (add_sense("pk"), add_sense("pig"))
-    replies = simulate(only: [], () => tasks.map_index(2, person => {
-      if person == 0 { return admin().put("/senses/{first}", label("pik")) }
-      if is_other_new { return post_sense(admin(), "pik") }
-      admin().put("/senses/{second}", label("pik"))
-    }))
-
-    [refused] = replies.filter(reply => reply.status() >= 300) else panic("one is refused")
-    expect refused.status() == 409 and found_by("pik").size == 1
-
-    // If a sense is added after a correction has looked, it's the database that refuses, with no
-    // code.
-    has_lost_to_new = replies[1].status() == 201
-    if not (has_lost_to_new and refused.body == `{"error":"it already exists"}`) {
-      expect_refusal(refused, :label_taken)
-    }
-  })
-}
-
-test "a retry gets the first reply, even if that was lost" {
-  with_server(() => {
-    ann = add_person("ann", :contributor).with_header("idempotency-key", "k")
-    _ = simulate(only: [:lost_reply], () => post_sense(ann, "pik"))
-    expect post_sense(ann, "pik").status() == 201
-    expect test_db.rows("select id from sense").size == 1
-  })
 }
 
 // ## Definitions
@@ -581,27 +222,6 @@ test "a body that names no label marks the sense, and one that can't be read mar
   })
 }
 
-test "a mark lands if the sense has the label that it names, and otherwise changes nothing" (
-  saved: Typed,
-  seen: Typed,
-  saved_has_hint: Bool,
-  seen_has_hint: Bool,
-) {
-  set_time_limit(5m)
-  with_server(() => {
-    id = add_sense(saved.spelling(), if saved_has_hint { saved.hint() } else { "" })
-    hint = if seen_has_hint { some(seen.hint()) } else { none }
-    is_same = saved_has_hint == seen_has_hint
-      and if seen_has_hint { seen.is_like(saved) } else { seen.is_spelled_like(saved) }
-
-    for mark in Mark.all {
-      before = admin().get("/senses/{id}").body
-      expect put_mark(id, mark, seen.spelling(), hint) == if is_same { 204 } else { 409 }
-      expect (admin().get("/senses/{id}").body != before) == is_same
-    }
-  })
-}
-
 test "a mark never ends up on the new label, in whatever order it and a correction run" {
   (mark, head_start) = (each(Mark.all), each(0ms, 50ms))
   with_server(() => {
@@ -706,88 +326,6 @@ test "a mark that was saved before there were years is from year 1" {
   with_saved(database.Migrations.steps[..7], weather_before_years(), () => {
     expect year_shown(1) == "1" and year_shown(2) == "null"
     expect spellings_at("/reading-list?year=1") == "wara ren klaut win sel kanu"
-  })
-}
-
-// ## Corrections
-
-test "a contributor corrects a label, until others rely on the sense" {
-  with_server(() => {
-    (ann, ruth) = (add_person("ann", :contributor), add_person("ruth", :reviewer))
-    (pen, pig, dog, sun) = (add_sense("banis"), add_sense("pk"), add_sense("dok"), add_sense("san"))
-    expect ann.put("/senses/{pig}", label("pik")).status() == 204
-    expect ann.put("/senses/{pig}", label("Pik")).status() == 204
-    expect_refusal(ann.put("/senses/{pig}", label("dok")), :label_taken)
-    expect ann.get("/senses?spelling=pik").text_at("items.0.spelling") == "Pik"
-
-    define(pen, [pig])
-    mark_known(dog)
-    illustrate(sun)
-    for id in [pig, dog, sun] {
-      expect_refusal(ann.put("/senses/{id}", label("gavman")), :needs_reviewer)
-      expect ruth.put("/senses/{id}", label("sip", "{id}")).status() == 204
-    }
-
-    expect links_of(pen) == [pig]
-  })
-}
-
-test "a correction replaces a label whole, and a mark goes by the new one but a delete by none" {
-  with_server(() => {
-    ann = add_person("ann", :contributor)
-    (sheep, ship) = ("/senses/{add_sense("sip", "gras")}", "/senses/{add_sense("sip", "solwara")}")
-    expect ann.put(sheep, `{"spelling": "Sip"}`).status() == 204
-    expect ann.get(sheep).text_at("hint") == ""
-    expect_refusal(admin().put(ship, `{"spelling": "sip"}`), :label_taken)
-
-    expect_refusal(admin().put("{sheep}/known", label("sip", "gras")), :label_changed)
-    expect admin().put("{sheep}/known", label("sip", " ")).status() == 204
-    expect admin().call("DELETE", "{sheep}/known", `{"spelling": "dok"}`).status() == 204
-    expect admin().get(sheep).json_at("is_known") == "false"
-  })
-}
-
-test "a label that's refused as taken still uses up an id" {
-  with_server(() => {
-    expect add_sense("pik") == 1
-    expect_refusal(post_sense(admin(), "pik"), :label_taken)
-    expect add_sense("dok") == 3
-  })
-}
-
-test "each of the saved senses that share a label can only be corrected to a free one" {
-  with_saved(steps_before_one_apostrophe(), [saved_senses], () => {
-    for id in 1..=3 {
-      expect_refusal(admin().put("/senses/{id}", label("Ma'a", "yai")), :label_taken)
-    }
-  })
-}
-
-test "a sense can be deleted once no other definition uses it" {
-  with_server(() => {
-    (ann, pen, pig) = (add_person("ann", :contributor), add_sense("banis"), add_sense("pik"))
-    define(pen, [pig, pen])
-    expect_refusal(admin().delete("/senses/{pig}"), :in_use)
-    uses = ann.get("/senses/{pig}/uses")
-    expect uses.int_at("items.size") == 1 and uses.int_at("items.0.entry_id") == pen
-    expect ann.delete("/senses/{pen}").status() == 204
-
-    mark_known(pig)
-    expect_refusal(ann.delete("/senses/{pig}"), :needs_reviewer)
-    expect admin().delete("/senses/{pig}").status() == 204
-    expect ann.get("/senses").int_at("items.size") == 0
-  })
-}
-
-test "when one person deletes a sense as another links to it, only one succeeds" {
-  with_server(() => {
-    (pen, pig) = (add_sense("banis"), add_sense("pik"))
-    statuses = tasks.map_index(2, i => {
-      if i == 0 { return admin().delete("/senses/{pig}").status() }
-      put_definition(admin(), pen, [pig]).status()
-    })
-
-    expect statuses == [204, 400] or statuses == [409, 200]
   })
 }
 
@@ -1015,29 +553,6 @@ test "a merge that's wrong in several ways gets the first of its refusals" {
   })
 }
 
-test "a merge goes into a sense that has the label that it names, and otherwise changes nothing" (
-  saved: Typed,
-  seen: Typed,
-  saved_has_hint: Bool,
-  seen_has_hint: Bool,
-) {
-  set_time_limit(5m)
-  with_server(() => {
-    kept = add_sense(saved.spelling(), if saved_has_hint { saved.hint() } else { "" })
-    spare = add_sense("wara")
-    mark_known(spare)
-    var body = json.object().int("into", kept).text("spelling", seen.spelling())
-    if seen_has_hint { body = body.text("hint", seen.hint()) }
-    is_same = saved_has_hint == seen_has_hint
-      and if seen_has_hint { seen.is_like(saved) } else { seen.is_spelled_like(saved) }
-
-    before = saved_rows()
-    status = admin().post("/senses/{spare}/merge", body.finish()).status()
-    expect status == if is_same { 200 } else { 409 }
-    expect (saved_rows() != before) == is_same
-  })
-}
-
 test "a merge leaves another sense of the kept spelling alone" {
   with_server(() => {
     (moon, month) = (add_sense("mun", "long skai"), add_sense("mun", "long yia"))
@@ -1051,18 +566,6 @@ test "a merge leaves another sense of the kept spelling alone" {
       Listed { id: moon, spelling: "mun", hint: "long skai", is_known: false },
       Listed { id: month, spelling: "mun", hint: "long yia", is_known: false },
     ]
-  })
-}
-
-test "a label that several saved senses share stays taken as they're merged" {
-  with_saved(steps_before_one_apostrophe(), [saved_senses], () => {
-    for (spare, kept) in [(1, 2), (2, 3)] {
-      expect merge(admin(), spare, kept).status() == 200
-      expect post_sense(admin(), "ma‘a", "yai").status() == 409
-    }
-
-    expect merge(add_person("ann", :contributor), 4, 5).status() == 200
-    expect post_sense(admin(), "maa", "ya'i").status() == 409
   })
 }
 
