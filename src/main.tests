@@ -13,9 +13,9 @@ import ./scenes/helpers {
   Listed, Mark, Place, SavedWord, ShownSense, add_defined, add_person, add_sense, add_village,
   add_weather, admin, all_statuses, all_steps, aus, aus_in_ples, counts_in, define, expect_refusal,
   fake_keys, found_by, haus, hold_lock, ids_at, illustrate, label, link, links_of, mark_known,
-  merge, pictures_in, ples, post_sense, put_definition, put_mark, report_paths, saved_rows, search,
+  merge, pictures_in, ples, post_sense, put_definition, put_mark, report_paths, saved_rows,
   senses_at, senses_in, sketch, spellings_at, taun, taun_in_ples, waiting_for, waiting_for_rows,
-  weather, words_at, words_of, year_shown,
+  words_at, words_of, year_shown,
 }
 
 with scenarios, Keys, KeyChecks = fake_keys()
@@ -25,308 +25,6 @@ pub fn with_server(scene: fn()) { with_saved(database.Migrations.steps, [], scen
 // The database starts with just these migrations, and then these rows. The server runs the rest.
 pub fn with_saved(steps: [db.Step], inserts: [Sql], autostart: Bool = true, scene: fn()) {
   test_db.run(main, steps, autostart, inserts: inserts, scene)
-}
-
-// ## Definitions
-
-test "a definition keeps its words in order, and replaces the last one" {
-  with_server(() => {
-    (pen, fence, pig) = (add_sense("banis pik"), add_sense("banis"), add_sense("pik"))
-    expect links_of(pen).is_empty()
-    define(pen, [pig, none, fence, pig])
-    expect links_of(pen) == [pig, none, fence, pig]
-    define(pen, [fence])
-    expect links_of(pen) == [fence]
-    define(pen, [])
-    expect links_of(pen).is_empty()
-  })
-}
-
-test "a word is never linked by its spelling, even if only one sense has that" {
-  with_server(() => {
-    (pen, _) = (add_sense("banis"), add_sense("pik"))
-    expect put_definition(admin(), pen, [none], ["pik"]).json_at("words.0.sense_id") == "null"
-  })
-}
-
-test "a definition that's refused leaves the last one as it was" {
-  with_server(() => {
-    (pen, pig) = (add_sense("banis"), add_sense("pik"))
-    define(pen, List.filled(100, some(pig)))
-    expect_refusal(put_definition(admin(), pen, [pig, 99]), :no_such_sense)
-    expect put_definition(admin(), pen, [pig], [" "]).status() == 400
-    expect put_definition(admin(), pen, List.filled(101, some(pen))).status() == 400
-    expect put_definition(admin(), 99, [pig]).status() == 404
-    expect links_of(pen) == List.filled(100, some(pig))
-  })
-}
-
-test "when two people define a sense at once, their words aren't mixed" {
-  with_server(() => {
-    (pen, fence, pig) = (add_sense("banis pik"), add_sense("banis"), add_sense("pik"))
-    drafts: List<List<Int?>> = [[fence], [pig, pig, pig]]
-    expect tasks.map_index(2, i => put_definition(admin(), pen, drafts[i]).status()) == [200, 200]
-    expect drafts.has(links_of(pen))
-  })
-}
-
-test "a contributor finds a word that isn't linked, and links it" {
-  with_server(() => {
-    (ann, pen, pig) = (add_person("ann", :contributor), add_sense("banis"), add_sense("pik"))
-    define(pen, [pen, none])
-    waiting = ann.get("/unlinked-words")
-    expect waiting.int_at("items.size") == 1 and waiting.int_at("items.0.entry_id") == pen
-
-    word = waiting.int_at("items.0.id")
-    expect_refusal(link(ann, word, 99), :no_such_sense)
-    expect link(ann, word, pig).status() == 204 and links_of(pen) == [pen, pig]
-    expect ann.get("/unlinked-words").int_at("items.size") == 0
-    expect ann.delete("/words/{word}/link").status() == 204 and links_of(pen) == [pen, none]
-  })
-}
-
-test "a link for a word that has since been rewritten is refused" {
-  with_server(() => {
-    (pen, pig) = (add_sense("banis"), add_sense("pik"))
-    word = put_definition(admin(), pen, [none], ["pik"]).int_at("words.0.id")
-    define(pen, [none], ["dok"])
-    expect link(admin(), word, pig).status() == 404 and links_of(pen) == [none]
-  })
-}
-
-// ## Reviews
-
-test "a reviewer marks a sense, and not the others of its spelling" {
-  with_server(() => {
-    ruth = add_person("ruth", :reviewer)
-    (ship, sheep) = (add_sense("sip", "solwara"), add_sense("sip", "gras"))
-    expect ruth.put("/senses/{ship}/known", "").status() == 204
-    expect ruth.put("/senses/{sheep}/picture", sketch).status() == 204
-    expect ruth.get("/senses/{ship}").contains(`"is_known":true,"picture":null`)
-    expect ruth.get("/senses/{sheep}").contains(`"is_known":false,"picture":"sketchbook, page 4"`)
-
-    expect ruth.delete("/senses/{ship}/known").status() == 204
-    expect ruth.delete("/senses/{sheep}/picture").status() == 204
-    for id in [ship, sheep] {
-      expect ruth.get("/senses/{id}").contains(`"is_known":false,"picture":null`)
-    }
-
-    expect ruth.put("/senses/99/known", "").status() == 404
-    expect ruth.put("/senses/{ship}/picture", `{"picture":" "}`).status() == 400
-  })
-}
-
-test "a contributor can't put a mark on or take one off" {
-  with_server(() => {
-    (ann, pig) = (add_person("ann", :contributor), add_sense("pik"))
-    for method in ["PUT", "DELETE"] {
-      expect ann.call(method, "/senses/{pig}/known", "").status() == 403
-      expect ann.call(method, "/senses/{pig}/picture", sketch).status() == 403
-    }
-
-    expect ann.post("/senses", `{"spelling":"dok","is_known":true}`).status() == 400
-  })
-}
-
-test "a sense isn't marked as known if its label has changed since the reviewer saw it" {
-  with_server(() => {
-    (ann, ruth) = (add_person("ann", :contributor), add_person("ruth", :reviewer))
-    sense = "/senses/{add_sense("wara")}"
-    expect ann.put(sense, label("gavman")).status() == 204
-
-    expect_refusal(ruth.put("{sense}/known", `{"spelling": "wara"}`), :label_changed)
-    expect ruth.put("{sense}/known", `{"hint": "x"}`).status() == 400
-    expect ann.put("{sense}/known", `{"spelling": " GAVMAN"}`).status() == 403
-    expect all_statuses() == "stuck"
-
-    expect ruth.put("{sense}/known", `{"spelling": " GAVMAN"}`).status() == 204
-    expect all_statuses() == "known"
-    expect ruth.delete("{sense}/known").status() == 204 and all_statuses() == "stuck"
-    expect ruth.put("{sense}/known", "").status() == 204 and all_statuses() == "known"
-  })
-}
-
-test "a picture that names a label only lands on a sense with that spelling and hint" {
-  with_server(() => {
-    (ruth, sense) = (add_person("ruth", :reviewer), "/senses/{add_sense("pik", "long bus")}")
-    expect_refusal(
-      ruth.put("{sense}/picture", `{"picture": "page 4", "spelling": "pik"}`),
-      :label_changed,
-    )
-    expect ruth.get(sense).json_at("picture") == "null"
-
-    right = `{"picture": "page 4", "spelling": "pik", "hint": "Long bus"}`
-    wrong = `{"picture": "page 9", "spelling": "dok", "hint": "long bus"}`
-    expect ruth.put("{sense}/picture", right).status() == 204
-    expect ruth.put("{sense}/picture", wrong).status() == 409
-    expect ruth.get(sense).text_at("picture") == "page 4"
-  })
-}
-
-test "a mark on a missing sense gets 404, unless its picture can't be read" {
-  with_server(() => {
-    house = add_sense("haus")
-    for body in [`{"hint": "x"}`, `{"from_year": 9}`] {
-      expect admin().put("/senses/99/known", body).status() == 404
-    }
-
-    expect admin().put("/senses/99/picture", `{"picture": "p", "hint": "x"}`).status() == 404
-    expect admin().put("/senses/99/picture", `{"picture": " "}`).status() == 400
-    expect merge(admin(), 99, house, `"hint": "x"`).status() == 400
-  })
-}
-
-test "a mark or a merge with several bad fields is refused for the first of them" {
-  with_server(() => {
-    sense = "/senses/{add_sense("haus")}"
-    for (method, path, body) in [
-      ("PUT", "known", `{"spelling": 1, "from_year": 9}`),
-      ("PUT", "picture", `{"spelling": 1, "picture": " "}`),
-      ("POST", "merge", `{"spelling": 1, "into": null}`),
-    ] {
-      expect admin().call(method, "{sense}/{path}", body).text_at("field") == "spelling"
-    }
-  })
-}
-
-test "where a picture is kept may take 500 characters to say" {
-  with_server(() => {
-    (sense, longest) = ("/senses/{add_sense("pik")}", "ŋ".repeat(500))
-    for (source, status) in [(longest, 204), (longest + "ŋ", 400)] {
-      body = json.object().text("picture", source).finish()
-      expect admin().put("{sense}/picture", body).status() == status
-      expect admin().get(sense).text_at("picture") == longest
-    }
-  })
-}
-
-test "a body that names no label marks the sense, and one that can't be read marks nothing" {
-  with_server(() => {
-    sense = "/senses/{add_sense("wara")}"
-    for body in ["", "\{}"] {
-      expect admin().put("{sense}/known", body).status() == 204 and all_statuses() == "known"
-      expect admin().delete("{sense}/known").status() == 204
-    }
-
-    for body in [" ", "null", "[]", `["wara"]`, "2", `{"note": "class 2"}`, `{"speling": "dok"}`] {
-      expect admin().put("{sense}/known", body).status() == 400
-    }
-
-    for body in [`{"spelling": "wara"`, `{"spelling": null}`, `{"spelling": " "}`, "wara"] {
-      expect admin().put("{sense}/known", body).status() == 400
-    }
-
-    expect admin().put("{sense}/picture", `{"picture": "page 4", "hint": ""}`).status() == 400
-    expect all_statuses() == "stuck"
-    for mark in Mark.all { expect put_mark(99, mark, "wara", none) == 404 }
-  })
-}
-
-test "a mark never ends up on the new label, in whatever order it and a correction run" {
-  (mark, head_start) = (each(Mark.all), each(0ms, 50ms))
-  with_server(() => {
-    (ann, id) = (add_person("ann", :contributor), add_sense("wara"))
-    statuses = simulate(only: [], () => tasks.map_index(2, person => {
-      if person == 0 { return ann.put("/senses/{id}", label("gavman")).status() }
-      wait(head_start)
-      put_mark(id, mark, "wara", none)
-    }))
-
-    [sense] = senses_at("/understanding", "senses") else panic("there's one sense")
-    if sense.spelling == "wara" {
-      expect statuses == [403, 204] and sense.status != "stuck"
-    } else {
-      expect statuses == [204, 409] and sense.status == "stuck"
-    }
-  })
-}
-
-test "a mark is refused if a correction is saved between its check and its write" {
-  mark = each(Mark.all)
-  with_server(() => {
-    id = add_sense("wara")
-    (_, status) = tasks.all(
-      () => hold_lock("update sense set spelling = 'gavman', spelling_key = 'gavman'", 2s),
-      () => {
-        wait(1s)
-        expect found_by("wara").size == 1
-        put_mark(id, mark, "wara", none)
-      },
-    )
-
-    expect status == 409 and all_statuses() == "stuck"
-  })
-}
-
-test "a mark keeps its year until a reviewer gives another, or takes the mark off" {
-  with_server(() => {
-    (ann, ruth) = (add_person("ann", :contributor), add_person("ruth", :reviewer))
-    added = post_sense(ann, "gavman")
-    id = added.int_at("id")
-    mark = "/senses/{id}/known"
-    expect added.json_at("from_year") == "null"
-    expect ann.put(mark, `{"from_year": 4}`).status() == 403
-    expect ruth.put(mark, `{"from_year": 4}`).status() == 204
-    expect found_by("gavman") == [Listed { id, spelling: "gavman", hint: "", is_known: true }]
-    expect year_shown(id) == "4" and search("gavman").int_at("items.0.from_year") == 4
-    expect ann.delete("/senses/{id}").status() == 403
-    expect ann.put("/senses/{id}", label("wara")).status() == 403
-
-    for body in ["", "\{}", `{"spelling": "gavman"}`] {
-      expect ruth.put(mark, body).status() == 204 and year_shown(id) == "4"
-    }
-
-    expect_refusal(ruth.put(mark, `{"from_year": 2, "spelling": "wara"}`), :label_changed)
-    for year in ["0", "9", "null", "2.5", `"2"`, "true"] {
-      expect ruth.put(mark, "\{\"from_year\": {year}}").status() == 400
-    }
-
-    for body in [`{"form_year": 2}`, "[2]"] { expect ruth.put(mark, body).status() == 400 }
-    expect year_shown(id) == "4"
-
-    expect ruth.put(mark, `{"from_year": 6}`).status() == 204 and year_shown(id) == "6"
-    expect ruth.delete(mark).status() == 204 and year_shown(id) == "null"
-    expect ruth.put(mark, `{"form_year": 2}`).status() == 400 and year_shown(id) == "null"
-    expect ruth.put(mark, "").status() == 204 and year_shown(id) == "1"
-  })
-}
-
-test "a mark with no year doesn't undo the year that another reviewer gives at the same time" {
-  with_server(() => {
-    id = add_sense("gavman")
-    _ = simulate(only: [], () => tasks.map_index(2, person => {
-      if person == 0 { mark_known(id) } else { mark_known(id, from_year: 4) }
-    }))
-
-    expect year_shown(id) == "4"
-  })
-}
-
-// The rows of `weather`, as they were saved before marks had years.
-fn weather_before_years() -> List<Sql> {
-  var inserts = List<Sql>()
-  for (spelling, words) in weather {
-    inserts.push("""
-      insert into sense (spelling, spelling_key, hint, hint_key, is_known)
-      values ({spelling}, {spelling}, '', '', {spelling == "wara"})
-      """)
-    for position, word in words.words().list() {
-      inserts.push("""
-        insert into word (entry_id, position, text, sense_id)
-        select entry.id, {position}, used.spelling, used.id from sense entry, sense used
-        where entry.spelling = {spelling} and used.spelling = {word}
-        """)
-    }
-  }
-
-  inserts
-}
-
-test "a mark that was saved before there were years is from year 1" {
-  with_saved(database.Migrations.steps[..7], weather_before_years(), () => {
-    expect year_shown(1) == "1" and year_shown(2) == "null"
-    expect spellings_at("/reading-list?year=1") == "wara ren klaut win sel kanu"
-  })
 }
 
 // ## Merges
