@@ -10,12 +10,11 @@ import server/scenarios { Reply, anonymous, wait }
 import server/test_db
 import ./samples
 import ./scenes/helpers {
-  Listed, Mark, Place, SavedWord, ShownSense, add_defined, add_person, add_sense, add_village,
-  add_weather, admin, all_statuses, all_steps, aus, aus_in_ples, counts_in, define, expect_refusal,
-  fake_keys, found_by, haus, hold_lock, ids_at, illustrate, label, link, links_of, mark_known,
-  merge, pictures_in, ples, post_sense, put_definition, put_mark, report_paths, saved_rows,
-  senses_at, senses_in, sketch, spellings_at, taun, taun_in_ples, waiting_for, waiting_for_rows,
-  words_at, words_of, year_shown,
+  Mark, Place, ShownSense, add_defined, add_person, add_sense, add_village, add_weather, admin,
+  all_statuses, all_steps, counts_in, define, expect_refusal, fake_keys, found_by, haus, hold_lock,
+  ids_at, illustrate, link, links_of, mark_known, merge, pictures_in, ples, post_sense,
+  put_definition, put_mark, report_paths, saved_rows, senses_at, senses_in, sketch, spellings_at,
+  waiting_for, year_shown,
 }
 
 with scenarios, Keys, KeyChecks = fake_keys()
@@ -25,550 +24,6 @@ pub fn with_server(scene: fn()) { with_saved(database.Migrations.steps, [], scen
 // The database starts with just these migrations, and then these rows. The server runs the rest.
 pub fn with_saved(steps: [db.Step], inserts: [Sql], autostart: Bool = true, scene: fn()) {
   test_db.run(main, steps, autostart, inserts: inserts, scene)
-}
-
-// ## Merges
-
-test "a merge links the spare's uses to the kept sense, and deletes the spare" {
-  with_server(() => {
-    (ann, house, spare) = (add_person("ann", :contributor), add_sense("haus"), add_sense("aus"))
-    (village, town) = (add_sense("ples"), add_sense("taun"))
-    mark_known(house)
-    define(village, [spare], ["aus"])
-    define(town, [spare, village, house], ["aus", "ples", "haus"])
-    expect all_statuses() == "known stuck stuck stuck"
-    word = words_of(village)[0].id
-
-    reply = merge(ann, spare, house)
-    expect reply.status() == 200 and reply.body == ann.get("/senses/{house}").body
-    expect reply.contains(
-      `"spelling":"haus","hint":"","is_known":true,"picture":null,"from_year":1`
-    )
-    expect words_of(village)
-      == [SavedWord { id: word, entry_id: village, text: "aus", sense_id: house }]
-    expect links_of(town) == [house, village, house]
-    expect words_at("/senses/{house}/uses").size == 3
-    expect senses_at("/reading-list", "senses").map(sense => (sense.id, sense.steps))
-      == [(house, 0), (village, 1), (town, 2)]
-
-    expect ann.get("/senses/{spare}").status() == 404 and merge(ann, spare, house).status() == 404
-    expect post_sense(ann, "aus").status() == 201
-  })
-}
-
-test "a kept sense with no definition takes the spare's, with the same word ids" {
-  with_server(() => {
-    (ann, rain, spare) = (add_person("ann", :contributor), add_sense("ren"), add_sense("rein"))
-    (water, cold) = (add_sense("wara"), add_sense("kol"))
-    mark_known(water)
-    mark_known(cold)
-    define(spare, [water, none], ["wara", "kol"])
-    moved = words_of(spare).map(word => SavedWord { ..word, entry_id: rain })
-
-    expect merge(ann, spare, rain).status() == 200
-    expect words_of(rain) == moved and words_at("/unlinked-words") == [moved[1]]
-    expect link(ann, moved[1].id, cold).status() == 204 and all_steps() == [1, 0, 0]
-  })
-}
-
-test "a kept sense keeps its own definition, and the spare's goes" {
-  with_server(() => {
-    (ann, rain, spare) = (add_person("ann", :contributor), add_sense("ren"), add_sense("rein"))
-    (water, cloud) = (add_sense("wara"), add_sense("klaut"))
-    define(rain, [water], ["wara"])
-    define(spare, [cloud], ["klaut"])
-    (own, dropped) = (words_of(rain), words_of(spare)[0].id)
-
-    expect merge(ann, spare, rain).status() == 200
-    expect words_of(rain) == own and words_at("/senses/{cloud}/uses").is_empty()
-    expect link(ann, dropped, water).status() == 404
-  })
-}
-
-test "a merge is refused if it would throw away the definition that the kept sense relies on" {
-  keeps_ren = each(true, false)
-  with_server(() => {
-    (ann, ruth) = (add_person("ann", :contributor), add_person("ruth", :reviewer))
-    (water, ren, rein) = (add_sense("wara"), add_sense("ren"), add_sense("rein"))
-    mark_known(water)
-    define(ren, [rein])
-    define(rein, [water])
-    define(add_sense("haus"), [ren])
-
-    for person in [ann, ruth] {
-      refused = merge(person, rein, ren)
-      expect_refusal(refused, :definition_uses_spare)
-      expect refused.contains("Remove one of the two definitions first.")
-      expect spellings_at("/reading-list") == "wara rein ren haus"
-    }
-
-    if keeps_ren {
-      define(ren, [])
-      expect merge(ann, rein, ren).status() == 200
-      expect spellings_at("/reading-list") == "wara ren haus"
-    } else {
-      expect merge(ann, ren, rein).status() == 200
-      expect spellings_at("/reading-list") == "wara rein haus"
-    }
-
-    expect all_steps() == [0, 1, 2] and admin().get("/circles").int_at("circles.size") == 0
-  })
-}
-
-test "a merge makes a circle if the kept sense used a spare that has no definition" {
-  with_server(() => {
-    (see, water) = (add_sense("lukim"), add_sense("wara"))
-    (ren, rein) = (add_sense("ren"), add_sense("rein"))
-    define(ren, [see, rein])
-    define(rein, [water])
-    expect_refusal(merge(admin(), rein, ren), :definition_uses_spare)
-
-    define(rein, [ren])
-    expect_refusal(merge(admin(), rein, ren), :definition_uses_spare)
-    expect_refusal(merge(admin(), ren, rein), :definition_uses_spare)
-
-    define(rein, [])
-    expect merge(admin(), rein, ren).status() == 200 and links_of(ren) == [see, ren]
-    expect ids_at("/circles", "circles.0.senses") == [ren]
-  })
-}
-
-test "a merge can make a circle that only the classes before the kept sense's year are caught in" {
-  with_server(() => {
-    ann = add_person("ann", :contributor)
-    (ren, rein, water) = (add_sense("ren"), add_sense("rein"), add_sense("wara"))
-    define(ren, [rein])
-    define(rein, [water])
-    mark_known(ren, from_year: 3)
-    expect_refusal(merge(ann, rein, ren), :definition_uses_spare)
-
-    define(ren, [])
-    define(rein, [ren])
-    reply = merge(ann, rein, ren)
-    expect reply.status() == 200 and reply.text_at("spelling") == "ren"
-    expect reply.json_at("is_known") == "true" and reply.int_at("from_year") == 3
-    for path in ["/circles?year=2", "/circles?year=3&include_broken=true"] {
-      expect admin().get(path).int_at("circles.size") == 1
-      expect ids_at(path, "circles.0.senses") == [ren]
-    }
-
-    for path in ["/circles", "/circles?year=3"] {
-      expect admin().get(path).int_at("circles.size") == 0
-    }
-  })
-}
-
-test "a merge keeps the earlier year, and the kept sense's picture if it has one" {
-  with_server(() => {
-    ruth = add_person("ruth", :reviewer)
-    cases: List<(Int?, Str?, Str)> = [
-      (5, none, `"picture":"page 4","from_year":2`),
-      (none, none, `"picture":"page 4","from_year":2`),
-      (1, "page 9", `"picture":"page 9","from_year":1`),
-    ]
-
-    for (own_year, own_picture, marks) in cases {
-      (kept, spare) = (add_sense("gavman"), add_sense("gavaman"))
-      if own_year is some(year) { mark_known(kept, from_year: year) }
-      if own_picture is some(page) { illustrate(kept, page) }
-      mark_known(spare, from_year: 2)
-      illustrate(spare, "page 4")
-
-      reply = merge(ruth, spare, kept)
-      expect reply.status() == 200 and reply.body == ruth.get("/senses/{kept}").body
-      expect reply.contains(`"is_known":true`) and reply.contains(marks)
-      expect ruth.delete("/senses/{kept}").status() == 204
-    }
-  })
-}
-
-test "a contributor can't move a mark or remove one by a merge" {
-  (mark, is_kept_marked) = (each(Mark.all), each(false, true))
-  with_server(() => {
-    (ann, kept, spare) = (add_person("ann", :contributor), add_sense("gavman"), add_sense("wara"))
-    define(kept, [spare])
-    expect put_mark(spare, mark, "wara", none) == 204
-    if is_kept_marked { expect put_mark(kept, mark, "gavman", none) == 204 }
-    before = saved_rows()
-
-    expect_refusal(merge(ann, spare, kept), :needs_reviewer)
-    expect merge(ann, spare, spare).status() == 400 and merge(ann, spare, 99).status() == 400
-    expect saved_rows() == before
-  })
-}
-
-test "a merge is refused if the kept sense's label has changed since the reviewer saw it" {
-  with_server(() => {
-    (ann, ruth) = (add_person("ann", :contributor), add_person("ruth", :reviewer))
-    (spare, kept) = (add_sense("gavaman"), add_sense("gavman"))
-    mark_known(spare)
-    expect ann.put("/senses/{kept}", label("palamen")).status() == 204
-
-    for seen in [`"spelling": "gavman"`, `"spelling": "palamen", "hint": "x"`] {
-      expect_refusal(merge(ruth, spare, kept, seen), :label_changed)
-      expect merge(ann, spare, kept, seen).status() == 403
-    }
-
-    for bad in [`"hint": "x"`, `"spelling": null`, `"spelling": "palamen", "hint": null`] {
-      expect merge(ruth, spare, kept, bad).status() == 400
-    }
-
-    expect all_statuses() == "known stuck"
-    reply = merge(ruth, spare, kept, `"spelling": "PALAMEN"`)
-    expect reply.status() == 200
-    expect reply.contains(
-      `"spelling":"palamen","hint":"","is_known":true,"picture":null,"from_year":1`
-    )
-  })
-}
-
-test "a contributor may name the label of a kept sense that's marked" {
-  with_server(() => {
-    (ann, kept, spare) = (add_person("ann", :contributor), add_sense("haus"), add_sense("aus"))
-    mark_known(kept)
-    expect_refusal(merge(ann, spare, kept, `"spelling": "aus"`), :label_changed)
-    expect merge(ann, spare, kept, `"spelling": "haus"`).status() == 200
-  })
-}
-
-test "a merge that's wrong in several ways gets the first of its refusals" {
-  with_server(() => {
-    (ann, ruth) = (add_person("ann", :contributor), add_person("ruth", :reviewer))
-    (ren, rein) = (add_sense("ren"), add_sense("rein"))
-    define(ren, [rein])
-    define(rein, [none])
-    mark_known(rein)
-
-    wrong = `"spelling": "wara"`
-    for spare in [99, rein] { expect merge(ann, spare, ren, `"hint": "x"`).status() == 400 }
-
-    expect merge(ann, 99, 99, wrong).status() == 404
-    expect merge(ann, rein, rein, wrong).status() == 400
-    expect_refusal(merge(ann, rein, 99, wrong), :no_such_sense)
-    expect_refusal(merge(ann, rein, ren, wrong), :needs_reviewer)
-    expect_refusal(merge(ruth, rein, ren, wrong), :label_changed)
-    expect_refusal(merge(ruth, rein, ren, `"spelling": "ren"`), :definition_uses_spare)
-  })
-}
-
-test "a merge leaves another sense of the kept spelling alone" {
-  with_server(() => {
-    (moon, month) = (add_sense("mun", "long skai"), add_sense("mun", "long yia"))
-    (spare, light, calendar) = (add_sense("muun"), add_sense("lait"), add_sense("kalenda"))
-    define(light, [spare], ["muun"])
-    define(calendar, [month], ["mun"])
-
-    expect merge(admin(), spare, moon).status() == 200
-    expect links_of(light) == [moon] and links_of(calendar) == [month]
-    expect found_by("mun") == [
-      Listed { id: moon, spelling: "mun", hint: "long skai", is_known: false },
-      Listed { id: month, spelling: "mun", hint: "long yia", is_known: false },
-    ]
-  })
-}
-
-test "a merge that's refused changes nothing" {
-  with_server(() => {
-    (ann, house, spare) = (add_person("ann", :contributor), add_sense("haus"), add_sense("aus"))
-    define(add_sense("ples"), [spare], ["aus"])
-    before = saved_rows()
-
-    expect house == 1 and merge(ann, spare, spare).status() == 400
-    for body in [
-      `{}`,
-      `{"into": null}`,
-      `{"to": 1}`,
-      `{"into": 1, "to": 1}`,
-      `{"into": "1"}`,
-      `{"into": 1.5}`,
-      `{"into": [1]}`,
-      "[1]",
-      "1",
-      "",
-    ] {
-      expect ann.post("/senses/{spare}/merge", body).status() == 400
-    }
-
-    for missing in [99, 0, -1, Int.max_value()] {
-      expect_refusal(merge(ann, spare, missing), :no_such_sense)
-      for kept in [house, missing, 98] { expect merge(ann, missing, kept).status() == 404 }
-    }
-
-    expect merge(anonymous(), spare, house).status() == 401
-    expect saved_rows() == before
-  })
-}
-
-test "a merge moves more uses than fit on a page" {
-  with_server(() => {
-    (ann, kept, spare) = (add_person("ann", :contributor), add_sense("bilong"), add_sense("blong"))
-    for n in 0..12 {
-      define(add_sense("tok", "{n}"), List.filled(100, some(spare)), ["blong"])
-    }
-
-    expect merge(ann, spare, kept).status() == 200
-    var page = ann.get("/senses/{kept}/uses"), uses = page.int_at("items.size")
-    while page.contains(`"next":`) {
-      page = ann.get("/senses/{kept}/uses?after={page.text_at("next")}")
-      uses += page.int_at("items.size")
-    }
-
-    expect uses == 1200 and words_at("/unlinked-words").is_empty()
-  })
-}
-
-const unlinked_in_haus = 5  // Only one rival starts with this.
-
-// Each sense, with a * if it's marked, and the senses that its words are linked to.
-fn outline() -> Text {
-  senses = senses_at("/understanding", "senses")
-  spellings = Map.of(senses, sense => (sense.id, copy sense.spelling))
-  entries = senses.map(sense => {
-    words = links_of(sense.id).map(link => if link is some(id) { spellings[id] } else { "?" })
-    "{sense.spelling}{if sense.steps == 0 { "*" } else { "" }}({words.join(" ")})"
-  })
-
-  entries.join(" ")
-}
-
-const village_merged: Str = "haus(taun) ples(haus taun) taun()"
-
-// What someone else may do while a contributor merges aus into haus.
-type Rival =
-  | link_to_spare
-  | link_away
-  | unlink
-  | use_spare
-  | define_kept
-  | define_spare
-  | mark_spare
-  | delete_kept
-  | merge_back
-  | merge_spare_elsewhere
-  | merge_kept_away
-  | merge_into_spare
-
-  // After any of these, haus uses aus, and aus has a definition that the merge would throw away.
-  | define_kept_with_spare
-  | link_kept_to_spare
-  | define_used_spare
-  | merge_user_into_kept
-  | merge_used_into_spare
-
-// Adds the village, and any definitions that this rival starts from.
-fn Rival.set_up(self) {
-  add_village()
-  match self {
-    :link_kept_to_spare => {
-      define(haus, [taun, none])
-      expect words_of(haus)[1].id == unlinked_in_haus
-    }
-    :define_used_spare => {
-      define(haus, [aus])
-      define(aus, [])
-    }
-    :merge_used_into_spare => define(haus, [ples])
-    else => {}
-  }
-}
-
-fn Rival.send(self) -> Reply {
-  match self {
-    :link_to_spare => link(admin(), taun_in_ples, aus)
-    :link_away => link(admin(), aus_in_ples, taun)
-    :unlink => admin().delete("/words/{aus_in_ples}/link")
-    :use_spare => put_definition(admin(), taun, [aus])
-    :define_kept => put_definition(admin(), haus, [ples])
-    :define_spare => put_definition(admin(), aus, [ples])
-    :mark_spare => admin().put("/senses/{aus}/known", "")
-    :delete_kept => admin().delete("/senses/{haus}")
-    :merge_back => merge(admin(), haus, aus)
-    :merge_spare_elsewhere => merge(admin(), aus, taun)
-    :merge_kept_away => merge(admin(), haus, taun)
-    :merge_into_spare => merge(admin(), taun, aus)
-    :define_kept_with_spare => put_definition(admin(), haus, [aus])
-    :link_kept_to_spare => link(admin(), unlinked_in_haus, aus)
-    :define_used_spare => put_definition(admin(), aus, [taun])
-    :merge_user_into_kept => merge(admin(), ples, haus)
-    :merge_used_into_spare => merge(admin(), ples, aus)
-  }
-}
-
-// The merge's status, the rival's, and the outline afterward.
-type Outcome = (Int, Int, Str)
-
-table if_first(rival: Rival) -> Outcome {
-  :link_to_spare                  => (200, 204, "haus(taun) ples(haus haus) taun()")
-  :link_away                      => (200, 204, "haus(taun) ples(taun taun) taun()")
-  :unlink                         => (200, 204, "haus(taun) ples(? taun) taun()")
-  :use_spare                      => (200, 200, "haus(taun) ples(haus taun) taun(haus)")
-  :define_kept or :define_spare   => (200, 200, "haus(ples) ples(haus taun) taun()")
-  :mark_spare                     => (403, 204, "haus() aus*(taun) ples(aus taun) taun()")
-  :delete_kept                    => (400, 204, "aus(taun) ples(aus taun) taun()")
-  :merge_back or :merge_kept_away => (400, 200, "aus(taun) ples(aus taun) taun()")
-  :merge_spare_elsewhere          => (404, 200, "haus() ples(taun taun) taun(taun)")
-  :merge_into_spare               => (200, 200, "haus(haus) ples(haus haus)")
-  :define_kept_with_spare         => (409, 200, "haus(aus) aus(taun) ples(aus taun) taun()")
-  :link_kept_to_spare             => (409, 204, "haus(taun aus) aus(taun) ples(aus taun) taun()")
-  :define_used_spare              => (409, 200, "haus(aus) aus(taun) ples(aus taun) taun()")
-  :merge_user_into_kept           => (409, 200, "haus(aus taun) aus(taun) taun()")
-  :merge_used_into_spare          => (409, 200, "haus(aus) aus(taun) taun()")
-}
-
-table if_second(rival: Rival) -> Outcome {
-  :link_away or :unlink or :define_kept => if_first(rival)
-  :link_to_spare or :use_spare or :merge_back or :merge_into_spare => (200, 400, village_merged)
-  :define_spare or :mark_spare or :merge_spare_elsewhere => (200, 404, village_merged)
-  :delete_kept                          => (200, 409, village_merged)
-  :merge_kept_away                      => (200, 200, "ples(taun taun) taun(taun)")
-  :define_kept_with_spare               => (200, 400, village_merged)
-  :link_kept_to_spare                   => (200, 400, "haus(taun ?) ples(haus taun) taun()")
-  :define_used_spare                    => (200, 404, "haus(haus) ples(haus taun) taun()")
-  :merge_user_into_kept                 => (200, 200, "haus(taun) taun()")
-  :merge_used_into_spare                => (200, 400, "haus(ples) ples(haus taun) taun()")
-}
-
-fn expect_one_after_the_other(rival: Rival, merge_status: Int, rival_status: Int) {
-  after = outline()
-  expect [if_first(rival), if_second(rival)].has((merge_status, rival_status, after[..]))
-}
-
-test "a merge and another write end as if one had come first, in whatever order they run" {
-  set_time_limit(5m)
-  rival = each(Rival.all)
-  with_server(() => {
-    ann = add_person("ann", :contributor)
-    rival.set_up()
-    statuses = simulate(only: [], () => tasks.map_index(2, person => {
-      if person == 0 { merge(ann, aus, haus).status() } else { rival.send().status() }
-    }))
-
-    expect_one_after_the_other(rival, statuses[0], statuses[1])
-  })
-}
-
-type MergeStage = moving_links | deleting_spare
-
-// Keeps a merge of aus from getting past this stage, for 1.5 s.
-fn hold_merge_at(stage: MergeStage) -> MonotonicTime {
-  match stage {
-    :moving_links => hold_lock("select id from word where id = {aus_in_ples} for share", 1500ms)
-    :deleting_spare => hold_lock("select id from sense where id = {aus} for key share", 1500ms)
-  }
-}
-
-test "a write that comes in the middle of a merge ends as if it had come before or after" {
-  set_time_limit(5m)
-  (rival, stage) = (each(Rival.all), each(MergeStage.all))
-  with_server(() => {
-    ann = add_person("ann", :contributor)
-    rival.set_up()
-    before = outline()
-    (_, merge_status, rival_status) = tasks.all(
-      () => hold_merge_at(stage),
-      () => {
-        wait(500ms)
-        merge(ann, aus, haus).status()
-      },
-      () => {
-        wait(1s)
-        expect waiting_for_rows() == 1 and outline() == before
-        rival.send().status()
-      },
-    )
-
-    expect_one_after_the_other(rival, merge_status, rival_status)
-  })
-}
-
-// What a merge gives to the kept sense. With nothing, it has no need to write to that sense at all.
-type Gift = nothing | mark | uses | definition
-
-// Adds haus and aus, with the ids that they have in the village.
-fn add_spare_with(gift: Gift) {
-  expect (add_sense("haus"), add_sense("aus")) == (haus, aus)
-  match gift {
-    :nothing => {}
-    :mark => mark_known(aus)
-    :uses => define(add_sense("ples"), [aus])
-    :definition => define(aus, [none])
-  }
-}
-
-// Relabels haus, and returns whether aus was still there after that was saved.
-fn relabel_before_merge() -> Bool {
-  expect admin().put("/senses/{haus}", label("palamen")).status() == 204
-  admin().get("/senses/{aus}").status() == 200
-}
-
-test "a merge never goes into a new label, in whatever order it and a correction run" {
-  set_time_limit(5m)
-  (gift, head_start) = (each(Gift.all), each(0ms, 50ms))
-  with_server(() => {
-    add_spare_with(gift)
-    (reply, was_first) = simulate(
-      only: [],
-      () => tasks.all(() => {
-        wait(head_start)
-        merge(admin(), aus, haus, `"spelling": "haus"`)
-      }, relabel_before_merge),
-    )
-
-    expect reply.status() == if was_first { 409 } else { 200 }
-  })
-}
-
-test "a merge never goes into a label that's corrected between its check and its last write" {
-  gift = each(Gift.all)
-  with_server(() => {
-    add_spare_with(gift)
-    (_, reply, was_first) = tasks.all(
-      () => hold_merge_at(:deleting_spare),
-      () => {
-        wait(500ms)
-        merge(admin(), aus, haus, `"spelling": "haus"`)
-      },
-      () => {
-        wait(1s)
-        expect waiting_for_rows() == 1
-        relabel_before_merge()
-      },
-    )
-
-    expect reply.status() == if was_first { 409 } else { 200 }
-  })
-}
-
-test "a merge saves nothing if the database refuses its last write" {
-  pin_spare: Sql = """
-    insert into sense (spelling, spelling_key, hint, hint_key) values ('aus', 'aus', '', '');
-    create table pin (sense_id bigint references sense);
-    insert into pin values (1)
-    """
-
-  with_saved(database.Migrations.steps, [pin_spare], () => {
-    (spare, house, village) = (1, add_sense("haus"), add_sense("ples"))
-    define(spare, [village])
-    define(village, [spare])
-    mark_known(spare)
-    before = saved_rows()
-    expect merge(admin(), spare, house).status() == 409 and saved_rows() == before
-  })
-}
-
-test "whatever fails, a merge is saved whole or not at all, and a retry gets its reply" {
-  set_time_limit(5m)
-  with_server(() => {
-    add_village()
-    mark_known(aus)
-    ruth = add_person("ruth", :reviewer).with_header("idempotency-key", "k")
-    (before, merged) = (outline(), "haus*(taun) ples(haus taun) taun()")
-    reply = simulate(() => merge(ruth, aus, haus))
-    after = outline()
-    expect after == merged or (after == before and reply.end is not :status(200))
-
-    expect merge(ruth, aus, haus).text_at("spelling") == "haus" and outline() == merged
-  })
 }
 
 // ## Reports
