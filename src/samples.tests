@@ -132,21 +132,17 @@ pub fn circles_among(senses: [Size], leads: Set<(Size, Size)>) -> List<List<Size
   groups.sorted_by(group => -group.size)
 }
 
-// Returns the senses that the child can only learn once these pictures are drawn.
-pub fn freed_by(found: Understanding, pictures: [Size]) -> List<Size> {
-  var is_given = copy found.is_given, freed = List<Size>()
-  for sense in pictures { is_given[sense] = true }
-  before = days_to_learn(found.lexicon.definitions, found.is_given)
-  for sense, day in days_to_learn(found.lexicon.definitions, is_given) {
-    if day is not none and before[sense] is none { freed.push(sense) }
-  }
-
-  freed
-}
-
 pub fn days_with(found: Understanding, pictures: [Size]) -> List<Size?> {
   is_given = List.filled_by(found.steps.size, sense => found.is_given[sense] or pictures.has(sense))
   days_to_learn(found.lexicon.definitions, is_given)
+}
+
+// Returns the senses that the child can only learn once these pictures are drawn.
+pub fn freed_by(found: Understanding, pictures: [Size]) -> List<Size> {
+  (before, after) = (days_with(found, []), days_with(found, pictures))
+  List
+    .filled_by(found.steps.size, sense => Size(sense))
+    .filter(sense => after[sense] is not none and before[sense] is none)
 }
 
 // Returns the other senses that the child only learns within `days` once the `new` pictures are
