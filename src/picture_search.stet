@@ -7,6 +7,7 @@ import ./lexicon { Lexicon }
 // spend its pictures and finish nothing.
 pub type Aim = most_unlocked | most_progress
 
+// Whether a list keeps to what was asked for.
 pub spec fn is_allowed(senses: [Size], limit: Size, skipped: Set<Size>) -> Bool {
   senses.size <= limit and every sense in senses { not skipped.has(sense) }
 }

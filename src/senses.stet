@@ -39,8 +39,8 @@ pub fn Sense.is_marked(self) -> Bool { @is_known() or @picture is not none }
 
 pub fn Sense.is_known_in(self, year: Year) -> Bool { @from_year is some(first) and first <= year }
 
-// Saves a sense's `from_year`. The table also has a column `is_known`, which a constraint ties to
-// it.
+// What an update sets to save a sense's `from_year`. The table also has the column `is_known`, and
+// a constraint keeps the two in step.
 pub fn known_from(year: Year?) -> sql.Assign<Senses, sql.Everyone> {
   "from_year = {year}, is_known = {year is not none}"
 }
@@ -52,6 +52,7 @@ pub fn Sense.require_label(self, seen: Label?) {
   }
 }
 
+// How a route shows a sense, outside the reports.
 pub data SenseReply {
   id: Id<Senses>,
   spelling: Text,
