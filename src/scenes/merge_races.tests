@@ -7,9 +7,9 @@ import server/scenarios { Reply, wait }
 import /src/database
 import /src/main { with_saved, with_server }
 import ./helpers {
-  add_person, add_sense, add_village, admin, aus, aus_in_ples, define, fake_keys, haus, hold_lock,
-  label, link, links_of, mark_known, merge, ples, put_definition, saved_rows, senses_at, taun,
-  taun_in_ples, waiting_for_rows, words_of,
+  add_person, add_sense, add_village, admin, aus, define, fake_keys, haus, hold_lock, label, link,
+  links_of, mark_known, merge, ples, put_definition, saved_rows, senses_at, taun, waiting_for_rows,
+  words_of,
 }
 
 with scenarios, Keys, keys.KeyChecks = fake_keys()
@@ -30,6 +30,9 @@ fn outline() -> Text {
 
 const village_merged: Str = "haus(taun) ples(haus taun) taun()"
 
+// The ids of the words that rivals link.
+const aus_in_ples = 2
+const taun_in_ples = 3
 const unlinked_in_haus = 5  // Only one rival starts with this.
 
 // What someone else may do while a contributor merges aus into haus.
@@ -57,6 +60,7 @@ type Rival =
 // Adds the village, and any definitions that this rival starts from.
 fn Rival.set_up(self) {
   add_village()
+  expect words_of(ples).map(word => word.id) == [aus_in_ples, taun_in_ples]
   match self {
     :link_kept_to_spare => {
       define(haus, [taun, none])
